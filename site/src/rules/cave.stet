@@ -1,0 +1,149 @@
+// Digs a cave from a seed. This only proposes strides, and the Passage refuses any that break its
+// rules, so nothing here can make a cave cut through itself.
+import random { Rng }
+import ./aim { Aim }
+import ./passage { Passage, Station }
+import ./score
+import ./survey
+
+pub const fewest_bends = 2
+pub const most_bends = 12
+
+// A route's length is counted in bends.
+pub type Bends = Int where fewest_bends <= it <= most_bends
+
+// After this many proposals for one leg, the cave is taken to have dug itself into a corner.
+const tries_for_a_leg = 20
+
+// Right under the cellar, left and right would mean nothing. So halts keep this many meters away.
+const least_halt_offset = 6.0
+
+pub type Cave {
+  pub readonly seed: u32,
+  pub readonly bends: Bends,
+  pub readonly passage: Passage,
+  // The stations at which the cavers stop to point. The last is the end of the route.
+  pub readonly halts: List<Int>,
+}
+  claim @halts.size >= 1
+  claim every halt in @halts { 0 <= halt < @passage.stations.size }
+  claim every i in 1..@halts.size { @halts[i - 1] <= @halts[i] }
+
+pub fn dig(seed: u32, bends: Bends) -> Cave {
+  claim result.bends == bends
+
+  var rng = random.new(seed)
+  loop {
+    if try_digging(edit rng, seed, bends) is some(cave) { return cave }
+  }
+}
+
+table halt_count(bends: Bends) -> Int {
+  2     => 1
+  3..=6 => 2
+  else  => 3
+}
+
+// The halts are evenly spread, and the last comes after the last bend.
+fn has_halt_after(bend: Int, bends: Bends) -> Bool {
+  count = halt_count(bends)
+  bend * count / bends > (bend - 1) * count / bends
+}
+
+fn try_digging(edit rng: Rng, seed: u32, bends: Bends) -> Cave? {
+  claim if result is some(cave) { cave.bends == bends }
+
+  var dug = try shaft(), halts = List<Int>()
+  hairpin = if bends > fewest_bends { rng.between(1, bends) } else { 0 }
+  climb = rng.between(1, bends)
+  for bend in 1..=bends {
+    wish = Wish {
+      doubles_back: bend == hairpin,
+      climbs: bend == climb,
+      ends_at_halt: has_halt_after(bend, bends),
+    }
+
+    dug = try with_some_leg(edit rng, dug, wish)
+    if wish.ends_at_halt { halts.push(dug.stations.size - 1) }
+  }
+
+  // The passage goes on into the dark beyond the last halt, though nobody travels that part.
+  dug = try with_some_leg(edit rng, dug, Wish {})
+  dug = try with_some_leg(edit rng, dug, Wish {})
+  Cave { seed, bends, passage: dug, halts }
+}
+
+// A drop through the cellar floor, which levels out and runs straight for a while.
+fn shaft() -> Passage? {
+  var dug = Passage()
+  for stride in 0..42 {
+    slope = ((stride - 28) * 6).clamp(-90, 0)
+    if not dig_stride(edit dug, Aim { tilt: F64(slope) }) { return none }
+  }
+
+  dug
+}
+
+data Wish { doubles_back: Bool = false, climbs: Bool = false, ends_at_halt: Bool = false }
+
+// A leg is a short straight, a bend and a longer straight. It starts and ends level, and is
+// steepest in the middle. Its angles are in degrees.
+data Leg { turn: Int, steepest: Int, bend_strides: Int, run_strides: Int }
+
+const lead_strides = 5
+
+fn propose_leg(edit rng: Rng, wish: Wish) -> Leg {
+  angle = if wish.doubles_back { rng.between(150, 180) } else { rng.between(40, 125) }
+  Leg {
+    turn: if rng.chance(0.5) { angle } else { -angle },
+    steepest: if wish.climbs { rng.between(18, 30) } else { rng.between(-30, 22) },
+    // Bends differ in how tight they are, so that timing one doesn't give its angle away.
+    bend_strides: angle.ceil_div(rng.between(4, 6)),
+    run_strides: rng.between(8, 22),
+  }
+}
+
+fn with_some_leg(edit rng: Rng, dug: Passage, wish: Wish) -> Passage? {
+  claim if result is some(longer) { longer.stations.size >= dug.stations.size }
+
+  for _ in 0..tries_for_a_leg {
+    longer = with_leg(dug, propose_leg(edit rng, wish)) else continue
+    if not wish.ends_at_halt or is_fair_halt(longer.stations) { return longer }
+  }
+
+  none
+}
+
+fn with_leg(dug: Passage, leg: Leg) -> Passage? {
+  claim if result is some(longer) { longer.stations.size >= dug.stations.size }
+
+  var longer = copy dug
+  heading = survey.facing(dug.stations)
+  strides = lead_strides + leg.bend_strides + leg.run_strides
+  for stride in 1..=strides {
+    bent = (F64(stride - lead_strides) / F64(leg.bend_strides)).clamp(0.0, 1.0)
+    steepness = (F64(stride) / F64(strides) * 180.0).to_radians().sin().powi(2)
+    course = Aim { turn: heading + F64(leg.turn) * bent, tilt: F64(leg.steepest) * steepness }
+    if not dig_stride(edit longer, course) { return none }
+  }
+
+  longer
+}
+
+fn dig_stride(edit dug: Passage, course: Aim) -> Bool {
+  last = dug.stations[dug.stations.size - 1]
+  step = (course.vector() * F64(passage.stride)).map(F64.round)
+  dug.extend(Station {
+    x: last.x + step.x.to_int_clamped(),
+    y: last.y + step.y.to_int_clamped(),
+    z: last.z + step.z.to_int_clamped(),
+  })
+}
+
+// Pointing back down the passage must never be good enough, however the arrow is tilted.
+fn is_fair_halt(route: [Station]) -> Bool {
+  truth = survey.true_fix(route).aim.vector()
+  least_miss = min(truth.x.hypot(max(truth.y, 0.0)), 1.0).asin().to_degrees()
+  least_miss > F64(score.good_degrees + 1)
+    and survey.way_home(route).xy().length() >= least_halt_offset
+}
