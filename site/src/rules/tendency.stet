@@ -1,0 +1,63 @@
+// Explains the player's arrows by one habit: feeling every turn as some percentage of its real
+// size.
+import ./aim { Aim, Vector }
+import ./passage { Station }
+import ./survey
+import ./trip { Halt }
+
+const least_percent = 30
+const most_percent = 170
+
+// Under 100, turns are underestimated, and over 100 they're exaggerated.
+pub type Percent = Int where least_percent <= it <= most_percent
+
+// On a winding route, a wild percentage can fit by luck. So each point away from 100 counts against
+// a fit as this many degrees of error would.
+const degrees_for_a_point = 0.15
+
+// A fit that leaves the arrows further off than this doesn't really explain them.
+const loosest_fit_degrees = 25.0
+
+pub data Tendency { percent: Percent, explains_arrows: Bool }
+
+// The route as it would be if each turn were `percent` of its size, with the same strides and
+// slopes. It ends where the caver really is, facing the same way, so it's the cellar that moves.
+pub fn imagined(route: [Station], percent: F64) -> List<Vector> {
+  var place = route[route.size - 1].in_meters(), heading = survey.facing(route), turned = 0.0
+  var places: List<Vector> = [place]
+  for i in reverse 1..route.size {
+    stride = route[i].in_meters() - route[i - 1].in_meters()
+    course = Aim.along(stride)
+    turned += aim.wrapped(course.turn - heading)
+    heading = course.turn
+    place = place - course.turned(turned * (percent / 100.0 - 1.0)).vector() * stride.length()
+    places.push(place)
+  }
+
+  places.reversed()
+}
+
+// Finds the habit that best explains how far left or right the arrows pointed.
+pub fn fit(halts: [Halt]) -> Tendency {
+  var best: Percent = 100, least_cost = F64.infinity()
+  for percent in least_percent..=most_percent {
+    cost = misfit(halts, percent) + (F64(percent - 100) * degrees_for_a_point).powi(2)
+    if cost < least_cost { (best, least_cost) = (percent, cost) }
+  }
+
+  Tendency {
+    percent: best,
+    explains_arrows: halts.all(halt => unexplained(halt, best).abs() <= loosest_fit_degrees),
+  }
+}
+
+fn misfit(halts: [Halt], percent: Percent) -> F64 {
+  halts.sum(halt => unexplained(halt, percent).powi(2))
+}
+
+// How many degrees the arrow lay to the side of the imagined cellar.
+fn unexplained(halt: Halt, percent: Percent) -> F64 {
+  places = imagined(halt.route, F64(percent))
+  expected = Aim.along(places[0] - places[places.size - 1]).turn - survey.facing(halt.route)
+  aim.wrapped(halt.guess.aim.turn - expected)
+}
