@@ -1,4 +1,5 @@
 // How a guess is marked. Direction and distance each get their own points, and are never added up.
+import json { Json }
 import ./aim { Aim }
 
 // An arrow that's off by no more than this many degrees is well pointed.
@@ -16,6 +17,7 @@ pub data Fix { aim: Aim, meters: Meters }
 
 // Marks are in the whole numbers that the player sees, so a "30° off" is never a near failure.
 pub data Mark { degrees_off: Miss, guessed_meters: Meters, true_meters: Meters }
+pub Mark is Json
 
 pub fn mark(guess: Fix, truth: Fix) -> Mark {
   Mark {

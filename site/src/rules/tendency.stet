@@ -1,5 +1,6 @@
 // Explains the player's arrows by one habit: feeling every turn as some percentage of its real
 // size.
+import json { Json }
 import ./aim { Aim, Vector }
 import ./passage { Station }
 import ./survey
@@ -19,6 +20,7 @@ const degrees_for_a_point = 0.15
 const loosest_fit_degrees = 25.0
 
 pub data Tendency { percent: Percent, explains_arrows: Bool }
+pub Tendency is Json
 
 // The route as it would be if each turn were `percent` of its size, with the same strides and
 // slopes. It ends where the caver really is, facing the same way, so it's the cellar that moves.

@@ -1,0 +1,62 @@
+// The logbook of finished trips, and the rule for when the route gets longer.
+import json { Json }
+import ./cave { Bends, fewest_bends, most_bends }
+import ./score { Mark }
+import ./tendency { Tendency }
+import ./trip { Trip }
+
+pub data Outcome { bends: Bends, marks: List<Mark>, tendency: Tendency } where marks.size >= 1
+pub Outcome is Json
+
+// Returns none for a trip that isn't over.
+pub fn outcome_of(trip: Trip) -> Outcome? {
+  claim (result is none) == not trip.is_over()
+  claim if result is some(outcome) {
+    outcome.bends == trip.cave.bends and outcome.marks == trip.revealed().map(halt => halt.mark())
+  }
+
+  halts = trip.revealed()
+  if halts.is_empty() { return none }
+  marks = halts.map(halt => halt.mark())
+  Outcome { bends: trip.cave.bends, marks, tendency: tendency.fit(halts) }
+}
+
+pub fn Outcome.is_well_pointed(self) -> Bool { @marks.all(mark => mark.is_well_pointed()) }
+
+pub fn Outcome.direction_points(self) -> Int {
+  mean(@marks.map(mark => Int(mark.direction_points())))
+}
+
+pub fn Outcome.distance_points(self) -> Int {
+  mean(@marks.map(mark => Int(mark.distance_points())))
+}
+
+fn mean(numbers: [Int]) -> Int { (numbers.sum() + numbers.size / 2) / numbers.size }
+
+// `bends` is the length of the next route.
+pub type Progress { pub readonly bends: Bends, pub readonly log: List<Outcome> }
+pub Progress is Json
+
+pub fn Progress.new() -> Progress { Progress { bends: fewest_bends, log: [] } }
+
+pub fn Progress.record(edit self, outcome: Outcome) {
+  spec is_earned = outcome.bends == old @bends
+    and every mark in outcome.marks { mark.degrees_off <= 30 }
+  claim @bends == (if is_earned { min(old @bends + 1, 12) } else { old @bends })
+  claim @log == old @log + [outcome]
+
+  // Nobody skips a length or loses one, and nobody who was lost at a halt is sent deeper.
+  claim old @bends <= @bends <= old @bends + 1
+  claim if any mark in outcome.marks { mark.direction_points() == 0 } { @bends == old @bends }
+
+  // A trip that began before another tab moved on may be of some other length.
+  if outcome.bends == @bends and outcome.is_well_pointed() and @bends < most_bends { @bends += 1 }
+  @log.push(outcome)
+}
+
+// The player's usual feel for turns, over the trips that a habit explained.
+pub fn Progress.usual_percent(self) -> Int? {
+  explained = @log.filter(outcome => outcome.tendency.explains_arrows)
+  if explained.is_empty() { return none }
+  mean(explained.map(outcome => Int(outcome.tendency.percent)))
+}

@@ -1,0 +1,44 @@
+fn trip_with(bends: Bends, misses: [score.Miss], guessed_meters: score.Meters = 20) -> Outcome {
+  Outcome {
+    bends,
+    marks: misses.map(degrees_off => Mark { degrees_off, guessed_meters, true_meters: 20 }),
+    tendency: Tendency { percent: 80, explains_arrows: true },
+  }
+}
+
+fn after(outcomes: [Outcome]) -> Progress {
+  var progress = Progress()
+  for outcome in outcomes { progress.record(outcome) }
+  progress
+}
+
+test "good arrows lengthen the route, however bad the distances were" {
+  expect after([trip_with(2, [30], guessed_meters: 1)]).bends == 3
+}
+
+test "one bad arrow keeps the route as it is, however good the rest were" {
+  expect after([trip_with(2, [0]), trip_with(3, [0, 31])]).bends == 3
+}
+
+test "good arrows on another length count for nothing" {
+  expect after([trip_with(2, [0]), trip_with(2, [0]), trip_with(5, [0])]).bends == 3
+}
+
+test "the longest route stays the longest" {
+  var progress = Progress()
+  for _ in 0..20 { progress.record(trip_with(progress.bends, [0])) }
+  expect progress.bends == 12 and progress.log.size == 20
+}
+
+test "a trip's points are the mean of its halts' points" {
+  outcome = trip_with(3, [9, 45], guessed_meters: 25)
+  expect (outcome.direction_points(), outcome.distance_points()) == (70, 80)
+}
+
+test "the usual feel for turns leaves out the trips that no habit explained" {
+  base = trip_with(2, [50])
+  lost = Outcome { ..base, tendency: Tendency { percent: 170, explains_arrows: false } }
+  steady = Outcome { ..base, tendency: Tendency { percent: 90, explains_arrows: true } }
+  expect after([lost]).usual_percent() is none
+  expect after([base, lost, steady]).usual_percent() == 85
+}
