@@ -22,10 +22,9 @@ button.primary { padding: 0.7rem 1.4rem; background: var(--lamp); color: #231503
 
 .welcome {
   position: absolute;
-  inset: auto 0 0;
-  padding: 7rem clamp(1.25rem, 5vw, 4rem) clamp(1.25rem, 6vh, 4rem);
-  background: linear-gradient(transparent, rgb(5 8 13 / 0.85));
-  text-shadow: 0 1px 12px black;
+  inset: 0 0 auto;
+  padding: clamp(1.25rem, 6vh, 4rem) clamp(1.25rem, 5vw, 4rem) 9rem;
+  background: radial-gradient(62rem 100% at 0 0, rgb(5 8 13 / 0.85) 45%, transparent);
 
   h1 { font-size: clamp(2.2rem, min(12vw, 9vh), 5rem); line-height: 1 }
   h1 span { display: block; color: var(--lamp); font-style: italic }

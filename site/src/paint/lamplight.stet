@@ -51,7 +51,7 @@ fn lit(camera: Camera, face: Face) -> Color {
   ray = face.center - (camera.eye + camera.axes.up * 0.25 - camera.axes.right * 0.2)
   distance = ray.length()
   squareness = max(-face.normal.dot(ray) / distance, 0.0)
-  beam = 0.42 + 0.95 * ease(0.6, 1.0, camera.axes.forward.dot(ray) / distance)
+  beam = 0.1 + 1.5 * ease(0.62, 1.0, camera.axes.forward.dot(ray) / distance)
   strength = 2.3 * beam * (0.16 + squareness) / (1.0 + distance * distance * 0.17)
 
   // As in a photograph, strong light levels off instead of burning out.

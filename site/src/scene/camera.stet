@@ -37,6 +37,9 @@ pub fn Axes.new(aim: Aim) -> Axes {
   Axes { right, up: right.cross(forward), forward }
 }
 
+// The direction that's this many radians from the right toward up.
+pub fn Axes.spoke(self, angle: F64) -> Vector { @right * angle.cos() + @up * angle.sin() }
+
 pub data Camera { eye: Vector, axes: Axes, size: Pixel, focal_length: F64 }
 
 pub fn Camera.new(pose: Pose, size: Pixel) -> Camera {

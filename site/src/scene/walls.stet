@@ -22,22 +22,22 @@ const floor_depth = 0.9
 // Level bands of rock show the caver which way is up, and so when the passage climbs.
 const strata: List<Color> = [
   vec3(0.80, 0.66, 0.50),
-  vec3(0.72, 0.46, 0.30),
+  vec3(0.74, 0.52, 0.36),
   vec3(0.86, 0.78, 0.64),
   vec3(0.52, 0.49, 0.48),
   vec3(0.78, 0.60, 0.40),
-  vec3(0.62, 0.38, 0.28),
+  vec3(0.64, 0.44, 0.33),
   vec3(0.70, 0.66, 0.60),
 ]
 
 const stratum_height = 0.55
-const clay = vec3(0.50, 0.39, 0.30)
+const clay = vec3(0.64, 0.52, 0.40)
 
 pub data Ring { center: Vector, corners: List<Vector> }
 
 pub fn rings(cave: Cave) -> List<Ring> {
   var rng = random.new(cave.seed)
-  bumps = Noise { grid_spacing: 3.2, seed: cave.seed, octaves: 3, gain: 0.6 }
+  bumps = Noise { grid_spacing: 3.2, seed: cave.seed, octaves: 3, gain: 0.45 }
   stations = cave.passage.stations
   List.filled_by(stations.size - 1, i => ring(edit rng, bumps, stations[i], stations[i + 1]))
 }
@@ -50,7 +50,7 @@ fn ring(edit rng: Rng, bumps: Noise, station: Station, next: Station) -> Ring {
   roughness = ease(0.0, -1.5, center.z)
   corners = List.filled_by(sides, side => {
     angle = (F64(side) + (rng.float() - 0.5) * 0.7 * roughness) / F64(sides) * tau
-    outward = axes.right * angle.cos() + axes.up * angle.sin()
+    outward = axes.spoke(angle)
     radius = rough_radius(bumps, center + outward * 1.3, -angle.sin()) + rng.float() * 0.06
     stagger = axes.forward * (rng.float() * 0.08 * roughness)
     center + outward * min(mix(hole_radius, radius, roughness), widest - 0.01) + stagger
