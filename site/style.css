@@ -12,13 +12,16 @@
 
 .game { position: fixed; inset: 0; display: grid; overflow: hidden; background: var(--night) }
 .stage { position: relative; min-width: 0; min-height: 0 }
-canvas { position: absolute; inset: 0; width: 100%; height: 100% }
+canvas { position: absolute; inset: 0; width: 100%; height: 100%; outline-offset: -3px; touch-action: none }
+.phase-aiming canvas { cursor: move }
 
 h1, h2 { font-weight: 500 }
 button.primary { padding: 0.7rem 1.4rem; background: var(--lamp); color: #231503; font-weight: 650 }
 
 .top-bar { position: absolute; inset: 0 0 auto; z-index: 1; padding: 1rem; pointer-events: none }
 .top-bar > * { background: var(--panel); pointer-events: auto }
+
+.whereabouts { padding: 0.45rem 1rem; border-radius: 1.2rem }
 
 .welcome {
   position: absolute;
@@ -41,3 +44,5 @@ button.primary { padding: 0.7rem 1.4rem; background: var(--lamp); color: #231503
   background: var(--panel);
   text-align: center;
 }
+
+@keyframes appear { from { opacity: 0 } }

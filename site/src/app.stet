@@ -1,5 +1,6 @@
 // Point Back to the Cellar: ride through a cave with no map, then point to where you came in.
 import icons { Icon }
+import ./aiming { AimingPanel }
 import ./game
 import ./stage { Stage }
 
@@ -12,13 +13,19 @@ view Page() {
     match game.phase {
       :cellar => <Welcome/>
       :riding => <Hint/>
-      :aiming => <p class="hint">"Where is the cellar?"</p>
+      :aiming => <AimingPanel/>
     }
   </main>
 }
 
 view TopBar() {
   <header class="top-bar row">
+    if game.phase is :riding | :aiming {
+      cave = game.trip.cave
+      <p class="whereabouts">
+        "{cave.bends} bends · halt {game.trip.guesses.size + 1} of {cave.halts.size}"
+      </p>
+    }
     if game.phase == :riding {
       <button class="end" autofocus on.click={game.toggle_pause()}>
         if game.is_paused {

@@ -11,5 +11,5 @@ test "the ride stops for a pause, and then goes on to the halt" {
   expect tab.is_visible("Paused")
   tab.click("Resume")
   wait(20s)
-  expect tab.is_visible("Where is the cellar?")
+  expect tab.is_visible("Point")
 }

@@ -1,10 +1,10 @@
 // The canvas, and the loop that moves the game on and paints each frame.
 import browser
 import vectors { vec2 }
+import extra/gestures
+import ./director
 import ./game
-import ./paint/lamplight
-import ./scene/camera { Camera, Pixel }
-import ./scene/ride
+import ./scene/camera { Pixel }
 
 // A hidden tab gets no frames, so a longer gap than this many milliseconds counts as this one.
 const longest_frame = 250.0
@@ -13,7 +13,17 @@ const longest_frame = 250.0
 const most_pixels = 2_500_000.0
 
 pub view Stage() {
-  <canvas role="img" aria-label="The cave" on.mount={await animate(element)}></canvas>
+  var pointers = gestures.Pointers()
+
+  <canvas
+    role="img"
+    aria-label="The cave"
+    on.mount={await animate(element)}
+    on.pointerdown={if event.button == 0 { @pointers.press(event) }}
+    on.pointermove={if @pointers.move(event) is some(motion) { game.drag(motion) }}
+    on.pointerup={@pointers.lift(event)}
+    on.pointercancel={@pointers.cancel(event)}
+  ></canvas>
 }
 
 fn animate(canvas: HTMLCanvasElement) {
@@ -23,10 +33,7 @@ fn animate(canvas: HTMLCanvasElement) {
     now = await Window.next_frame()
     game.advance(min(now - last_frame, longest_frame) / 1000.0)
     last_frame = now
-    size = fit(canvas, pen)
-    lamplight.paint_darkness(pen, size)
-    camera = Camera(ride.pose_at(game.trip.cave.passage.stations, game.along), size)
-    lamplight.paint(pen, camera, game.scenery.around(game.trip.station()))
+    director.paint_frame(pen, fit(canvas, pen))
   }
 }
 

@@ -52,10 +52,10 @@ fn lit(camera: Camera, face: Face) -> Color {
   distance = ray.length()
   squareness = max(-face.normal.dot(ray) / distance, 0.0)
   beam = 0.1 + 1.5 * ease(0.62, 1.0, camera.axes.forward.dot(ray) / distance)
-  strength = 2.3 * beam * (0.16 + squareness) / (1.0 + distance * distance * 0.17)
+  strength = 2.7 * beam * (0.16 + squareness) / (1.0 + distance * distance * 0.17)
 
   // As in a photograph, strong light levels off instead of burning out.
-  light = warm_light * (1.55 * strength / (1.0 + strength) + face.glow) + cool_light
+  light = warm_light * (1.3 * strength / (1.0 + strength) + face.glow) + cool_light
   darkness.mix(face.color * light, ease(lamp_range, lamp_range * 0.45, distance))
 }
 

@@ -22,6 +22,14 @@ pub fn Aim.vector(self) -> Vector {
 
 pub fn Aim.turned(self, degrees: F64) -> Aim { Aim { turn: wrapped(@turn + degrees), tilt: @tilt } }
 
+// Swings part of the way to another aim, by the shorter way round.
+pub fn Aim.mix(self, other: Aim, share: F64) -> Aim {
+  Aim {
+    turn: @turn + wrapped(other.turn - @turn) * share,
+    tilt: @tilt + (other.tilt - @tilt) * share,
+  }
+}
+
 pub fn Aim.degrees_from(self, other: Aim) -> F64 {
   @vector().dot(other.vector()).clamp(-1.0, 1.0).acos().to_degrees()
 }

@@ -18,6 +18,9 @@ const tries_for_a_leg = 20
 // Right under the cellar, left and right would mean nothing. So halts keep this many meters away.
 const least_halt_offset = 6.0
 
+// No halt is more meters than this from the cellar, so the right distance can always be guessed.
+pub const furthest_halt = 60
+
 pub type Cave {
   pub readonly seed: u32,
   pub readonly bends: Bends,
@@ -146,4 +149,5 @@ fn is_fair_halt(route: [Station]) -> Bool {
   least_miss = min(truth.x.hypot(max(truth.y, 0.0)), 1.0).asin().to_degrees()
   least_miss > F64(score.good_degrees + 1)
     and survey.way_home(route).xy().length() >= least_halt_offset
+    and survey.true_fix(route).meters <= furthest_halt
 }

@@ -34,10 +34,14 @@ test "a route has the bends that were asked for, climbs and doubles back" (
   expect climbed > 900
 }
 
-test "pointing back the way you came is never good enough" (seed: u32, bends: Bends) {
+test "a halt is within range, and pointing back the way you came never passes" (
+  seed: u32,
+  bends: Bends,
+) {
   cave = dig(seed, bends)
   for halt in cave.halts {
     truth = survey.true_fix(cave.passage.stations[..=halt])
+    expect truth.meters <= 60
     for tilt in -90..=90 by 5 {
       guess = score.Fix { aim: Aim { turn: 180.0, tilt: F64(tilt) }, meters: 1 }
       expect not score.mark(guess, truth).is_well_pointed()

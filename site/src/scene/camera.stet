@@ -13,10 +13,7 @@ pub data Pose { eye: Vector, aim: Aim, lens: F64 = 0.58 }
 pub fn Pose.mix(self, other: Pose, share: F64) -> Pose {
   Pose {
     eye: @eye.mix(other.eye, share),
-    aim: Aim {
-      turn: @aim.turn + aim.wrapped(other.aim.turn - @aim.turn) * share,
-      tilt: mix(@aim.tilt, other.aim.tilt, share),
-    },
+    aim: @aim.mix(other.aim, share),
     lens: mix(@lens, other.lens, share),
   }
 }

@@ -1,0 +1,49 @@
+.aiming {
+  position: absolute;
+  inset: auto 1rem 1rem;
+  display: grid;
+  grid-template: "dial title title" "dial sliders button" / auto 1fr auto;
+  gap: 0.25rem 1.5rem;
+  align-items: center;
+  max-width: 58rem;
+  margin: 0 auto;
+  padding: 0.8rem 1.5rem 0.8rem 0.9rem;
+  border: var(--edge);
+  border-radius: 1.2rem;
+  background: var(--panel);
+  animation: appear 0.4s;
+}
+
+h2 { grid-area: title; font-size: 1.5rem }
+small { display: inline-block; color: var(--muted-foreground); font: 0.875rem var(--font-sans); letter-spacing: 0 }
+button { grid-area: button }
+
+.sliders { grid-area: sliders; display: grid; grid-template-columns: 1.3fr 1fr 1fr; gap: 0.4rem 1.5rem }
+strong { color: var(--lamp); font-variant-numeric: tabular-nums }
+input { width: 100%; accent-color: var(--lamp) }
+
+.dial { grid-area: dial; width: 8rem; cursor: pointer; touch-action: none; user-select: none }
+.face { fill: rgb(255 255 255 / 0.05); stroke: rgb(255 255 255 / 0.2) }
+.dial line { stroke: rgb(255 255 255 / 0.4) }
+.dial text { fill: var(--muted-foreground); font-size: 10px; text-anchor: middle }
+.needle { fill: var(--lamp) }
+.shoulders { fill: #59616e }
+.helmet { fill: #e9e4da }
+
+@media (max-height: 500px) {
+  .aiming { inset: auto 0.5rem 0.5rem; padding-block: 0.4rem }
+  .dial { width: 5.5rem }
+  h2 { font-size: 1.1rem }
+}
+
+@media (max-width: 640px) {
+  .aiming {
+    inset: auto 0.5rem 0.5rem;
+    grid-template: "title title" "dial sliders" "button sliders" / auto 1fr;
+    gap: 0.5rem 1rem;
+    padding: 0.8rem;
+  }
+  .sliders { grid-template-columns: 1fr }
+  .dial { width: 7.5rem }
+  h2 { font-size: 1.25rem }
+}
