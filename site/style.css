@@ -14,6 +14,7 @@
 .stage { position: relative; min-width: 0; min-height: 0 }
 canvas { position: absolute; inset: 0; width: 100%; height: 100%; outline-offset: -3px; touch-action: none }
 .phase-aiming canvas { cursor: move }
+.phase-overview canvas { cursor: grab }
 
 h1, h2 { font-weight: 500 }
 button.primary { padding: 0.7rem 1.4rem; background: var(--lamp); color: #231503; font-weight: 650 }

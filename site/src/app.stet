@@ -14,6 +14,7 @@ view Page() {
       :cellar => <Welcome/>
       :riding => <Hint/>
       :aiming => <AimingPanel/>
+      :clearing | :overview => <p class="hint" role="status">"The rock clears…"</p>
     }
   </main>
 }

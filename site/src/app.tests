@@ -1,4 +1,5 @@
-import test_tabs { open_tab, wait }
+import test_tabs { css, open_tab, wait }
+import ./playing { open_at_halt }
 
 with test_tabs
 
@@ -12,4 +13,14 @@ test "the ride stops for a pause, and then goes on to the halt" {
   tab.click("Resume")
   wait(20s)
   expect tab.is_visible("Point")
+}
+
+test "the rock is solid until the guess is in, and then it clears" {
+  tab = open_at_halt()
+  tab.type("Turn", "-90")
+  wait(1s)
+  expect tab.color_at(css("canvas"), 600.0, 300.0).r > 80
+  tab.click("Point")
+  wait(2s)
+  expect tab.color_at(css("canvas"), 600.0, 300.0).r < 10
 }

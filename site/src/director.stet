@@ -1,18 +1,42 @@
 // Decides what each frame shows: where the camera is, and what's painted in front of it.
 import browser
-import ./game
+import ./game { Phase }
+import ./paint/glass
 import ./paint/lamplight
+import ./paint/sketch { Sketch }
 import ./rules/survey
 import ./scene/arrow
-import ./scene/camera { Camera, Pixel, Pose, ease }
+import ./scene/camera { Camera, Pixel, Pose, ease, mix }
+import ./scene/chart { Chart }
 import ./scene/ride
 
-pub fn paint_frame(pen: CanvasRenderingContext2D, size: Pixel) {
-  lamplight.paint_darkness(pen, size)
-  pose = if game.phase == :aiming { aiming_pose() } else { riding_pose() }
-  camera = Camera(pose, size)
-  lamplight.paint(pen, camera, game.scenery.around(game.trip.station()))
-  if game.phase == :aiming { lamplight.paint(pen, camera, [arrow.held(pose)]) }
+// All that can differ between two frames, so one that equals the last needn't be painted. The three
+// shares go from 0 to 1 as the rock clears, the camera pulls back and the imagined route peels
+// away.
+pub data Shot {
+  phase: Phase,
+  size: Pixel,
+  pose: Pose,
+  halt: Int = 0,
+  cleared: F64 = 0.0,
+  pulled_back: F64 = 0.0,
+  peeled: F64 = 0.0,
+}
+
+pub fn next_shot(size: Pixel) -> Shot {
+  phase = game.phase
+  match phase {
+    :cellar | :riding => Shot { phase, size, pose: riding_pose() }
+    :aiming => Shot { phase, size, pose: aiming_pose() }
+    :clearing => Shot {
+      phase,
+      size,
+      pose: aiming_pose(),
+      halt: game.chosen_halt,
+      cleared: ease(0.0, 1.6, game.seconds),
+    }
+    :overview => overview_shot(size)
+  }
 }
 
 fn riding_pose() -> Pose {
@@ -25,4 +49,52 @@ fn riding_pose() -> Pose {
 fn aiming_pose() -> Pose {
   route = game.trip.cave.passage.stations[..=game.trip.station()]
   Pose { eye: route[route.size - 1].in_meters(), aim: game.gaze.turned(survey.facing(route)) }
+}
+
+fn overview_shot(size: Pixel) -> Shot {
+  is_calm = Window.matches_media("(prefers-reduced-motion: reduce)")
+  pulled_back = if is_calm { 1.0 } else { ease(0.0, 2.4, game.seconds) }
+  Shot {
+    phase: :overview,
+    size,
+    pose: aiming_pose()
+      .pulled_back(game.orbit.pose(game.bounds, size), game.bounds.center, pulled_back),
+    halt: game.chosen_halt,
+    cleared: 1.0,
+    pulled_back,
+    peeled: if is_calm { 1.0 } else { ease(2.2, 4.2, game.seconds) },
+  }
+}
+
+pub fn paint(pen: CanvasRenderingContext2D, shot: Shot) {
+  camera = Camera(shot.pose, shot.size)
+  lamplight.paint_darkness(pen, shot.size)
+  if shot.cleared > 0.0 { paint_glass(Sketch { pen, camera }, shot) }
+  if shot.cleared < 1.0 {
+    lamplight.paint(
+      pen,
+      camera,
+      game.scenery.around(game.along.to_int_clamped(low: 0)),
+      cleared: shot.cleared,
+    )
+  }
+
+  if shot.phase == :aiming { lamplight.paint(pen, camera, [arrow.held(shot.pose)]) }
+}
+
+fn paint_glass(sketch: Sketch, shot: Shot) {
+  end = game.halts.last() else return
+  route = end.route.map(station => station.in_meters())
+  chart = Chart(game.halts[shot.halt], mix(100.0, game.felt_percent, shot.peeled))
+
+  sketch.pen.save()
+  glass.paint_ground(sketch, game.bounds, route, shot.pulled_back)
+  if shot.peeled > 0.0 {
+    glass.paint_imagined(sketch, chart, min(shot.peeled * 5.0, 1.0))
+  }
+
+  glass.paint_route(sketch, route, game.scenery.rings, shot.pulled_back)
+  glass.paint_arrows(sketch, chart, shot.pulled_back)
+  glass.paint_names(sketch, chart, game.trip.cave.halts.map(halt => route[halt]), shot.peeled > 0.5)
+  sketch.pen.restore()
 }

@@ -3,15 +3,21 @@ import router
 import extra/gestures { Motion }
 import ./rules/aim { Aim }
 import ./rules/cave
+import ./rules/progress { Outcome }
 import ./rules/score { Fix }
+import ./rules/survey
 import ./rules/trip { Trip }
+import ./scene/chart { Bounds, Orbit }
 import ./scene/ride
 import ./scene/scenery { Scenery }
 
 // After a guess, the view swings back to the passage before the ride goes on.
 pub const seconds_to_face_ahead = 1.4
 
-pub type Phase = cellar | riding | aiming
+// The player gets a moment to look through the rock before the view pulls back.
+const seconds_of_clearing = 2.8
+
+pub type Phase = cellar | riding | aiming | clearing | overview
 
 pub var phase = Phase.cellar
 pub var trip = Trip(cave.dig(first_seed(), cave.fewest_bends))
@@ -31,6 +37,14 @@ pub var draft = blank_guess
 // The view trails a little behind the arrow, since a sudden jump would lose the player's bearings.
 pub var gaze = Aim {}
 const seconds_of_lag = 0.1
+
+// These are for the transparent cave, once the trip is over.
+pub var outcome: Outcome? = none
+pub var chosen_halt = 0
+pub var orbit = Orbit { aim: Aim {} }
+pub live halts = @trip.revealed()
+pub live felt_percent = F64(@outcome?.tendency.percent else 100)
+pub live bounds = Bounds(@halts, @felt_percent)
 
 const degrees_a_pixel = 0.3
 
@@ -52,6 +66,7 @@ pub fn advance(elapsed: F64) {
   @seconds += elapsed
   @gaze = @gaze.mix(@draft.aim, 1.0 - (-elapsed / seconds_of_lag).exp())
   if @phase == :riding { ride_on() }
+  if @phase == :clearing and @seconds >= seconds_of_clearing { enter(:overview) }
 }
 
 fn ride_on() {
@@ -76,11 +91,25 @@ pub fn drag(motion: Motion) {
   (right, up) = (motion.dx * degrees_a_pixel, -motion.dy * degrees_a_pixel)
   if @phase == :aiming {
     aim_at(Aim { ..@draft.aim.turned(right), tilt: @draft.aim.tilt + up })
+  } else if @phase == :overview {
+    @orbit = Orbit {
+      aim: Aim { turn: @orbit.aim.turn + right, tilt: (@orbit.aim.tilt + up).clamp(-90.0, 0.0) },
+      zoom: (@orbit.zoom * motion.scale).clamp(0.7, 4.0),
+    }
   }
 }
 
 pub fn point() {
   if @phase != :aiming { return }
   @trip.guess(@draft)
-  enter(:riding)
+  if @trip.is_over() { reveal_cave() } else { enter(:riding) }
+}
+
+fn reveal_cave() {
+  @outcome = progress.outcome_of(@trip)
+  @chosen_halt = @halts.size - 1
+
+  // The overview starts with "ahead" at the top, as it was on the dial.
+  @orbit = Orbit { aim: Aim { turn: survey.facing(@halts[@chosen_halt].route), tilt: -55.0 } }
+  enter(:clearing)
 }

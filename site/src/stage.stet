@@ -2,7 +2,7 @@
 import browser
 import vectors { vec2 }
 import extra/gestures
-import ./director
+import ./director { Shot }
 import ./game
 import ./scene/camera { Pixel }
 
@@ -12,34 +12,56 @@ const longest_frame = 250.0
 // Large, sharp screens get a softer picture, so that the ride stays smooth.
 const most_pixels = 2_500_000.0
 
+// An arrow key drags by a tenth of this many pixels.
+const key_frame = 300.0
+
 pub view Stage() {
   var pointers = gestures.Pointers()
 
   <canvas
     role="img"
     aria-label="The cave"
+    tabindex={if game.phase == :overview { some(0) } else { none }}
     on.mount={await animate(element)}
     on.pointerdown={if event.button == 0 { @pointers.press(event) }}
     on.pointermove={if @pointers.move(event) is some(motion) { game.drag(motion) }}
     on.pointerup={@pointers.lift(event)}
     on.pointercancel={@pointers.cancel(event)}
+    on.wheel={
+      if game.phase == :overview {
+        event.prevent_default()
+        game.drag(gestures.wheel(event, always_zooms: true))
+      }
+    }
+    on.keydown={
+      if gestures.key(event, key_frame, key_frame) is some(motion) {
+        event.prevent_default()
+        game.drag(motion)
+      }
+    }
   ></canvas>
 }
 
 fn animate(canvas: HTMLCanvasElement) {
   pen = canvas.get_context("2d") else return
   var last_frame = await Window.next_frame()
+  var painted: Shot? = none
   loop {
     now = await Window.next_frame()
     game.advance(min(now - last_frame, longest_frame) / 1000.0)
     last_frame = now
-    director.paint_frame(pen, fit(canvas, pen))
+    size = vec2(F64(max(canvas.client_width, 1)), F64(max(canvas.client_height, 1)))
+    shot = director.next_shot(size)
+    if painted != shot {
+      fit(canvas, pen, size)
+      director.paint(pen, shot)
+      painted = shot
+    }
   }
 }
 
-// Matches the canvas's pixels to its box, and returns the size to draw at.
-fn fit(canvas: HTMLCanvasElement, pen: CanvasRenderingContext2D) -> Pixel {
-  size = vec2(F64(max(canvas.client_width, 1)), F64(max(canvas.client_height, 1)))
+// Matches the canvas's pixels to its box.
+fn fit(canvas: HTMLCanvasElement, pen: CanvasRenderingContext2D, size: Pixel) {
   ratio = min(window.device_pixel_ratio, (most_pixels / (size.x * size.y)).sqrt())
   (width, height) = ((size.x * ratio).to_int_clamped(), (size.y * ratio).to_int_clamped())
   if canvas.width != width or canvas.height != height {
@@ -48,5 +70,4 @@ fn fit(canvas: HTMLCanvasElement, pen: CanvasRenderingContext2D) -> Pixel {
   }
 
   pen.set_transform(ratio, 0, 0, ratio, 0, 0)
-  size
 }

@@ -16,7 +16,13 @@ pub fn paint_darkness(pen: CanvasRenderingContext2D, size: Pixel) {
   pen.fill_rect(0, 0, size.x, size.y)
 }
 
-pub fn paint(pen: CanvasRenderingContext2D, camera: Camera, sections: [List<Face>]) {
+// As `cleared` goes from 0 to 1, the faces shrink away, starting from the middle of the view.
+pub fn paint(
+  pen: CanvasRenderingContext2D,
+  camera: Camera,
+  sections: [List<Face>],
+  cleared: F64 = 0.0,
+) {
   var showing = List<(F64, Int, Int)>()
   for section, faces in sections {
     for i, face in faces {
@@ -30,7 +36,7 @@ pub fn paint(pen: CanvasRenderingContext2D, camera: Camera, sections: [List<Face
   for (_, section, i) in showing {
     face = sections[section][i]
     pen.fill_style = css_color(lit(camera, face))
-    fill(pen, camera, face)
+    fill(pen, camera, face, cleared)
   }
 }
 
@@ -59,13 +65,15 @@ fn lit(camera: Camera, face: Face) -> Color {
   darkness.mix(face.color * light, ease(lamp_range, lamp_range * 0.45, distance))
 }
 
-fn fill(pen: CanvasRenderingContext2D, camera: Camera, face: Face) {
+fn fill(pen: CanvasRenderingContext2D, camera: Camera, face: Face, cleared: F64) {
   center = camera.project(face.center)
+  delay = min((center - camera.size / 2.0).length() / camera.size.length(), 0.5)
+  share = 1.0 - ease(delay, delay + 0.5, cleared)
   pen.begin_path()
   for corner in face.corners {
     // Each face is spread by a pixel or so, or dark seams would show between them.
     spoke = camera.project(corner) - center
-    pixel = center + spoke * (1.0 + 1.4 / max(spoke.length(), 1.0))
+    pixel = center + spoke * (1.0 + 1.4 / max(spoke.length(), 1.0)) * share
     pen.line_to(pixel.x, pixel.y)
   }
 

@@ -18,6 +18,13 @@ pub fn Pose.mix(self, other: Pose, share: F64) -> Pose {
   }
 }
 
+// Backs away to a pose that looks at `subject`. Unlike `mix`, it keeps the subject in view.
+pub fn Pose.pulled_back(self, other: Pose, subject: Vector, share: F64) -> Pose {
+  swung = @mix(other, share)
+  distance = (other.eye - subject).length() * share
+  Pose { ..swung, eye: @eye.mix(subject, share) - swung.aim.vector() * distance }
+}
+
 pub fn mix(from: F64, to: F64, share: F64) -> F64 { from + (to - from) * share }
 
 // Goes smoothly from 0 to 1 as `x` goes from `from` to `to`.

@@ -1,0 +1,105 @@
+// Paints the cave once it has turned transparent. What's real is amber, and what the player
+// believed is blue.
+import vectors { vec3 }
+import ../rules/aim { Vector }
+import ../scene/chart { Bounds, Chart, house_height }
+import ../scene/walls { Ring }
+import ./sketch { Ink, Label, Sketch }
+
+const amber: Literal = "#ffc266"
+const blue: Literal = "#5cd3ff"
+const white: Literal = "#ffffff"
+const slate: Literal = "#8fa6c4"
+
+const grid_meters = 5.0
+const tube_radius = 1.3
+const cellar = vec3(0.0, 0.0, 0.0)
+const rooftop = vec3(0.0, 0.0, house_height)
+
+// A round grid under the cave, with plumb lines that show how the route rises and falls.
+pub fn paint_ground(sketch: Sketch, bounds: Bounds, route: [Vector], opacity: F64) {
+  center = vec3(bounds.center.x, bounds.center.y, bounds.bottom)
+  lines = (bounds.radius / grid_meters).to_int_clamped()
+  sketch.dip(Ink { color: slate, opacity: 0.2 * opacity })
+  for line in -lines..=lines {
+    offset = F64(line) * grid_meters
+    half = (bounds.radius.powi(2) - offset.powi(2)).sqrt()
+    sketch.line([center + vec3(offset, -half, 0.0), center + vec3(offset, half, 0.0)])
+    sketch.line([center + vec3(-half, offset, 0.0), center + vec3(half, offset, 0.0)])
+  }
+
+  shadow = route.map(place => vec3(place.x, place.y, bounds.bottom))
+  for i in 0..route.size by 6 { sketch.line([route[i], shadow[i]]) }
+  sketch.dip(Ink { color: slate, width: 3.0, opacity: 0.25 * opacity })
+  sketch.line(shadow)
+}
+
+// `body` is how much the passage is filled in, which only suits a view from outside.
+pub fn paint_route(sketch: Sketch, route: [Vector], rings: [Ring], body: F64) {
+  if body > 0.0 {
+    sketch.dip(Ink { color: amber, opacity: 0.17 * body })
+    sketch.tube(route, tube_radius)
+  }
+
+  sketch.dip(Ink { color: amber, opacity: 0.55 - 0.2 * body })
+  for i in 0..route.size by 3 { sketch.outline(rings[i].corners) }
+  sketch.dip(Ink { color: amber, width: 3.0, opacity: max(body, 0.5) })
+  sketch.line(route)
+  paint_house(sketch, cellar, Ink { color: amber, width: 1.5 })
+}
+
+pub fn paint_imagined(sketch: Sketch, chart: Chart, opacity: F64) {
+  sketch.dip(Ink { color: blue, opacity: 0.16 * opacity })
+  sketch.tube(chart.imagined, tube_radius)
+  sketch.dip(Ink { color: blue, width: 2.0, opacity, is_dashed: true })
+  sketch.line(chart.imagined)
+  paint_house(sketch, chart.imagined[0], Ink { color: blue, opacity: 0.8 * opacity })
+}
+
+pub fn paint_arrows(sketch: Sketch, chart: Chart, opacity: F64) {
+  sketch.dip(Ink { color: white, width: 1.5, opacity: 0.85 * opacity })
+  sketch.line([chart.caver, cellar])
+  sketch.dip(Ink { color: blue, width: 4.0, opacity })
+  sketch.arrow(chart.caver, chart.arrow_tip)
+
+  // From where the caver stands, the arrow is seen end on.
+  sketch.dip(Ink { color: blue, opacity: 1.0 - opacity })
+  sketch.dot(chart.arrow_tip, 7.0)
+}
+
+pub fn paint_names(sketch: Sketch, chart: Chart, halts: [Vector], names_imagined: Bool) {
+  var labels: List<Label> = [Label { text: "Cellar", place: rooftop, color: amber }]
+  sketch.dip(Ink { color: white })
+  for i, place in halts {
+    sketch.dot(place, 5.5)
+    labels.push(Label {
+      text: if halts.size == 1 { "You" } else { "Halt {i + 1}" },
+      place,
+      color: white,
+    })
+  }
+
+  labels.push(Label { text: "Your guess", place: chart.arrow_tip, color: blue })
+  if names_imagined {
+    labels.push(Label { text: "As you felt it", place: chart.imagined[0] + rooftop, color: blue })
+  }
+
+  sketch.labels(labels)
+}
+
+fn paint_house(sketch: Sketch, hole: Vector, ink: Ink) {
+  sketch.dip(ink)
+  sketch.dot(hole, 5.0)
+  gable = [(-1.8, 0.0), (1.8, 0.0), (1.8, 2.8), (0.0, 4.3), (-1.8, 2.8)]
+  front = gable.map(((x, z)) => hole + vec3(x, -1.8, z))
+  back = gable.map(((x, z)) => hole + vec3(x, 1.8, z))
+  for i in 0..gable.size {
+    next = (i + 1) % gable.size
+    side = [front[i], front[next], back[next], back[i]]
+    is_roof = i == 2 or i == 3
+    sketch.dip(Ink { ..ink, opacity: ink.opacity * (if is_roof { 0.26 } else { 0.07 }) })
+    sketch.pane(side)
+    sketch.dip(Ink { ..ink, opacity: ink.opacity * (if is_roof { 1.0 } else { 0.45 }) })
+    sketch.outline(side)
+  }
+}

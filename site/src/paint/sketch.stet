@@ -1,0 +1,123 @@
+// Lines, dots and labels in perspective.
+import browser
+import math { tau }
+import ../rules/aim { Vector }
+import ../scene/camera { Camera, Pixel }
+
+// Lines are cut off where they come this many meters in front of the eye.
+const cutoff = 0.3
+
+pub data Sketch { pen: CanvasRenderingContext2D, camera: Camera }
+
+pub data Ink { color: Literal, width: F64 = 1.0, opacity: F64 = 1.0, is_dashed: Bool = false }
+
+pub fn Sketch.dip(self, ink: Ink) {
+  pen = @pen
+  pen.stroke_style = ink.color
+  pen.fill_style = ink.color
+  pen.line_width = ink.width
+  pen.global_alpha = ink.opacity
+  pen.line_cap = :round
+  pen.line_join = :round
+  if ink.is_dashed { pen.set_line_dash([3, 7]) } else { pen.set_line_dash(List<Int>()) }
+}
+
+fn Sketch.depth(self, place: Vector) -> F64 { @camera.relative(place).z }
+
+pub fn Sketch.line(self, places: [Vector]) {
+  @pen.begin_path()
+  for i in 1..places.size {
+    (from, to) = (places[i - 1], places[i])
+    (from_depth, to_depth) = (@depth(from), @depth(to))
+    if from_depth < cutoff and to_depth < cutoff { continue }
+
+    cut = from.mix(to, (cutoff - from_depth) / (to_depth - from_depth))
+    if i == 1 or from_depth < cutoff {
+      start = @camera.project(if from_depth < cutoff { cut } else { from })
+      @pen.move_to(start.x, start.y)
+    }
+
+    end = @camera.project(if to_depth < cutoff { cut } else { to })
+    @pen.line_to(end.x, end.y)
+  }
+
+  @pen.stroke()
+}
+
+pub fn Sketch.outline(self, corners: [Vector]) { @line(corners + [corners[0]]) }
+
+pub fn Sketch.pane(self, corners: [Vector]) {
+  if corners.any(corner => @depth(corner) < cutoff) { return }
+  @pen.begin_path()
+  for pixel in corners.map(corner => @camera.project(corner)) { @pen.line_to(pixel.x, pixel.y) }
+  @pen.fill()
+}
+
+// Fills the shape of a tube. Its balls share one path, so it's no darker where they overlap.
+pub fn Sketch.tube(self, places: [Vector], radius: F64) {
+  @pen.begin_path()
+  for place in places {
+    depth = @depth(place)
+    if depth > radius * 2.0 {
+      @circle(@camera.project(place), radius * @camera.focal_length / depth)
+    }
+  }
+
+  @pen.fill()
+}
+
+fn Sketch.circle(self, center: Pixel, radius: F64) {
+  @pen.move_to(center.x + radius, center.y)
+  @pen.arc(center.x, center.y, radius, 0, tau)
+}
+
+pub fn Sketch.dot(self, place: Vector, pixels: F64) {
+  if @depth(place) < cutoff { return }
+  @pen.begin_path()
+  @circle(@camera.project(place), pixels)
+  @pen.fill()
+}
+
+pub fn Sketch.arrow(self, from: Vector, to: Vector) {
+  @line([from, to])
+  if @depth(to) < cutoff { return }
+  tip = @camera.project(to)
+  back = (@camera.project(from.mix(to, 0.9)) - tip).normalize_or_zero() * 15.0
+  @pen.begin_path()
+  for corner in [
+    tip,
+    tip + back + back.perpendicular() * 0.4,
+    tip + back - back.perpendicular() * 0.4,
+  ] {
+    @pen.line_to(corner.x, corner.y)
+  }
+
+  @pen.close_path()
+  @pen.fill()
+  @pen.stroke()
+}
+
+pub data Label { text: Text, place: Vector, color: Literal }
+
+// Writes each label over its place, or higher if an earlier one is in the way.
+pub fn Sketch.labels(self, labels: [Label]) {
+  pen = @pen
+  pen.font = "600 13px system-ui, sans-serif"
+  pen.text_align = :center
+  var taken = List<Pixel>()
+  for label in labels {
+    if @depth(label.place) < cutoff { continue }
+    var at = @camera.project(label.place)
+    at.y -= 14.0
+    while taken.any(other => (other.x - at.x).abs() < 90.0 and (other.y - at.y).abs() < 16.0) {
+      at.y -= 2.0
+    }
+
+    taken.push(at)
+
+    @dip(Ink { color: "#05080d", width: 5.0 })
+    pen.stroke_text(label.text, at.x, at.y)
+    @dip(Ink { color: label.color })
+    pen.fill_text(label.text, at.x, at.y)
+  }
+}
