@@ -6,23 +6,37 @@
   --font-heading: "Iowan Old Style", "Palatino Linotype", Palatino, Georgia, serif;
   --night: #05080d;
   --lamp: #ffc266;
+  --belief: #5cd3ff;
+  --results-width: min(24rem, 50vw);
   --panel: rgb(11 14 20 / 0.88);
   --edge: 1px solid rgb(255 255 255 / 0.12);
 }
 
 .game { position: fixed; inset: 0; display: grid; overflow: hidden; background: var(--night) }
+.game { grid-template: 100% / minmax(0, 1fr) 0 }
+.phase-overview { grid-template: 100% / minmax(0, 1fr) var(--results-width) }
+
+@media (orientation: portrait) {
+  .game { grid-template: minmax(0, 1fr) 0% / 100% }
+  .phase-overview { grid-template: minmax(0, 1fr) 48% / 100% }
+}
+
+@media (prefers-reduced-motion: no-preference) {
+  .phase-overview { transition: grid-template 0.8s }
+}
+
 .stage { position: relative; min-width: 0; min-height: 0 }
 canvas { position: absolute; inset: 0; width: 100%; height: 100%; outline-offset: -3px; touch-action: none }
 .phase-aiming canvas { cursor: move }
 .phase-overview canvas { cursor: grab }
 
-h1, h2 { font-weight: 500 }
+h1, h2 { font-family: var(--font-heading); font-weight: 500 }
 button.primary { padding: 0.7rem 1.4rem; background: var(--lamp); color: #231503; font-weight: 650 }
 
 .top-bar { position: absolute; inset: 0 0 auto; z-index: 1; padding: 1rem; pointer-events: none }
 .top-bar > * { background: var(--panel); pointer-events: auto }
 
-.whereabouts { padding: 0.45rem 1rem; border-radius: 1.2rem }
+.whereabouts { padding: 0.45rem 1rem; border-radius: 1.2rem; font-variant-numeric: tabular-nums }
 
 .welcome {
   position: absolute;
@@ -44,6 +58,9 @@ button.primary { padding: 0.7rem 1.4rem; background: var(--lamp); color: #231503
   border-radius: 1.2rem;
   background: var(--panel);
   text-align: center;
+  pointer-events: none;
 }
+
+.hint.quiet { bottom: 0.25rem; background: none; color: var(--muted-foreground) }
 
 @keyframes appear { from { opacity: 0 } }

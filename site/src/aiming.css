@@ -26,7 +26,7 @@ input { width: 100%; accent-color: var(--lamp) }
 .face { fill: rgb(255 255 255 / 0.05); stroke: rgb(255 255 255 / 0.2) }
 .dial line { stroke: rgb(255 255 255 / 0.4) }
 .dial text { fill: var(--muted-foreground); font-size: 10px; text-anchor: middle }
-.needle { fill: var(--lamp) }
+.needle { fill: var(--belief) }
 .shoulders { fill: #59616e }
 .helmet { fill: #e9e4da }
 

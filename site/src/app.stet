@@ -1,34 +1,43 @@
 // Point Back to the Cellar: ride through a cave with no map, then point to where you came in.
 import icons { Icon }
+import widgets/shortcuts { Command }
 import ./aiming { AimingPanel }
 import ./game
+import ./results { ResultsPanel }
+import ./rules/survey
 import ./stage { Stage }
 
+const commands = [Command { id: "pause", label: "Pause or resume", keys: "p" }]
+
 view Page() {
-  <main class="dark game phase-{game.phase.name}">
+  var keys = shortcuts.Listener()
+
+  <main
+    class="dark game phase-{game.phase.name}"
+    on.keydown={if @keys.press(event, commands) is not none { game.toggle_pause() }}
+  >
     <div class="stage">
       <Stage/>
       <TopBar/>
+      if game.phase == :overview {
+        <p class="hint quiet">"Drag to turn the cave. Each square is 5 m."</p>
+      }
     </div>
     match game.phase {
       :cellar => <Welcome/>
       :riding => <Hint/>
       :aiming => <AimingPanel/>
-      :clearing | :overview => <p class="hint" role="status">"The rock clears…"</p>
+      :clearing => <p class="hint" role="status">"The rock clears…"</p>
+      :overview => if game.outcome is some(outcome) { <ResultsPanel outcome={outcome}/> }
     }
   </main>
 }
 
 view TopBar() {
   <header class="top-bar row">
-    if game.phase is :riding | :aiming {
-      cave = game.trip.cave
-      <p class="whereabouts">
-        "{cave.bends} bends · halt {game.trip.guesses.size + 1} of {cave.halts.size}"
-      </p>
-    }
+    if game.phase != :cellar { <Whereabouts/> }
     if game.phase == :riding {
-      <button class="end" autofocus on.click={game.toggle_pause()}>
+      <button class="end" aria-keyshortcuts="p" title="Press P" on.click={game.toggle_pause()}>
         if game.is_paused {
           <Icon name={icons.play}/> "Resume"
         } else {
@@ -37,6 +46,17 @@ view TopBar() {
       </button>
     }
   </header>
+}
+
+view Whereabouts() {
+  cave = game.trip.cave
+  meters = survey.meters_traveled(cave.passage.stations[..=game.trip.station()])
+
+  <p class="whereabouts">
+    "{cave.bends} bends · "
+    if not game.trip.is_over() { "halt {game.trip.guesses.size + 1} of {cave.halts.size} · " }
+    "{meters} m crawled"
+  </p>
 }
 
 view Welcome() {

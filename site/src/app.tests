@@ -10,7 +10,7 @@ test "the ride stops for a pause, and then goes on to the halt" {
   tab.click("Pause")
   wait(20s)
   expect tab.is_visible("Paused")
-  tab.click("Resume")
+  tab.press("p")
   wait(20s)
   expect tab.is_visible("Point")
 }

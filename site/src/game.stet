@@ -1,9 +1,10 @@
 // The state of the game, and everything that the player can do to it.
 import router
+import storage
 import extra/gestures { Motion }
 import ./rules/aim { Aim }
 import ./rules/cave
-import ./rules/progress { Outcome }
+import ./rules/progress { Outcome, Progress }
 import ./rules/score { Fix }
 import ./rules/survey
 import ./rules/trip { Trip }
@@ -19,13 +20,17 @@ const seconds_of_clearing = 2.8
 
 pub type Phase = cellar | riding | aiming | clearing | overview
 
+live saved = storage.slot("progress", Progress())
+pub live record = @saved.value
+
 pub var phase = Phase.cellar
-pub var trip = Trip(cave.dig(first_seed(), cave.fewest_bends))
+pub var trip = Trip(cave.dig(first_seed(), @record.bends))
 pub var scenery = Scenery(@trip.cave)
 
 // How long this phase has lasted, not counting pauses.
 pub var seconds = 0.0
 pub var is_paused = false
+pub live is_moving = @phase == :riding
 
 // How many strides along the passage the view is.
 pub var along = ride.start
@@ -57,9 +62,19 @@ fn random_seed() -> u32 { u32(Random.below(1_000_000)) }
 
 fn enter(next: Phase) { (@phase, @seconds, @is_paused) = (next, 0.0, false) }
 
-pub fn descend() { enter(:riding) }
+pub fn descend() { set_out(@trip.cave.seed) }
 
-pub fn toggle_pause() { @is_paused = not @is_paused }
+pub fn set_out_again() { set_out(random_seed()) }
+
+// The cave is dug afresh even the first time, since another tab may have changed the length.
+fn set_out(seed: u32) {
+  @trip = Trip(cave.dig(seed, @record.bends))
+  @scenery = Scenery(@trip.cave)
+  (@along, @outcome) = (ride.start, none)
+  enter(:riding)
+}
+
+pub fn toggle_pause() { @is_paused = @is_moving and not @is_paused }
 
 pub fn advance(elapsed: F64) {
   if @is_paused { return }
@@ -106,10 +121,14 @@ pub fn point() {
 }
 
 fn reveal_cave() {
-  @outcome = progress.outcome_of(@trip)
+  finished = progress.outcome_of(@trip) else return
+  @saved.change(it => it.record(finished))
+  @outcome = finished
   @chosen_halt = @halts.size - 1
 
   // The overview starts with "ahead" at the top, as it was on the dial.
   @orbit = Orbit { aim: Aim { turn: survey.facing(@halts[@chosen_halt].route), tilt: -55.0 } }
   enter(:clearing)
 }
+
+pub fn choose_halt(halt: Int) { @chosen_halt = halt }

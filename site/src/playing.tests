@@ -1,8 +1,17 @@
-// Steps that the page's tests share.
-import test_tabs { BrowserTab, becomes_true, css, open_tab }
+// Steps that the page's tests share. They play cave 7, whose answers were worked out by hand from
+// its stations:
+// - With 2 bends, the cellar is 105° right, 23.5° up and 18.4 m away.
+// - With 3 bends, it's first 72° left, 23.2° up and 11.0 m away, and then 129.7° right, 13.4° up
+//   and 20.0 m away.
+import test_tabs { BrowserTab, becomes_true, css, open_blank_tab }
 
-pub fn open_game() -> BrowserTab {
-  tab = open_tab("/?cave=7")
+pub fn open_game(bends: Int = 2) -> BrowserTab {
+  tab = open_blank_tab()
+  if bends > 2 {
+    tab.store(:local, "progress", "\{\"bends\":{bends},\"log\":[]}")
+  }
+
+  tab.visit("/?cave=7")
   tab.set_frame_rate(4)
   tab
 }
@@ -11,9 +20,24 @@ pub fn ride_to_halt(tab: BrowserTab) {
   expect becomes_true(60s, () => tab.is_visible(css(".aiming")))
 }
 
-pub fn open_at_halt() -> BrowserTab {
-  tab = open_game()
+pub fn open_at_halt(bends: Int = 2) -> BrowserTab {
+  tab = open_game(bends: bends)
   tab.click("Climb down")
   ride_to_halt(tab)
   tab
 }
+
+pub fn set_guess(tab: BrowserTab, turn: Int, tilt: Int, meters: Int) {
+  tab.type("Turn", "{turn}")
+  tab.type("Tilt", "{tilt}")
+  tab.type("Distance", "{meters}")
+}
+
+// Makes the last guess, and waits for the results.
+pub fn finish(tab: BrowserTab, turn: Int, tilt: Int, meters: Int) {
+  set_guess(tab, turn, tilt, meters)
+  tab.click("Point")
+  expect becomes_true(5s, () => tab.is_visible(css(".results")))
+}
+
+pub fn whereabouts(tab: BrowserTab) -> Text { tab.texts(css(".whereabouts")).join("") }

@@ -1,4 +1,9 @@
 // How the page puts its numbers into words.
+import ./rules/aim { Aim }
+import ./rules/cave { Bends }
+import ./rules/progress { Outcome }
+import ./rules/score { Mark, good_degrees }
+import ./rules/tendency { Tendency }
 
 pub fn turn(degrees: F64) -> Text {
   match whole(degrees) {
@@ -18,3 +23,48 @@ pub fn tilt(degrees: F64) -> Text {
 }
 
 pub fn whole(degrees: F64) -> Int { degrees.round().to_int_clamped() }
+
+pub fn direction(pointed: Aim) -> Text { "{turn(pointed.turn)} and {tilt(pointed.tilt)}" }
+
+pub fn distance_miss(mark: Mark) -> Text {
+  match mark.guessed_meters - mark.true_meters {
+    0 => "exact"
+    miss if miss < 0 => "{-miss} m short"
+    miss => "{miss} m too far"
+  }
+}
+
+pub fn verdict(outcome: Outcome) -> Text {
+  if outcome.marks.all(mark => mark.degrees_off <= 10) { return "Dead on." }
+  if outcome.is_well_pointed() { return "Well pointed." }
+  if outcome.marks.all(mark => mark.degrees_off <= 60) { return "Not quite." }
+  "The cave turned you around."
+}
+
+pub fn next_route(outcome: Outcome, bends: Bends) -> Text {
+  if not outcome.is_well_pointed() {
+    return "The next route has {bends} bends. To pass it, point within {good_degrees}° at every halt."
+  }
+
+  praise = "You were within {good_degrees}° at every halt."
+  if bends == cave.most_bends and outcome.bends == bends {
+    "{praise} No cave is longer than this one."
+  } else {
+    "{praise} The next route has {bends} bends."
+  }
+}
+
+pub fn habit(felt: Tendency) -> Text {
+  if not felt.explains_arrows { return "No steady habit explains your pointing." }
+  if felt.percent < 95 { return "You underestimated the turns." }
+  if felt.percent > 105 { return "You exaggerated the turns." }
+  "You didn’t shrink or stretch the turns by much."
+}
+
+pub fn habit_detail(felt: Tendency) -> Text {
+  if not felt.explains_arrows {
+    return "You may have lost track of a turn. The blue route is only the nearest fit."
+  }
+
+  "You pointed as if a 90° bend were {felt.right_angle()}°. The blue route is the cave with every turn felt that way."
+}

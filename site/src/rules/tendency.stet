@@ -22,6 +22,9 @@ const loosest_fit_degrees = 25.0
 pub data Tendency { percent: Percent, explains_arrows: Bool }
 pub Tendency is Json
 
+// How many degrees a 90° bend feels like.
+pub fn Tendency.right_angle(self) -> Int { (90 * @percent + 50) / 100 }
+
 // The route as it would be if each turn were `percent` of its size, with the same strides and
 // slopes. It ends where the caver really is, facing the same way, so it's the cellar that moves.
 pub fn imagined(route: [Station], percent: F64) -> List<Vector> {

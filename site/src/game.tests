@@ -1,0 +1,56 @@
+import test_tabs { css, wait }
+import ./playing { finish, open_at_halt, open_game, ride_to_halt, set_guess, whereabouts }
+
+with test_tabs
+
+test "good pointing lengthens the route, and a reload remembers it" {
+  tab = open_at_halt()
+  finish(tab, 105, 24, 60)
+  tab.click("Go deeper")
+  expect whereabouts(tab) == "3 bends · halt 1 of 2 · 0 m crawled"
+  tab.reload()
+  tab.click("Climb down")
+  expect whereabouts(tab) == "3 bends · halt 1 of 2 · 0 m crawled"
+}
+
+test "pressing Enter twice answers one halt, and the next starts blank" {
+  tab = open_at_halt(bends: 3)
+  set_guess(tab, -72, 23, 11)
+  tab.press_in("Point", "enter")
+  tab.press("enter")
+  ride_to_halt(tab)
+  expect whereabouts(tab) == "3 bends · halt 2 of 2 · 47 m crawled"
+  expect tab.texts(css(".sliders strong")) == ["straight ahead", "level", "10 m"]
+}
+
+test "two tabs that pass the same length lengthen the route only once" {
+  (first, second, waiting) = (open_at_halt(), open_at_halt(), open_game())
+  finish(first, 105, 24, 18)
+  finish(second, 105, 24, 18)
+  waiting.click("Climb down")
+  expect whereabouts(waiting).starts_with("3 bends")
+}
+
+test "the ride waits while its tab is hidden" {
+  tab = open_game()
+  tab.click("Climb down")
+  tab.hide()
+  wait(1m)
+  tab.show()
+  wait(500ms)
+  expect whereabouts(tab) == "2 bends · halt 1 of 1 · 0 m crawled"
+}
+
+test "the game goes on when nothing can be saved" {
+  tab = open_at_halt()
+  tab.set_storage_full(true)
+  finish(tab, 105, 24, 18)
+  tab.click("Go deeper")
+  expect whereabouts(tab).starts_with("3 bends")
+}
+
+test "a saved length that no cave has is ignored" {
+  tab = open_game(bends: 99)
+  tab.click("Climb down")
+  expect whereabouts(tab).starts_with("2 bends")
+}

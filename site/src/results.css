@@ -1,0 +1,48 @@
+.results {
+  display: grid;
+  grid-template-rows: minmax(0, 1fr) auto;
+  width: var(--results-width);
+  min-height: 0;
+  border-left: var(--edge);
+  background: #0b0e14;
+  animation: appear 0.8s;
+}
+
+.report { gap: 1.25rem; padding: 1.5rem; overflow-y: auto }
+section { gap: 0.8rem; padding-top: 1.25rem; border-top: var(--edge) }
+footer { padding: 0.8rem 1.5rem; border-top: var(--edge) }
+footer .primary { flex: 1 }
+
+h2 { font-size: 2.1rem; line-height: 1.1; outline: none }
+p { color: var(--muted-foreground) }
+strong { display: block; color: var(--foreground) }
+
+.scores { display: grid; grid-template-columns: 1fr 1fr; gap: 1.5rem; margin: 0 }
+.scores > div { display: block }
+dd { margin: 0; font: 2.6rem / 1.2 var(--font-heading); font-variant-numeric: lining-nums }
+dd small { color: var(--muted-foreground); font: 0.875rem var(--font-sans) }
+.bar { height: 4px; overflow: hidden; border-radius: 2px; background: rgb(255 255 255 / 0.12) }
+.bar div { height: 100%; background: var(--lamp) }
+
+.segmented button { flex: 1 }
+
+.bend { width: 6.5rem; fill: none; stroke-width: 3; stroke-linecap: round; stroke-linejoin: round }
+path.real { stroke: var(--lamp) }
+path.imagined { stroke: var(--belief); stroke-dasharray: 1 6 }
+
+.key { display: grid; gap: 0.3rem; margin: 0; padding: 0; list-style: none }
+.key li { margin: 0 }
+.key li::before { content: ""; display: inline-block; width: 1.3rem; margin: 0 0.5rem 0.25em 0 }
+.real::before { border-top: 3px solid var(--lamp) }
+.imagined::before { border-top: 3px dotted var(--belief) }
+
+@media (orientation: portrait) {
+  .results { width: auto; border-top: var(--edge); border-left: none }
+}
+
+@media (max-width: 640px), (max-height: 500px) {
+  .report { gap: 0.8rem; padding: 1rem }
+  footer { padding: 0.6rem 1rem }
+  h2 { font-size: 1.6rem }
+  dd { font-size: 1.9rem }
+}

@@ -1,0 +1,81 @@
+// The panel beside the transparent cave, with the scores and what comes next.
+import ./game
+import ./rules/progress { Outcome }
+import ./rules/tendency { Tendency }
+import ./rules/trip { Halt }
+import ./words
+
+pub view ResultsPanel(outcome: Outcome) {
+  <aside class="results" aria-label="Results">
+    <div class="report stack">
+      <hgroup>
+        <h2 tabindex="-1" autofocus>{words.verdict(outcome)}</h2>
+        <p class="next-route">{words.next_route(outcome, game.record.bends)}</p>
+      </hgroup>
+      <dl class="scores">
+        <Score name="Direction" points={outcome.direction_points()}/>
+        <Score name="Distance" points={outcome.distance_points()}/>
+      </dl>
+      <section class="stack">
+        if outcome.marks.size > 1 { <HaltChooser outcome={outcome}/> }
+        if game.halts.get(game.chosen_halt) is some(halt) { <HaltReport halt={halt}/> }
+      </section>
+      <FeelForTurns felt={outcome.tendency}/>
+    </div>
+    <footer class="row">
+      <button class="primary" on.click={game.set_out_again()}>
+        if game.record.bends > outcome.bends { "Go deeper" } else { "Try a new cave" }
+      </button>
+    </footer>
+  </aside>
+}
+
+view Score(name: Str, points: Int) {
+  <div>
+    <dt>{name}</dt>
+    <dd>"{points}" <small>" / 100"</small></dd>
+    <dd class="bar" aria-hidden="true"><div style.width="{points}%"></div></dd>
+  </div>
+}
+
+view HaltChooser(outcome: Outcome) {
+  <div class="segmented" role="group" aria-label="The halt to show">
+    for i, mark in outcome.marks key i {
+      <button aria-pressed={i == game.chosen_halt} on.click={game.choose_halt(i)}>
+        "Halt {i + 1} "
+        <span class={if mark.is_well_pointed() { "success" } else { "danger" }}>
+          "{mark.degrees_off}°"
+        </span>
+      </button>
+    }
+  </div>
+}
+
+view HaltReport(halt: Halt) {
+  (mark, truth) = (halt.mark(), halt.truth())
+
+  <p class="finding">
+    <strong>"Your arrow was {mark.degrees_off}° off. "</strong>
+    "You pointed {words.direction(halt.guess.aim)}. The cellar was {words.direction(truth.aim)}."
+  </p>
+  <p class="finding">
+    <strong>"Your distance was {words.distance_miss(mark)}. "</strong>
+    "You guessed {mark.guessed_meters} m. It was {mark.true_meters} m."
+  </p>
+}
+
+view FeelForTurns(felt: Tendency) {
+  <section class="stack">
+    <p class="habit"><strong>"{words.habit(felt)} "</strong> {words.habit_detail(felt)}</p>
+    <div class="row">
+      <svg class="bend" viewBox="-32 -46 84 80" role="img" aria-label="A 90° bend, and how it felt">
+        <path class="real" d="M0 30 V0 H48"/>
+        <path class="imagined" d="M0 0 V-48" transform="rotate({felt.right_angle()})"/>
+      </svg>
+      <ul class="key">
+        <li class="real">"The real route"</li>
+        <li class="imagined">"With turns at {felt.percent}%"</li>
+      </ul>
+    </div>
+  </section>
+}
