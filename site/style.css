@@ -49,6 +49,12 @@ button.primary { padding: 0.7rem 1.4rem; background: var(--lamp); color: #231503
   p { max-width: 27rem; font-size: 1.05rem }
 }
 
+@media (max-width: 640px) {
+  .welcome { padding-top: 4rem }
+}
+
+dialog.logbook { width: min(44rem, 100vw - 2rem); max-width: none }
+
 .hint {
   position: absolute;
   inset: auto 1rem 2rem;

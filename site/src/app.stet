@@ -1,8 +1,10 @@
 // Point Back to the Cellar: ride through a cave with no map, then point to where you came in.
 import icons { Icon }
+import widgets/dialog
 import widgets/shortcuts { Command }
 import ./aiming { AimingPanel }
 import ./game
+import ./logbook { Logbook }
 import ./results { ResultsPanel }
 import ./rules/survey
 import ./stage { Stage }
@@ -30,10 +32,13 @@ view Page() {
       :clearing => <p class="hint" role="status">"The rock clears…"</p>
       :overview => if game.outcome is some(outcome) { <ResultsPanel outcome={outcome}/> }
     }
+    <dialog.ConfirmDialog/>
   </main>
 }
 
 view TopBar() {
+  var shows_logbook = false
+
   <header class="top-bar row">
     if game.phase != :cellar { <Whereabouts/> }
     if game.phase == :riding {
@@ -45,7 +50,13 @@ view TopBar() {
         }
       </button>
     }
+    if game.phase is :cellar | :overview {
+      <button class="end" on.click={@shows_logbook = true}>
+        <Icon name={icons.book_open}/>"Logbook"
+      </button>
+    }
   </header>
+  if @shows_logbook { <Logbook on.close={@shows_logbook = false}/> }
 }
 
 view Whereabouts() {
@@ -68,6 +79,7 @@ view Welcome() {
     </p>
     <div class="row">
       <button class="primary" autofocus on.click={game.descend()}>"Climb down"</button>
+      <span>"This route has {game.record.bends} bends."</span>
     </div>
   </section>
 }

@@ -62,16 +62,21 @@ fn random_seed() -> u32 { u32(Random.below(1_000_000)) }
 
 fn enter(next: Phase) { (@phase, @seconds, @is_paused) = (next, 0.0, false) }
 
-pub fn descend() { set_out(@trip.cave.seed) }
+// The cave is dug afresh, since another tab may have changed the length.
+pub fn descend() { start_trip(@trip.cave.seed, :riding) }
 
-pub fn set_out_again() { set_out(random_seed()) }
+pub fn set_out_again() { start_trip(random_seed(), :riding) }
 
-// The cave is dug afresh even the first time, since another tab may have changed the length.
-fn set_out(seed: u32) {
+pub fn start_over() {
+  @saved.set(Progress())
+  start_trip(random_seed(), :cellar)
+}
+
+fn start_trip(seed: u32, first: Phase) {
   @trip = Trip(cave.dig(seed, @record.bends))
   @scenery = Scenery(@trip.cave)
   (@along, @outcome) = (ride.start, none)
-  enter(:riding)
+  enter(first)
 }
 
 pub fn toggle_pause() { @is_paused = @is_moving and not @is_paused }

@@ -1,0 +1,38 @@
+import test_tabs { css }
+import ./playing { finish, open_at_halt, open_game, ride_to_halt, whereabouts }
+
+with test_tabs
+
+test "the logbook lists each trip once, with the latest first" {
+  tab = open_at_halt()
+  finish(tab, -75, -24, 9)
+  tab.reload()
+  tab.click("Climb down")
+  ride_to_halt(tab)
+  finish(tab, 105, 24, 24)
+  tab.click("Logbook")
+  expect tab.texts(css("tbody tr")) == ["2 2 100 75 100 Passed", "1 2 0 50 Missed"]
+  expect tab.texts(css(".standing"))
+    == ["Your next route has 3 bends. On average, you feel a turn as 100% of its real size."]
+}
+
+test "a new logbook says that it's empty" {
+  tab = open_game()
+  tab.click("Logbook")
+  expect tab.is_visible("No trips yet.") and tab.is_disabled("Start over")
+}
+
+test "starting over asks first, and then goes back to the cellar and the shortest route" {
+  tab = open_at_halt()
+  finish(tab, 105, 24, 18)
+  tab.click("Logbook")
+  tab.click("Start over")
+  tab.click("Cancel")
+  expect tab.has_text(css(".standing"), "3 bends")
+  tab.click("Start over")
+  tab.click("Erase")
+  expect tab.is_visible("No trips yet.")
+  tab.click("Close")
+  tab.click("Climb down")
+  expect whereabouts(tab) == "2 bends · halt 1 of 1 · 0 m crawled"
+}
