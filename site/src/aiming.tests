@@ -17,11 +17,11 @@ test "the sliders set the guess, and the dial follows" {
 
 test "dragging the view swings the arrow right round, but not over the top" {
   tab = open_at_halt()
-  tab.point_at(css("canvas"), 100.0, 500.0)
+  tab.point_at(css("canvas"), 100.0, 410.0)
   tab.pointer_down()
-  tab.point_at(css("canvas"), 400.0, 400.0)
+  tab.point_at(css("canvas"), 400.0, 310.0)
   expect readings(tab) == ["90° right", "30° up", "10 m"]
-  tab.point_at(css("canvas"), 800.0, 100.0)
+  tab.point_at(css("canvas"), 800.0, 10.0)
   tab.pointer_up()
   tab.point_at(css("canvas"), 300.0, 300.0)
   expect readings(tab) == ["150° left", "90° up", "10 m"]

@@ -19,8 +19,18 @@ test "the rock is solid until the guess is in, and then it clears" {
   tab = open_at_halt()
   tab.type("Turn", "-90")
   wait(1s)
-  expect tab.color_at(css("canvas"), 600.0, 300.0).r > 80
+  expect tab.color_at(css("canvas"), 420.0, 225.0).r > 80
   tab.click("Point")
   wait(2s)
-  expect tab.color_at(css("canvas"), 600.0, 300.0).r < 10
+  expect tab.color_at(css("canvas"), 420.0, 225.0).r < 10
+}
+
+// `stet profile` of this test gives the ride's frame rate.
+test "the longest route sets off at the full frame rate" {
+  set_time_limit(120s)
+  tab = playing.open_game(bends: 12)
+  tab.set_frame_rate(60)
+  tab.click("Climb down")
+  wait(10s)
+  expect playing.whereabouts(tab) == "12 bends · halt 1 of 3 · 19 m crawled"
 }

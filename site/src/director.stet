@@ -8,6 +8,8 @@ import ./rules/survey
 import ./scene/arrow
 import ./scene/camera { Camera, Pixel, Pose, ease, mix }
 import ./scene/chart { Chart }
+import ./scene/faces { Face }
+import ./scene/leader
 import ./scene/ride
 
 // All that can differ between two frames, so one that equals the last needn't be painted. The three
@@ -71,15 +73,21 @@ pub fn paint(pen: CanvasRenderingContext2D, shot: Shot) {
   lamplight.paint_darkness(pen, shot.size)
   if shot.cleared > 0.0 { paint_glass(Sketch { pen, camera }, shot) }
   if shot.cleared < 1.0 {
-    lamplight.paint(
-      pen,
-      camera,
-      game.scenery.around(game.along.to_int_clamped(low: 0)),
-      cleared: shot.cleared,
-    )
+    lamplight.paint(pen, camera, solids(camera), cleared: shot.cleared)
   }
 
-  if shot.phase == :aiming { lamplight.paint(pen, camera, [arrow.held(shot.pose)]) }
+  if shot.phase == :aiming { lamplight.paint(pen, camera, arrow.held(shot.pose)) }
+}
+
+// The rock and the leader, as far as the lamp might show them.
+fn solids(camera: Camera) -> List<Face> {
+  var faces =
+    lamplight.in_view(camera, leader.crawling(game.trip.cave.passage.stations, game.along))
+  for section in game.scenery.around(game.along.to_int_clamped(low: 0)) {
+    faces.append(lamplight.in_view(camera, section))
+  }
+
+  faces
 }
 
 fn paint_glass(sketch: Sketch, shot: Shot) {

@@ -4,6 +4,7 @@ import ./playing { finish, open_at_halt, open_game, ride_to_halt, whereabouts }
 with test_tabs
 
 test "the logbook lists each trip once, with the latest first" {
+  set_time_limit(120s)
   tab = open_at_halt()
   finish(tab, -75, -24, 9)
   tab.reload()

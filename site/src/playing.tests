@@ -11,6 +11,8 @@ pub fn open_game(bends: Int = 2) -> BrowserTab {
     tab.store(:local, "progress", "\{\"bends\":{bends},\"log\":[]}")
   }
 
+  // A small window and few frames keep a whole trip quick.
+  tab.resize(900, 600)
   tab.visit("/?cave=7")
   tab.set_frame_rate(4)
   tab

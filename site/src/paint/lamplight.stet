@@ -20,24 +20,18 @@ pub fn paint_darkness(pen: CanvasRenderingContext2D, size: Pixel) {
 pub fn paint(
   pen: CanvasRenderingContext2D,
   camera: Camera,
-  sections: [List<Face>],
+  take faces: List<Face>,
   cleared: F64 = 0.0,
 ) {
-  var showing = List<(F64, Int, Int)>()
-  for section, faces in sections {
-    for i, face in faces {
-      if can_see(camera, face) {
-        showing.push(((face.center - camera.eye).length(), section, i))
-      }
-    }
-  }
-
-  showing.sort_with((a, b) => a.0 > b.0)
-  for (_, section, i) in showing {
-    face = sections[section][i]
+  faces.sort_by(face => -(face.center - camera.eye).length_squared())
+  for face in faces {
     pen.fill_style = css_color(lit(camera, face))
     fill(pen, camera, face, cleared)
   }
+}
+
+pub fn in_view(camera: Camera, faces: [Face]) -> List<Face> {
+  faces.filter(face => can_see(camera, face))
 }
 
 fn can_see(camera: Camera, face: Face) -> Bool {

@@ -38,7 +38,7 @@ pub fn pose_at(stations: [Station], along: F64) -> Pose {
   Pose { eye, aim: Aim.along(ahead - eye) }
 }
 
-fn place_at(stations: [Station], along: F64) -> Vector {
+pub fn place_at(stations: [Station], along: F64) -> Vector {
   behind = along.to_int_clamped(0, stations.size - 2)
   stations[behind].in_meters().mix(stations[behind + 1].in_meters(), along - F64(behind))
 }
