@@ -22,17 +22,11 @@ button { grid-area: button }
 strong { color: var(--lamp); font-variant-numeric: tabular-nums }
 input { width: 100%; accent-color: var(--lamp) }
 
-.dial { grid-area: dial; width: 8rem; cursor: pointer; touch-action: none; user-select: none }
-.face { fill: rgb(255 255 255 / 0.05); stroke: rgb(255 255 255 / 0.2) }
-.dial line { stroke: rgb(255 255 255 / 0.4) }
-.dial text { fill: var(--muted-foreground); font-size: 10px; text-anchor: middle }
-.needle { fill: var(--belief) }
-.shoulders { fill: #59616e }
-.helmet { fill: #e9e4da }
+.dial-place { grid-area: dial; width: 8rem; color: var(--belief); cursor: pointer }
 
 @media (max-height: 500px) {
   .aiming { inset: auto 0.5rem 0.5rem; padding-block: 0.4rem }
-  .dial { width: 5.5rem }
+  .dial-place { width: 5.5rem }
   h2 { font-size: 1.1rem }
 }
 
@@ -44,6 +38,6 @@ input { width: 100%; accent-color: var(--lamp) }
     padding: 0.8rem;
   }
   .sliders { grid-template-columns: 1fr }
-  .dial { width: 7.5rem }
+  .dial-place { width: 7.5rem }
   h2 { font-size: 1.25rem }
 }

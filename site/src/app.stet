@@ -5,6 +5,7 @@ import widgets/shortcuts { Command }
 import ./aiming { AimingPanel }
 import ./game
 import ./logbook { Logbook }
+import ./replay { ReplayPanel }
 import ./results { ResultsPanel }
 import ./rules/survey
 import ./stage { Stage }
@@ -30,6 +31,7 @@ view Page() {
       :riding => <Hint/>
       :aiming => <AimingPanel/>
       :clearing => <p class="hint" role="status">"The rock clears…"</p>
+      :replay => <ReplayPanel/>
       :overview => if game.outcome is some(outcome) { <ResultsPanel outcome={outcome}/> }
     }
     <dialog.ConfirmDialog/>
@@ -41,7 +43,7 @@ view TopBar() {
 
   <header class="top-bar row">
     if game.phase != :cellar { <Whereabouts/> }
-    if game.phase == :riding {
+    if game.is_moving {
       <button class="end" aria-keyshortcuts="p" title="Press P" on.click={game.toggle_pause()}>
         if game.is_paused {
           <Icon name={icons.play}/> "Resume"
@@ -61,7 +63,7 @@ view TopBar() {
 
 view Whereabouts() {
   cave = game.trip.cave
-  meters = survey.meters_traveled(cave.passage.stations[..=game.trip.station()])
+  meters = survey.meters_traveled(cave.passage.stations[..=game.station_in_view])
 
   <p class="whereabouts">
     "{cave.bends} bends · "

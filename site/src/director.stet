@@ -4,6 +4,7 @@ import ./game { Phase }
 import ./paint/glass
 import ./paint/lamplight
 import ./paint/sketch { Sketch }
+import ./rules/aim { Vector }
 import ./rules/survey
 import ./scene/arrow
 import ./scene/camera { Camera, Pixel, Pose, ease, mix }
@@ -38,11 +39,14 @@ pub fn next_shot(size: Pixel) -> Shot {
       cleared: ease(0.0, 1.6, game.seconds),
     }
     :overview => overview_shot(size)
+    :replay => Shot { phase, size, pose: pose_ahead() }
   }
 }
 
+fn pose_ahead() -> Pose { ride.pose_at(game.trip.cave.passage.stations, game.along) }
+
 fn riding_pose() -> Pose {
-  ahead = ride.pose_at(game.trip.cave.passage.stations, game.along)
+  ahead = pose_ahead()
   if game.trip.guesses.is_empty() { return ahead }
   aiming_pose().mix(ahead, ease(0.0, game.seconds_to_face_ahead, game.seconds))
 }
@@ -76,6 +80,10 @@ pub fn paint(pen: CanvasRenderingContext2D, shot: Shot) {
     lamplight.paint(pen, camera, solids(camera), cleared: shot.cleared)
   }
 
+  if shot.phase == :replay {
+    glass.paint_over_rock(Sketch { pen, camera }, revealed_route(), game.scenery.rings)
+  }
+
   if shot.phase == :aiming { lamplight.paint(pen, camera, arrow.held(shot.pose)) }
 }
 
@@ -90,9 +98,12 @@ fn solids(camera: Camera) -> List<Face> {
   faces
 }
 
+fn revealed_route() -> List<Vector> {
+  game.halts[game.halts.size - 1].route.map(station => station.in_meters())
+}
+
 fn paint_glass(sketch: Sketch, shot: Shot) {
-  end = game.halts.last() else return
-  route = end.route.map(station => station.in_meters())
+  route = revealed_route()
   chart = Chart(game.halts[shot.halt], mix(100.0, game.felt_percent, shot.peeled))
 
   sketch.pen.save()

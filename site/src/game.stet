@@ -18,7 +18,7 @@ pub const seconds_to_face_ahead = 1.4
 // The player gets a moment to look through the rock before the view pulls back.
 const seconds_of_clearing = 2.8
 
-pub type Phase = cellar | riding | aiming | clearing | overview
+pub type Phase = cellar | riding | aiming | clearing | overview | replay
 
 live saved = storage.slot("progress", Progress())
 pub live record = @saved.value
@@ -30,10 +30,11 @@ pub var scenery = Scenery(@trip.cave)
 // How long this phase has lasted, not counting pauses.
 pub var seconds = 0.0
 pub var is_paused = false
-pub live is_moving = @phase == :riding
+pub live is_moving = @phase is :riding | :replay
 
 // How many strides along the passage the view is.
 pub var along = ride.start
+pub live station_in_view = @along.to_int_clamped(low: 0)
 
 // The guess that's being made at a halt.
 const blank_guess = Fix { aim: Aim {}, meters: 10 }
@@ -85,8 +86,12 @@ pub fn advance(elapsed: F64) {
   if @is_paused { return }
   @seconds += elapsed
   @gaze = @gaze.mix(@draft.aim, 1.0 - (-elapsed / seconds_of_lag).exp())
-  if @phase == :riding { ride_on() }
-  if @phase == :clearing and @seconds >= seconds_of_clearing { enter(:overview) }
+  match @phase {
+    :riding => ride_on()
+    :clearing if @seconds >= seconds_of_clearing => enter(:overview)
+    :replay => @along = ride.along(F64(cave.foot_of_shaft), F64(@trip.station()), @seconds)
+    else => return
+  }
 }
 
 fn ride_on() {
@@ -94,7 +99,7 @@ fn ride_on() {
   last_halt = @trip.cave.halts[..@trip.guesses.size].last()
   moving = if last_halt is none { @seconds } else { max(@seconds - seconds_to_face_ahead, 0.0) }
   @along = ride.along(last_halt.map(station => F64(station)) else ride.start, F64(halt), moving)
-  for _ in @trip.station()..@along.to_int_clamped() { @trip.stride() }
+  for _ in @trip.station()..@station_in_view { @trip.stride() }
   if @trip.is_halted() {
     (@draft, @gaze) = (blank_guess, blank_guess.aim)
     enter(:aiming)
@@ -137,3 +142,14 @@ fn reveal_cave() {
 }
 
 pub fn choose_halt(halt: Int) { @chosen_halt = halt }
+
+pub fn start_replay() {
+  @along = F64(cave.foot_of_shaft)
+  enter(:replay)
+}
+
+pub fn end_replay() {
+  // The view pulls back from the last halt, facing ahead.
+  (@along, @draft, @gaze) = (F64(@trip.station()), blank_guess, blank_guess.aim)
+  enter(:overview)
+}

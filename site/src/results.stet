@@ -26,6 +26,7 @@ pub view ResultsPanel(outcome: Outcome) {
       <button class="primary" on.click={game.set_out_again()}>
         if game.record.bends > outcome.bends { "Go deeper" } else { "Try a new cave" }
       </button>
+      <button on.click={game.start_replay()}>"Ride it again"</button>
     </footer>
   </aside>
 }

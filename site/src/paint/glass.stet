@@ -1,10 +1,11 @@
 // Paints the cave once it has turned transparent. What's real is amber, and what the player
 // believed is blue.
+import browser
 import vectors { vec3 }
 import ../rules/aim { Vector }
 import ../scene/chart { Bounds, Chart, house_height }
 import ../scene/walls { Ring }
-import ./sketch { Ink, Label, Sketch }
+import ./sketch { Ink, Label, Sketch, night }
 
 const amber: Literal = "#ffc266"
 const blue: Literal = "#5cd3ff"
@@ -15,6 +16,7 @@ const grid_meters = 5.0
 const tube_radius = 1.3
 const cellar = vec3(0.0, 0.0, 0.0)
 const rooftop = vec3(0.0, 0.0, house_height)
+const cellar_label = Label { text: "Cellar", place: rooftop, color: amber }
 
 // A round grid under the cave, with plumb lines that show how the route rises and falls.
 pub fn paint_ground(sketch: Sketch, bounds: Bounds, route: [Vector], opacity: F64) {
@@ -48,6 +50,16 @@ pub fn paint_route(sketch: Sketch, route: [Vector], rings: [Ring], body: F64) {
   paint_house(sketch, cellar, Ink { color: amber, width: 1.5 })
 }
 
+// Dims the rock that's been painted, so that the route and the cellar show through it.
+pub fn paint_over_rock(sketch: Sketch, route: [Vector], rings: [Ring]) {
+  sketch.pen.save()
+  sketch.dip(Ink { color: night, opacity: 0.62 })
+  sketch.pen.fill_rect(0, 0, sketch.camera.size.x, sketch.camera.size.y)
+  paint_route(sketch, route, rings, 0.0)
+  sketch.labels([cellar_label])
+  sketch.pen.restore()
+}
+
 pub fn paint_imagined(sketch: Sketch, chart: Chart, opacity: F64) {
   sketch.dip(Ink { color: blue, opacity: 0.16 * opacity })
   sketch.tube(chart.imagined, tube_radius)
@@ -68,7 +80,7 @@ pub fn paint_arrows(sketch: Sketch, chart: Chart, opacity: F64) {
 }
 
 pub fn paint_names(sketch: Sketch, chart: Chart, halts: [Vector], names_imagined: Bool) {
-  var labels: List<Label> = [Label { text: "Cellar", place: rooftop, color: amber }]
+  var labels: List<Label> = [cellar_label]
   sketch.dip(Ink { color: white })
   for i, place in halts {
     sketch.dot(place, 5.5)

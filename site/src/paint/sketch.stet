@@ -7,6 +7,8 @@ import ../scene/camera { Camera, Pixel }
 // Lines are cut off where they come this many meters in front of the eye.
 const cutoff = 0.3
 
+pub const night: Literal = "#05080d"
+
 pub data Sketch { pen: CanvasRenderingContext2D, camera: Camera }
 
 pub data Ink { color: Literal, width: F64 = 1.0, opacity: F64 = 1.0, is_dashed: Bool = false }
@@ -115,7 +117,7 @@ pub fn Sketch.labels(self, labels: [Label]) {
 
     taken.push(at)
 
-    @dip(Ink { color: "#05080d", width: 5.0 })
+    @dip(Ink { color: night, width: 5.0 })
     pen.stroke_text(label.text, at.x, at.y)
     @dip(Ink { color: label.color })
     pen.fill_text(label.text, at.x, at.y)

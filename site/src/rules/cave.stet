@@ -76,11 +76,14 @@ fn try_digging(edit rng: Rng, seed: u32, bends: Bends) -> Cave? {
   Cave { seed, bends, passage: dug, halts }
 }
 
+// The station at which the shaft has leveled out.
+pub const foot_of_shaft = 29
+
 // A drop through the cellar floor, which levels out and runs straight for a while.
 fn shaft() -> Passage? {
   var dug = Passage()
-  for stride in 0..42 {
-    slope = ((stride - 28) * 6).clamp(-90, 0)
+  for station in 1..=foot_of_shaft + 13 {
+    slope = ((station - foot_of_shaft) * 6).clamp(-90, 0)
     if not dig_stride(edit dug, Aim { tilt: F64(slope) }) { return none }
   }
 

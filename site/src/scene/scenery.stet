@@ -1,6 +1,6 @@
 // All that there is to see in a cave, worked out once before the trip.
 import random
-import ../rules/cave { Cave }
+import ../rules/cave { Cave, foot_of_shaft }
 import ./cellar
 import ./faces { Face }
 import ./formations
@@ -8,9 +8,6 @@ import ./walls { Ring }
 
 // The lamp shows nothing beyond this many strides along the passage.
 const strides_in_sight = 42
-
-// Nothing grows in the shaft.
-const strides_of_shaft = 26
 
 // `sections` has the faces that belong to each stride.
 pub data Scenery { rings: List<Ring>, sections: List<List<Face>> }
@@ -22,7 +19,7 @@ pub fn Scenery.new(cave: Cave) -> Scenery {
   for i in 0..rings.size - 1 {
     var faces = walls.band(edit rng, rings[i], rings[i + 1])
     if i == 0 { faces.append(cellar.room()) }
-    if i > strides_of_shaft { faces.append(formations.grow(edit rng, rings[i])) }
+    if i > foot_of_shaft { faces.append(formations.grow(edit rng, rings[i])) }
     sections.push(faces)
   }
 
