@@ -91,7 +91,9 @@ pub fn paint_names(sketch: Sketch, chart: Chart, halts: [Vector], names_imagined
     })
   }
 
-  labels.push(Label { text: "Your guess", place: chart.arrow_tip, color: blue })
+  // This label keeps clear of its arrow's shaft.
+  is_below = (chart.arrow_tip - chart.caver).dot(sketch.camera.axes.up) < -0.5
+  labels.push(Label { text: "Your guess", place: chart.arrow_tip, color: blue, is_below })
   if names_imagined {
     labels.push(Label { text: "As you felt it", place: chart.imagined[0] + rooftop, color: blue })
   }

@@ -99,9 +99,9 @@ pub fn Sketch.arrow(self, from: Vector, to: Vector) {
   @pen.stroke()
 }
 
-pub data Label { text: Text, place: Vector, color: Literal }
+pub data Label { text: Text, place: Vector, color: Literal, is_below: Bool = false }
 
-// Writes each label over its place, or higher if an earlier one is in the way.
+// Writes each label by its place, or higher if an earlier one is in the way.
 pub fn Sketch.labels(self, labels: [Label]) {
   pen = @pen
   pen.font = "600 13px system-ui, sans-serif"
@@ -110,7 +110,7 @@ pub fn Sketch.labels(self, labels: [Label]) {
   for label in labels {
     if @depth(label.place) < cutoff { continue }
     var at = @camera.project(label.place)
-    at.y -= 14.0
+    at.y += if label.is_below { 22.0 } else { -14.0 }
     while taken.any(other => (other.x - at.x).abs() < 90.0 and (other.y - at.y).abs() < 16.0) {
       at.y -= 2.0
     }
