@@ -45,6 +45,7 @@ button.primary { padding: 0.7rem 1.4rem; background: var(--lamp); color: #231503
   background: radial-gradient(62rem 100% at 0 0, rgb(5 8 13 / 0.85) 45%, transparent);
 
   h1 { font-size: clamp(2.2rem, min(12vw, 9vh), 5rem); line-height: 1 }
+  .row { gap: 1rem }
   h1 span { display: block; color: var(--lamp); font-style: italic }
   p { max-width: 27rem; font-size: 1.05rem }
 }
@@ -54,6 +55,7 @@ button.primary { padding: 0.7rem 1.4rem; background: var(--lamp); color: #231503
 }
 
 dialog.logbook { width: min(44rem, 100vw - 2rem); max-width: none }
+dialog.logbook h2 { font-size: 1.6rem }
 
 .hint {
   position: absolute;

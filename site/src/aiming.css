@@ -16,16 +16,18 @@
 
 h2 { grid-area: title; font-size: 1.5rem }
 small { display: inline-block; color: var(--muted-foreground); font: 0.875rem var(--font-sans); letter-spacing: 0 }
-button { grid-area: button }
+button { grid-area: button; justify-self: stretch }
 
-.sliders { grid-area: sliders; display: grid; grid-template-columns: 1.3fr 1fr 1fr; gap: 0.4rem 1.5rem }
+.sliders { grid-area: sliders; display: grid; grid-template-columns: 1.5fr 1fr 1.1fr; gap: 0.4rem 1.5rem }
+label { white-space: nowrap }
 strong { color: var(--lamp); font-variant-numeric: tabular-nums }
 input { width: 100%; accent-color: var(--lamp) }
 
 .dial-place { grid-area: dial; width: 8rem; color: var(--belief); cursor: pointer }
 
-@media (max-height: 500px) {
+@media (max-height: 500px), (max-width: 800px) {
   .aiming { inset: auto 0.5rem 0.5rem; padding-block: 0.4rem }
+  .aiming, .sliders { column-gap: 0.9rem }
   .dial-place { width: 5.5rem }
   h2 { font-size: 1.1rem }
 }

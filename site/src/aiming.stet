@@ -16,7 +16,7 @@ pub view AimingPanel() {
         on.turn={game.aim_at(Aim { ..@pointed, turn: value })}
       />
     </div>
-    <h2>"Where is the cellar? " <small>"Drag the view or the dial to aim."</small></h2>
+    <h2>"Where is the cellar? " <small>"Drag to aim. It’s somewhere above you."</small></h2>
     <div class="sliders">
       <Slider
         name="Turn"

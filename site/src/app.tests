@@ -34,3 +34,29 @@ test "the longest route sets off at the full frame rate" {
   wait(10s)
   expect playing.whereabouts(tab) == "12 bends · halt 1 of 3 · 19 m crawled"
 }
+
+test "the controls fit on a phone, held either way" {
+  set_time_limit(120s)
+  (width, height) = each((360, 640), (667, 375))
+  tab = playing.open_game()
+  tab.resize(width, height)
+  expect is_on_screen(tab, "Climb down")
+  tab.click("Climb down")
+  playing.ride_to_halt(tab)
+  expect is_on_screen(tab, "Point") and not tab.overflows_horizontally(css(".aiming"))
+  playing.finish(tab, 105, 24, 18)
+  wait(2s)
+  expect is_on_screen(tab, "Go deeper") and is_on_screen(tab, "Ride it again")
+}
+
+fn is_on_screen(tab: test_tabs.BrowserTab, target: Str) -> Bool {
+  (box, screen) = (tab.bounding_box(target), tab.bounding_box(css(".game")))
+  0.0 <= box.x <= screen.width - box.width and 0.0 <= box.y <= screen.height - box.height
+}
+
+test "random clicks and keys, from a halt or from the results, break nothing" {
+  set_time_limit(120s)
+  tab = open_at_halt()
+  if each(false, true) { playing.finish(tab, 0, 0, 1) }
+  tab.run_random_steps(30)
+}

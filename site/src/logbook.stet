@@ -30,13 +30,7 @@ pub view Logbook(on.close) {
     column("turns", "Turns felt (%)"),
     column("result", "Result"),
   ]
-  live table = data_table.table(
-    @lines,
-    line => "{line.trip}",
-    @columns,
-    default_sort: "-trip",
-    is_paged: false,
-  )
+  live table = data_table.table(@lines, line => "{line.trip}", @columns, default_sort: "-trip")
 
   <dialog.Dialog class="logbook" aria-label="Logbook" on.close={on.close()}>
     <div class="stack">
@@ -51,9 +45,9 @@ pub view Logbook(on.close) {
         table={@table}
         label="Past trips"
         empty="No trips yet."
-        cards={false}
         style.max-height="45vh"
       />
+      if @table.page_count > 1 { <data_table.Footer table={@table}/> }
       <footer class="row">
         <button class="ghost" disabled={@lines.is_empty()} on.click={ask_to_erase()}>
           "Start over"

@@ -24,6 +24,7 @@ test "a new logbook says that it's empty" {
 }
 
 test "starting over asks first, and then goes back to the cellar and the shortest route" {
+  set_time_limit(120s)
   tab = open_at_halt()
   finish(tab, 105, 24, 18)
   tab.click("Logbook")

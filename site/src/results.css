@@ -13,7 +13,7 @@ section { gap: 0.8rem; padding-top: 1.25rem; border-top: var(--edge) }
 footer { padding: 0.8rem 1.5rem; border-top: var(--edge) }
 footer .primary { flex: 1 }
 
-h2 { font-size: 2.1rem; line-height: 1.1; outline: none }
+h2 { font-size: 2.1rem; line-height: 1.1; outline: none; scroll-margin-top: 2rem }
 p { color: var(--muted-foreground) }
 strong { display: block; color: var(--foreground) }
 

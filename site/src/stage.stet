@@ -49,6 +49,9 @@ fn animate(canvas: HTMLCanvasElement) {
   loop {
     now = await Window.next_frame()
     game.advance(min(now - last_frame, longest_frame) / 1000.0)
+
+    // A browser may wipe the canvas of a tab that's been hidden.
+    if now - last_frame > 4.0 * longest_frame { painted = none }
     last_frame = now
     size = vec2(F64(max(canvas.client_width, 1)), F64(max(canvas.client_height, 1)))
     shot = director.next_shot(size)

@@ -109,7 +109,7 @@ fn lantern() -> List<Face> {
       lantern_at,
       top,
       [(0.2, 0.07), (0.45, 0.1), (0.75, 0.06)],
-      vec3(1.0, 0.66, 0.3),
+      vec3(0.9, 0.5, 0.28),
       glow: 1.0,
     )
     + turned(lantern_at, top, [(0.75, 0.11), (1.0, 0.0)], iron)
