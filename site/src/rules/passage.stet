@@ -98,8 +98,6 @@ pub proof fn no_spot_is_in_two_stretches(
 
 proof fn detour_is_no_shorter(from: Int, via: Int, to: Int) {
   claim (from - to) * (from - to) <= 2 * ((via - from) * (via - from) + (via - to) * (via - to))
-
-  prove (2 * via - from - to) * (2 * via - from - to) >= 0
 }
 
 spec fn is_within(spot: Station, distance: Int, of: Station) -> Bool {
