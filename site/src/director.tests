@@ -72,7 +72,7 @@ test "choosing a halt shows its arrow, and dragging turns the cave" with test_ta
     color_of(tab, overview(tab, halts, Aim { turn: -17.05, tilt: -55.0 }), on_first_arrow)
   )
 
-  tab.click(css(".segmented button:first-child"))
+  tab.click(css("[role=tab]:first-child"))
   tab.point_at(css("canvas"), 100.0, 300.0)
   tab.pointer_down()
   tab.point_at(css("canvas"), 300.0, 400.0)

@@ -1,4 +1,5 @@
 // The panel beside the transparent cave, with the scores and what comes next.
+import widgets/tabs
 import ./game
 import ./rules/progress { Outcome }
 import ./rules/tendency { Tendency }
@@ -16,10 +17,7 @@ pub view ResultsPanel(outcome: Outcome) {
         <Score name="Direction" points={outcome.direction_points()}/>
         <Score name="Distance" points={outcome.distance_points()}/>
       </dl>
-      <section class="stack">
-        if outcome.marks.size > 1 { <HaltChooser outcome={outcome}/> }
-        if game.halts.get(game.chosen_halt) is some(halt) { <HaltReport halt={halt}/> }
-      </section>
+      <div><HaltTabs outcome={outcome}/></div>
       <FeelForTurns felt={outcome.tendency}/>
     </div>
     <footer class="row">
@@ -39,17 +37,26 @@ view Score(name: Str, points: Int) {
   </div>
 }
 
-view HaltChooser(outcome: Outcome) {
-  <div class="segmented" role="group" aria-label="The halt to show">
-    for i, mark in outcome.marks key i {
-      <button aria-pressed={i == game.chosen_halt} on.click={game.choose_halt(i)}>
-        "Halt {i + 1} "
-        <span class={if mark.is_well_pointed() { "success" } else { "danger" }}>
-          "{mark.degrees_off}°"
-        </span>
-      </button>
+// The chosen tab also decides whose arrow the canvas shows.
+view HaltTabs(outcome: Outcome) {
+  <tabs.Tabs
+    id="halts"
+    aria-label="Halts"
+    items={List.filled_by(outcome.marks.size, i => Int(i))}
+    selected={game.chosen_halt}
+    on.select={game.choose_halt(value)}
+  >
+    view label(halt) {
+      mark = outcome.marks[halt]
+      "Halt {halt + 1} "
+      <span class={if mark.is_well_pointed() { "success" } else { "danger" }}>
+        "{mark.degrees_off}°"
+      </span>
     }
-  </div>
+  </tabs.Tabs>
+  <tabs.Panel id="halts" class="findings stack">
+    if game.halts.get(game.chosen_halt) is some(halt) { <HaltReport halt={halt}/> }
+  </tabs.Panel>
 }
 
 view HaltReport(halt: Halt) {
