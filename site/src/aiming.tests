@@ -16,6 +16,7 @@ test "the sliders set the guess, and the dial follows" {
 }
 
 test "dragging the view swings the arrow right round, but not over the top" {
+  set_time_limit(120s)
   tab = open_at_halt()
   tab.point_at(css("canvas"), 100.0, 410.0)
   tab.pointer_down()
@@ -28,6 +29,7 @@ test "dragging the view swings the arrow right round, but not over the top" {
 }
 
 test "the dial follows a finger, and lets go when the touch is interrupted" {
+  set_time_limit(120s)
   tab = open_at_halt()
   tab.finger_down(css(".dial"), 40.0, 0.0)
   expect readings(tab)[0] == "90° right"

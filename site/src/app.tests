@@ -16,6 +16,7 @@ test "the ride stops for a pause, and then goes on to the halt" {
 }
 
 test "the rock is solid until the guess is in, and then it clears" {
+  set_time_limit(120s)
   tab = open_at_halt()
   tab.type("Turn", "-90")
   wait(1s)

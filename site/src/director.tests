@@ -2,6 +2,7 @@
 // tested by itself, and the places that it's pointed at are worked out here.
 import test_tabs { BrowserTab, TestColor, css, wait }
 import vectors { vec2, vec3 }
+import extra/gestures
 import ./playing { finish, open_at_halt, ride_to_halt, set_guess }
 import ./rules/aim { Aim }
 import ./rules/cave
@@ -57,7 +58,7 @@ test "the canvas shows the route that was traveled, the imagined one and the arr
   }
 }
 
-test "choosing a halt shows its arrow, and dragging turns the cave" with test_tabs {
+test "choosing a halt shows its arrow, and the cave turns and zooms" with test_tabs {
   set_time_limit(120s)
   tab = open_at_halt(bends: 3)
   set_guess(tab, -5, 0, 10)
@@ -77,9 +78,14 @@ test "choosing a halt shows its arrow, and dragging turns the cave" with test_ta
   tab.pointer_down()
   tab.point_at(css("canvas"), 300.0, 400.0)
   tab.pointer_up()
-  expect is_blue(
-    color_of(tab, overview(tab, halts, Aim { turn: 42.95, tilt: -85.0 }), on_first_arrow)
-  )
+  turned = overview(tab, halts, Aim { turn: 42.95, tilt: -85.0 })
+  expect is_blue(color_of(tab, turned, on_first_arrow))
+
+  tab.press_in(css("canvas"), "+")
+  wait(1s)
+  step = gestures.key(KeyEvent { key: "+", target_is_self: true }, 1.0, 1.0) else panic("no zoom")
+  zoomed = Camera { ..turned, focal_length: turned.focal_length * step.scale }
+  expect step.scale > 1.0 and is_blue(color_of(tab, zoomed, on_first_arrow))
 }
 
 test "when the rock clears, an exact arrow is pointing straight at the cellar" with test_tabs {

@@ -42,3 +42,10 @@ test "each halt has its own report, and one bad arrow keeps the route as it is" 
     == ["Your arrow was 45° off.", "Your distance was 11 m too far."]
   expect tab.has_text(css(".next-route"), "The next route has 3 bends.")
 }
+
+test "an exact arrow feels a bend as it is" {
+  tab = open_at_halt()
+  finish(tab, 105, 24, 18)
+  expect tab.has_text(css(".habit"), "a 90° bend were 90°") and tab.is_visible("With turns at 100%")
+  expect tab.attribute(css("path.imagined"), "transform") == "rotate(90)"
+}

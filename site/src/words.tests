@@ -18,3 +18,4 @@ expect next_route(missed_by(0, bends: 11), 12).ends_with("The next route has 12 
 expect next_route(missed_by(0, bends: 12), 12).ends_with("No cave is longer than this one.")
 expect habit(steady(94)) == "You underestimated the turns."
 expect habit(steady(106)) == "You exaggerated the turns."
+expect habit_detail(steady(80)).starts_with("You pointed as if a 90° bend were 72°.")
