@@ -24,7 +24,7 @@ dd small { color: var(--muted-foreground); font: 0.875rem var(--font-sans) }
 .bar { height: 4px; overflow: hidden; border-radius: 2px; background: rgb(255 255 255 / 0.12) }
 .bar div { height: 100%; background: var(--lamp) }
 
-.findings { gap: 0.8rem }
+.findings { gap: 0.8rem; padding-top: 0.9rem }
 
 .bend { width: 6.5rem; fill: none; stroke-width: 3; stroke-linecap: round; stroke-linejoin: round }
 path.real { stroke: var(--lamp) }

@@ -37,17 +37,16 @@ fn around(share: F64, radius: F64, height: F64 = 0.0) -> Vector {
 }
 
 fn floor(edit rng: Rng) -> List<Face> {
-  circles = 7
+  (circles, count) = (10, 2 * walls.sides)
   width = (room_radius - walls.hole_radius) / F64(circles)
   var stones = List<Face>()
   for circle in 0..circles {
     inner = walls.hole_radius + F64(circle) * width
-    outer = inner + width - mortar
-    count = 16 + circle * 5
+    outer = inner + width
     for i in 0..count {
-      (from, to) = (F64(i) / F64(count), (F64(i) + 0.94) / F64(count))
+      (from, to) = (F64(i) / F64(count), F64(i + 1) / F64(count))
       corners = [around(from, inner), around(from, outer), around(to, outer), around(to, inner)]
-      stones.push(Face(corners[..], flagstone * (0.75 + 0.35 * rng.float())))
+      stones.push(Face(corners[..], flagstone * (0.68 + 0.42 * rng.float())))
     }
   }
 
