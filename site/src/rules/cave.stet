@@ -5,6 +5,7 @@ import ./aim { Aim }
 import ./passage { Passage, Station }
 import ./score
 import ./survey
+import ./winding
 
 pub const fewest_bends = 2
 pub const most_bends = 12
@@ -15,8 +16,9 @@ pub type Bends = Int where fewest_bends <= it <= most_bends
 // After this many proposals for one leg, the cave is taken to have dug itself into a corner.
 const tries_for_a_leg = 20
 
-// Right under the cellar, left and right would mean nothing. So halts keep this many meters away.
-const least_halt_offset = 6.0
+// Right under the cellar, left and right would mean nothing. So halts keep this many millimeters
+// to the side of the shaft.
+const least_halt_offset = 6000
 
 // No halt is more meters than this from the cellar, so the right distance can always be guessed.
 pub const furthest_halt = 60
@@ -29,8 +31,18 @@ pub type Cave {
   pub readonly halts: List<Int>,
 }
   claim @halts.size >= 1
-  claim every halt in @halts { 0 <= halt < @passage.stations.size }
-  claim every i in 1..@halts.size { @halts[i - 1] <= @halts[i] }
+  // Each halt has a station of its own, past the shaft and short of the passage's end.
+  claim every halt in @halts { foot_of_shaft < halt < @passage.stations.size - 1 }
+  claim every i in 1..@halts.size { @halts[i - 1] < @halts[i] }
+  claim every halt in @halts { can_point_from(@passage.stations[halt]) }
+  // The route really has the length that it's said to have.
+  claim winding.count_bends(@passage.stations[..@halts[@halts.size - 1] + 1]) == @bends
+
+// The cellar is at least 6 m to one side, and no more than 60 m away, to the nearest meter.
+spec fn can_point_from(place: Station) -> Bool {
+  aside = place.x * place.x + place.y * place.y
+  aside >= 6000 * 6000 and aside + place.z * place.z < 60_500 * 60_500
+}
 
 pub fn dig(seed: u32, bends: Bends) -> Cave {
   claim result.bends == bends
@@ -60,6 +72,8 @@ fn try_digging(edit rng: Rng, seed: u32, bends: Bends) -> Cave? {
   hairpin = if bends > fewest_bends { rng.between(1, bends) } else { 0 }
   climb = rng.between(1, bends)
   for bend in 1..=bends {
+    invariant every halt in halts { foot_of_shaft < halt < dug.stations.size }
+
     wish = Wish {
       doubles_back: bend == hairpin,
       climbs: bend == climb,
@@ -73,6 +87,9 @@ fn try_digging(edit rng: Rng, seed: u32, bends: Bends) -> Cave? {
   // The passage goes on into the dark beyond the last halt, though nobody travels that part.
   dug = try with_some_leg(edit rng, dug, Wish {})
   dug = try with_some_leg(edit rng, dug, Wish {})
+
+  // Each leg was meant to have one bend, but it's the stations that count.
+  if winding.count_bends(dug.stations[..=halts[halts.size - 1]]) != bends { return none }
   Cave { seed, bends, passage: dug, halts }
 }
 
@@ -81,6 +98,8 @@ pub const foot_of_shaft = 29
 
 // A drop through the cellar floor, which levels out and runs straight for a while.
 fn shaft() -> Passage? {
+  claim if result is some(dug) { dug.stations.size > foot_of_shaft }
+
   var dug = Passage()
   for station in 1..=foot_of_shaft + 13 {
     slope = ((station - foot_of_shaft) * 6).clamp(-90, 0)
@@ -94,7 +113,7 @@ data Wish { doubles_back: Bool = false, climbs: Bool = false, ends_at_halt: Bool
 
 // A leg is a short straight, a bend and a longer straight. It starts and ends level, and is
 // steepest in the middle. Its angles are in degrees.
-data Leg { turn: Int, steepest: Int, bend_strides: Int, run_strides: Int }
+data Leg { turn: Int, steepest: Int, bend_strides: Size, run_strides: Size }
 
 const lead_strides = 5
 
@@ -109,8 +128,15 @@ fn propose_leg(edit rng: Rng, wish: Wish) -> Leg {
   }
 }
 
+spec fn continues(longer: Passage, dug: Passage) -> Bool {
+  longer.stations.size > dug.stations.size and longer.stations[..dug.stations.size] == dug.stations
+}
+
 fn with_some_leg(edit rng: Rng, dug: Passage, wish: Wish) -> Passage? {
-  claim if result is some(longer) { longer.stations.size >= dug.stations.size }
+  claim if result is some(longer) { continues(longer, dug) }
+  claim if result is some(longer) and wish.ends_at_halt {
+    can_point_from(longer.stations[longer.stations.size - 1])
+  }
 
   for _ in 0..tries_for_a_leg {
     longer = with_leg(dug, propose_leg(edit rng, wish)) else continue
@@ -121,7 +147,7 @@ fn with_some_leg(edit rng: Rng, dug: Passage, wish: Wish) -> Passage? {
 }
 
 fn with_leg(dug: Passage, leg: Leg) -> Passage? {
-  claim if result is some(longer) { longer.stations.size >= dug.stations.size }
+  claim if result is some(longer) { continues(longer, dug) }
 
   var longer = copy dug
   heading = survey.facing(dug.stations)
@@ -150,7 +176,12 @@ fn dig_stride(edit dug: Passage, course: Aim) -> Bool {
 fn is_fair_halt(route: [Station]) -> Bool {
   truth = survey.true_fix(route).aim.vector()
   least_miss = min(truth.x.hypot(max(truth.y, 0.0)), 1.0).asin().to_degrees()
-  least_miss > F64(score.good_degrees + 1)
-    and survey.way_home(route).xy().length() >= least_halt_offset
-    and survey.true_fix(route).meters <= furthest_halt
+  least_miss > F64(score.good_degrees + 1) and is_in_range(route[route.size - 1])
+}
+
+fn is_in_range(halt: Station) -> Bool {
+  under_cellar = Station { ..passage.entrance, z: halt.z }
+  too_far = furthest_halt * 1000 + 500
+  passage.gap_squared(halt, under_cellar) >= least_halt_offset * least_halt_offset
+    and passage.gap_squared(halt, passage.entrance) < too_far * too_far
 }

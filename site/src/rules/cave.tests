@@ -54,6 +54,17 @@ test "longer routes have more halts" {
   expect lengths.map(bends => dig(1, bends).halts.size) == [1, 2, 2, 3, 3]
 }
 
+test "the halts are spread along the route, with bends between them" {
+  bends: Bends = each(2..=12)
+  cave = dig(3, bends)
+  var passed = 0
+  for halt in cave.halts {
+    so_far = measured_bends(cave.passage.stations[..=halt]).size
+    expect bends / cave.halts.size <= so_far - passed <= bends.ceil_div(cave.halts.size)
+    passed = so_far
+  }
+}
+
 test "a seed always gives the same cave, and another seed gives another" {
   expect dig(7, 4) == dig(7, 4)
   expect dig(7, 4).passage != dig(8, 4).passage

@@ -30,7 +30,7 @@ pub fn Station.in_meters(self) -> Vec3<F64> { vec3(F64(@x), F64(@y), F64(@z)) / 
 
 fn square(n: Int) -> Int { n * n }
 
-fn gap_squared(a: Station, b: Station) -> Int {
+pub fn gap_squared(a: Station, b: Station) -> Int {
   square(a.x - b.x) + square(a.y - b.y) + square(a.z - b.z)
 }
 
