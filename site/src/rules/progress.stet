@@ -24,14 +24,72 @@ pub fn outcome_of(trip: Trip) -> Outcome? {
 pub fn Outcome.is_well_pointed(self) -> Bool { @marks.all(mark => mark.is_well_pointed()) }
 
 pub fn Outcome.direction_points(self) -> Int {
+  claim is_rounded_mean(result, @marks.map(mark => Int(mark.direction_points())))
+  claim 0 <= result <= 100
+
   mean(@marks.map(mark => Int(mark.direction_points())))
 }
 
 pub fn Outcome.distance_points(self) -> Int {
+  claim is_rounded_mean(result, @marks.map(mark => Int(mark.distance_points())))
+  claim 0 <= result <= 100
+
   mean(@marks.map(mark => Int(mark.distance_points())))
 }
 
 fn mean(numbers: [Int]) -> Int { (numbers.sum() + numbers.size / 2) / numbers.size }
+
+// It's within half a point of the exact mean, and a half goes up.
+spec fn is_rounded_mean(rounded: Int, points: [Int]) -> Bool {
+  -points.size < 2 * (rounded * points.size - points.sum()) <= points.size
+}
+
+// Two players finish the same cave. If their arrows agree, so do their direction scores and whether
+// they pass, whatever distances they guessed. If their distances agree, so do their distance
+// scores.
+pub proof fn trips_are_scored_separately(one: Trip, other: Trip, first: Outcome, second: Outcome) {
+  require one.cave == other.cave
+  require outcome_of(one) == some(first) and outcome_of(other) == some(second)
+  claim if every i in 0..one.guesses.size { identical(one.guesses[i].aim, other.guesses[i].aim) } {
+    first.direction_points() == second.direction_points()
+      and first.is_well_pointed() == second.is_well_pointed()
+  }
+
+  claim if every i in 0..one.guesses.size { one.guesses[i].meters == other.guesses[i].meters } {
+    first.distance_points() == second.distance_points()
+  }
+
+  (halts, others) = (one.revealed(), other.revealed())
+  prove first.marks.size == halts.size and second.marks.size == halts.size
+  prove every i in 0..halts.size { halts[i].route == others[i].route }
+  prove every i in 0..halts.size {
+    if identical(one.guesses[i].aim, other.guesses[i].aim) {
+      first.marks[i].degrees_off == second.marks[i].degrees_off
+    }
+  }
+
+  prove every i in 0..halts.size {
+    if one.guesses[i].meters == other.guesses[i].meters {
+      first.marks[i].distance_points() == second.marks[i].distance_points()
+    }
+  }
+
+  proof means_follow_marks(first, second)
+}
+
+proof fn means_follow_marks(first: Outcome, second: Outcome) {
+  require first.marks.size == second.marks.size
+  claim if every i, mark in first.marks { mark.degrees_off == second.marks[i].degrees_off } {
+    first.direction_points() == second.direction_points()
+      and first.is_well_pointed() == second.is_well_pointed()
+  }
+
+  claim if every i, mark in first.marks {
+    mark.distance_points() == second.marks[i].distance_points()
+  } {
+    first.distance_points() == second.distance_points()
+  }
+}
 
 // `bends` is the length of the next route.
 pub type Progress { pub readonly bends: Bends, pub readonly log: List<Outcome> }

@@ -35,6 +35,11 @@ test "a trip's points are the mean of its halts' points" {
   expect (outcome.direction_points(), outcome.distance_points()) == (70, 80)
 }
 
+test "a mean is rounded to the nearest point, and every halt counts the same" {
+  misses: List<List<score.Miss>> = [[0, 0, 90], [90, 0, 0], [0, 180, 90], [0, 89]]
+  expect misses.map(degrees => trip_with(7, degrees).direction_points()) == [67, 67, 33, 51]
+}
+
 test "the usual feel for turns leaves out the trips that no habit explained" {
   base = trip_with(2, [50])
   lost = Outcome { ..base, tendency: Tendency { percent: 170, explains_arrows: false } }

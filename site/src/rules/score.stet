@@ -30,6 +30,7 @@ pub fn mark(guess: Fix, truth: Fix) -> Mark {
 pub fn Mark.direction_points(self) -> Points {
   claim (result == 100) == (@degrees_off == 0)
   claim (result == 0) == (@degrees_off >= 90)
+  claim if @degrees_off < 90 { result == (90 - @degrees_off) * 100 / 90 }
 
   max(chance_degrees - @degrees_off, 0) * 100 / chance_degrees
 }
@@ -37,8 +38,10 @@ pub fn Mark.direction_points(self) -> Points {
 // Guessing double and guessing half are equally wrong.
 pub fn Mark.distance_points(self) -> Points {
   claim (result == 100) == (@guessed_meters == @true_meters)
+  claim result == min(@guessed_meters * 100 / @true_meters, @true_meters * 100 / @guessed_meters)
 
-  min(@guessed_meters, @true_meters) * 100 / max(@guessed_meters, @true_meters)
+  // A mark that's read from the saved logbook may hold any Int.
+  Int(i128(min(@guessed_meters, @true_meters)) * 100 / max(@guessed_meters, @true_meters))
 }
 
 pub fn Mark.is_well_pointed(self) -> Bool { @degrees_off <= good_degrees }

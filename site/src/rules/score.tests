@@ -19,3 +19,8 @@ test "an arrow is judged by the whole degrees that the player is shown" {
 test "the tilt counts toward the miss" {
   expect mark(Fix { ..truth, aim: Aim { turn: 160.0, tilt: 40.0 } }, truth).degrees_off == 40
 }
+
+test "a saved distance of any size can be scored" {
+  far = 92_233_720_368_547_759
+  expect Mark { degrees_off: 0, guessed_meters: far, true_meters: far }.distance_points() == 100
+}
