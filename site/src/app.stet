@@ -62,12 +62,14 @@ view TopBar() {
 }
 
 view Whereabouts() {
-  cave = game.trip.cave
+  cave = game.current.trip.cave
   meters = survey.meters_traveled(cave.passage.stations[..=game.station_in_view])
 
   <p class="whereabouts">
     "{cave.bends} bends · "
-    if not game.trip.is_over() { "halt {game.trip.guesses.size + 1} of {cave.halts.size} · " }
+    if not game.current.trip.is_over() {
+      "halt {game.current.trip.guesses.size + 1} of {cave.halts.size} · "
+    }
     "{meters} m crawled"
   </p>
 }

@@ -1,10 +1,11 @@
 // Decides what each frame shows: where the camera is, and what's painted in front of it.
 import browser
-import ./game { Phase }
+import ./game
 import ./paint/glass
 import ./paint/lamplight
 import ./paint/sketch { Sketch }
 import ./rules/aim { Vector }
+import ./rules/outing { Phase }
 import ./rules/survey
 import ./scene/arrow
 import ./scene/camera { Camera, Pixel, Pose, ease, mix }
@@ -43,17 +44,19 @@ pub fn next_shot(size: Pixel) -> Shot {
   }
 }
 
-fn pose_ahead() -> Pose { ride.pose_at(game.trip.cave.passage.stations, game.along) }
+fn pose_ahead() -> Pose {
+  ride.pose_at(game.current.trip.cave.passage.stations, game.along)
+}
 
 fn riding_pose() -> Pose {
   ahead = pose_ahead()
-  if game.trip.guesses.is_empty() { return ahead }
-  aiming_pose().mix(ahead, ease(0.0, game.seconds_to_face_ahead, game.seconds))
+  if game.current.trip.guesses.is_empty() { return ahead }
+  aiming_pose().mix(ahead, ease(0.0, ride.seconds_to_face_ahead, game.seconds))
 }
 
 // The player looks wherever the arrow points.
 fn aiming_pose() -> Pose {
-  route = game.trip.cave.passage.stations[..=game.trip.station()]
+  route = game.current.trip.cave.passage.stations[..=game.current.trip.station()]
   Pose { eye: route[route.size - 1].in_meters(), aim: game.gaze.turned(survey.facing(route)) }
 }
 
@@ -90,8 +93,8 @@ pub fn paint(pen: CanvasRenderingContext2D, shot: Shot) {
 // The rock and the leader, as far as the lamp might show them.
 fn solids(camera: Camera) -> List<Face> {
   var faces =
-    lamplight.in_view(camera, leader.crawling(game.trip.cave.passage.stations, game.along))
-  for section in game.scenery.around(game.along.to_int_clamped(low: 0)) {
+    lamplight.in_view(camera, leader.crawling(game.current.trip.cave.passage.stations, game.along))
+  for section in game.scenery.around(game.station_in_view) {
     faces.append(lamplight.in_view(camera, section))
   }
 
@@ -114,6 +117,11 @@ fn paint_glass(sketch: Sketch, shot: Shot) {
 
   glass.paint_route(sketch, route, game.scenery.rings, shot.pulled_back)
   glass.paint_arrows(sketch, chart, shot.pulled_back)
-  glass.paint_names(sketch, chart, game.trip.cave.halts.map(halt => route[halt]), shot.peeled > 0.5)
+  glass.paint_names(
+    sketch,
+    chart,
+    game.current.trip.cave.halts.map(halt => route[halt]),
+    shot.peeled > 0.5,
+  )
   sketch.pen.restore()
 }

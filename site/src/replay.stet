@@ -5,7 +5,7 @@ import ./rules/survey
 import ./words
 
 pub view ReplayPanel() {
-  live truth = survey.true_fix(game.trip.cave.passage.stations[..=game.station_in_view])
+  live truth = survey.true_fix(game.current.trip.cave.passage.stations[..=game.station_in_view])
 
   <section class="replay" aria-label="Replay">
     <div class="dial-place"><Dial turn={@truth.aim.turn} label="The way to the cellar"/></div>

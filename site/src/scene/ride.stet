@@ -1,19 +1,36 @@
 // How the caver moves from halt to halt. A position `along` the passage is counted in strides.
 import vectors { vec3 }
 import ../rules/aim { Aim, Vector }
+import ../rules/cave
+import ../rules/outing
 import ../rules/passage { Station }
+import ../rules/trip { Trip }
 import ./camera { Pose, ease }
 
-// The ride starts this far before the hole, standing in the cellar.
-pub const start = -12.0
+const start = outing.in_cellar.along()
+
+// After a guess, the view swings back to the passage before the ride goes on.
+pub const seconds_to_face_ahead = 1.4
 
 const standing = Pose { eye: vec3(0.0, -2.9, 1.6), aim: Aim { tilt: -14.0 }, lens: 0.7 }
 
 const strides_a_second = 8.0
 const seconds_to_speed_up = 1.0
 
+// Where the caver is, some seconds after leaving the cellar or making a guess.
+pub fn toward_halt(trip: Trip, seconds: F64) -> F64 {
+  (halts, passed) = (trip.cave.halts, trip.guesses.size)
+  if passed == 0 { return along(start, F64(halts[0]), seconds) }
+  along(F64(halts[passed - 1]), F64(halts[passed]), max(seconds - seconds_to_face_ahead, 0.0))
+}
+
+// Where the caver is, some seconds into a replay.
+pub fn replayed(trip: Trip, seconds: F64) -> F64 {
+  along(F64(cave.foot_of_shaft), F64(trip.station()), seconds)
+}
+
 // Where the caver is, some seconds after setting out. They start and stop gently.
-pub fn along(from: F64, to: F64, seconds: F64) -> F64 {
+fn along(from: F64, to: F64, seconds: F64) -> F64 {
   seconds_left = (to - from) / strides_a_second + seconds_to_speed_up - seconds
   if seconds < seconds_left {
     from + covered(seconds)

@@ -1,4 +1,3 @@
-import ../rules/cave
 import ../rules/survey
 
 expect [0.0, 1.0, 5.5, 11.0, 99.0].map(seconds => along(0.0, 80.0, seconds))

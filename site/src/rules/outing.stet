@@ -1,0 +1,111 @@
+// A trip as the player goes through it: which part of the game is on, and where the view is. The
+// page keeps one Outing in a var, so no handler can get these out of step with the trip.
+import ./cave
+import ./progress { Outcome, Progress }
+import ./score { Fix }
+import ./trip { Trip }
+
+pub type Phase = cellar | riding | aiming | clearing | overview | replay
+
+pub fn Phase.is_transparent(self) -> Bool { self is :clearing | :overview | :replay }
+
+// A place on the center line, which is `past` strides beyond a station.
+pub data Spot { station: Int, past: F64 = 0.0 }
+
+// The ride starts some way before the hole, standing in the cellar.
+pub const in_cellar = Spot { station: 0, past: -12.0 }
+
+// How many strides along the passage it is.
+pub fn Spot.along(self) -> F64 { F64(@station) + @past }
+
+// The spot that's nearest to `along`, from one station to another.
+fn Spot.between(first: Int, last: Int, along: F64) -> Spot {
+  station = along.to_int_clamped(first, last)
+  if station == last { return Spot { station } }
+  least = if station == 0 { in_cellar.past } else { 0.0 }
+  Spot { station, past: (along - F64(station)).max_ignoring_nan(least).min_ignoring_nan(1.0) }
+}
+
+pub type Outing {
+  pub readonly phase: Phase,
+  pub readonly trip: Trip,
+  pub readonly viewpoint: Spot,
+  pub readonly outcome: Outcome?,
+}
+  // The cave is transparent just when the last guess is in, and the scores are this trip's.
+  claim @phase.is_transparent() == @trip.is_over()
+  claim @outcome == progress.outcome_of(@trip)
+  // The player aims just when a guess is owed.
+  claim (@phase == :aiming) == @trip.is_halted()
+  claim if @phase == :cellar { @trip.station() == 0 }
+  // The view is on the stride after the trail's last station, and a replay keeps to the trail.
+  claim @viewpoint.station == @trip.station() or @phase == :replay
+  claim 0 <= @viewpoint.station <= @trip.station()
+  claim (@viewpoint.past >= 0.0 or @viewpoint.station == 0) and @viewpoint.past <= 1.0
+  // A guess is made from the very place that it's marked for, and no view goes past the last one.
+  claim if (@trip.is_halted() or @trip.is_over()) and @viewpoint.station == @trip.station() {
+    @viewpoint.past == 0.0
+  }
+  // Nothing swaps the cave or takes back a stride.
+  claim every method {
+    @trip.cave == old @trip.cave and @trip.station() >= old @trip.station()
+  }
+  // Only pointing changes the guesses, so nothing else ends a trip or reopens one.
+  claim every method except [point] { identical(@trip.guesses, old @trip.guesses) }
+
+pub fn Outing.new(seed: u32, record: Progress) -> Outing {
+  claim result.trip.cave.bends == record.bends and result.phase == :cellar
+
+  trip = Trip(cave.dig(seed, record.bends))
+  Outing { phase: :cellar, trip, viewpoint: in_cellar, outcome: none }
+}
+
+pub fn Outing.climb_down(edit self) {
+  claim @phase == (if old @phase == :cellar { Phase.riding } else { old @phase })
+
+  if @phase == :cellar { @phase = :riding }
+}
+
+// Rides on to a place that's this many strides from the cellar, but not back, nor past a halt.
+pub fn Outing.ride_to(edit self, along: F64) {
+  claim if old @phase == :riding and (old @trip).next_halt() is some(halt) {
+    @trip.station() == along.to_int_clamped(old @trip.station(), halt)
+  } else {
+    identical(self, old self)
+  }
+
+  if @phase != :riding { return }
+  @viewpoint = Spot.between(@trip.station(), @trip.cave.halts[@trip.guesses.size], along)
+  for _ in @trip.station()..@viewpoint.station { @trip.stride() }
+  if @trip.is_halted() { @phase = :aiming }
+}
+
+// Returns the outcome if this guess ended the trip, which happens only once.
+pub fn Outing.point(edit self, guess: Fix) -> Outcome? {
+  claim result == (if old @trip.is_over() { none } else { @outcome })
+  claim if old @phase == :aiming {
+    identical(@trip.guesses, old @trip.guesses + [guess])
+  } else {
+    identical(self, old self)
+  }
+
+  if @phase != :aiming { return none }
+  @trip.guess(guess)
+  @outcome = progress.outcome_of(@trip)
+  @phase = if @trip.is_over() { :clearing } else { :riding }
+  @outcome
+}
+
+// The view pulls back from the last halt.
+pub fn Outing.show_overview(edit self) {
+  if @trip.is_over() {
+    (@phase, @viewpoint) = (:overview, Spot { station: @trip.station() })
+  }
+}
+
+// Replays the route at a place that's this many strides from the cellar.
+pub fn Outing.replay_at(edit self, along: F64) {
+  if @trip.is_over() {
+    (@phase, @viewpoint) = (:replay, Spot.between(0, @trip.station(), along))
+  }
+}

@@ -1,0 +1,43 @@
+import ./aim { Aim }
+
+const any_guess = Fix { aim: Aim {}, meters: 10 }
+
+type Step = climb_down | ride(F64) | ride_to_halt | point | show_overview | replay(F64)
+
+test "whatever the player does, a trip hands in one outcome, at its last guess" (
+  steps: List<Step>,
+) {
+  to_the_end: List<Step> = [:climb_down, :ride_to_halt, :point]
+  var outing = Outing(7, Progress()), outcomes = 0
+  for step in steps + to_the_end + steps {
+    match step {
+      :climb_down => outing.climb_down()
+      :ride(along) => outing.ride_to(along)
+      :ride_to_halt => outing.ride_to(F64.infinity())
+      :point => if outing.point(any_guess) is not none { outcomes += 1 }
+      :show_overview => outing.show_overview()
+      :replay(along) => outing.replay_at(along)
+    }
+
+    expect outcomes == (if outing.phase.is_transparent() { 1 } else { 0 })
+  }
+
+  expect outcomes == 1
+}
+
+test "the view goes where it's sent, between stations too, as far as the halt" {
+  var outing = Outing(7, Progress())
+  outing.climb_down()
+  for along in [-12.0, -0.25, 0.0, 0.5, 41.75, 101.5] {
+    outing.ride_to(along)
+    expect outing.viewpoint.along() == along and outing.phase == :riding
+  }
+
+  outing.ride_to(102.5)
+  expect outing.viewpoint.along() == 102.0 and outing.phase == :aiming
+  _ = outing.point(any_guess)
+  outing.replay_at(50.5)
+  expect outing.viewpoint.along() == 50.5 and outing.phase == :replay
+  outing.show_overview()
+  expect outing.viewpoint.along() == 102.0 and outing.phase == :overview
+}
