@@ -7,8 +7,23 @@ import ./game
 import ./logbook { Logbook }
 import ./replay { ReplayPanel }
 import ./results { ResultsPanel }
+import ./rules/outing { Outing, Report }
+import ./rules/progress { Progress }
 import ./rules/survey
 import ./stage { Stage }
+
+// A trip sets out in a cave that has just been dug, at the length that's saved.
+claim before Outing.climb_down(dug) {
+  any game.newest_record returned record { dug.trip.cave.bends == record.bends }
+}
+
+// A finished trip's one Report has to be handed in, and only saving does that.
+claim never uses Report.hand_in except [game.save]
+
+// Nothing else changes what's saved, unless the player agrees to start over.
+claim never uses Progress.record except [game.save]
+claim never uses Storage.set except [game.save, game.start_over]
+claim before game.start_over() { dialog.confirm returned true }
 
 const commands = [Command { id: "pause", label: "Pause or resume", keys: "p" }]
 

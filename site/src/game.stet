@@ -4,8 +4,8 @@ import storage
 import extra/gestures { Motion }
 import ./rules/aim { Aim }
 import ./rules/cave
-import ./rules/outing { Outing }
-import ./rules/progress { Outcome, Progress }
+import ./rules/outing { Outing, Report }
+import ./rules/progress { Progress }
 import ./rules/score { Fix }
 import ./rules/survey
 import ./scene/chart { Bounds, Orbit }
@@ -69,8 +69,14 @@ pub fn start_over() {
   wait_in_cellar(random_seed())
 }
 
+// A tab that was asleep may not have heard of another's save.
+fn newest_record() -> Progress {
+  @saved.read_again()
+  @record
+}
+
 fn wait_in_cellar(seed: u32) {
-  @current = Outing(seed, @record)
+  @current = Outing(seed, newest_record())
   @scenery = Scenery(@current.trip.cave)
   restart_clock()
 }
@@ -122,12 +128,20 @@ pub fn drag(motion: Motion) {
 
 pub fn point() {
   if @phase != :aiming { return }
-  if @current.point(@draft) is some(finished) { reveal_cave(finished) }
+  if @current.point(@draft) is some(report) {
+    save(take report)
+    frame_cave()
+  }
+
   restart_clock()
 }
 
-fn reveal_cave(finished: Outcome) {
+fn save(take report: Report) {
+  finished = report.hand_in()
   @saved.change(it => it.record(finished))
+}
+
+fn frame_cave() {
   @chosen_halt = @halts.size - 1
 
   // The overview starts with "ahead" at the top, as it was on the dial.

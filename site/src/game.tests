@@ -31,6 +31,14 @@ test "two tabs that pass the same length lengthen the route only once" {
   expect whereabouts(waiting).starts_with("3 bends")
 }
 
+test "a tab that slept through another's save still digs at the saved length" {
+  (before, after) = each((2, 5), (5, 2))
+  tab = open_game(bends: before)
+  tab.store(:local, "progress", "\{\"bends\":{after},\"log\":[]}", is_heard: false)
+  tab.click("Climb down")
+  expect whereabouts(tab).starts_with("{after} bends")
+}
+
 test "the ride waits while its tab is hidden" {
   tab = open_game()
   tab.click("Climb down")

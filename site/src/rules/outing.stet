@@ -80,9 +80,21 @@ pub fn Outing.ride_to(edit self, along: F64) {
   if @trip.is_halted() { @phase = :aiming }
 }
 
-// Returns the outcome if this guess ended the trip, which happens only once.
-pub fn Outing.point(edit self, guess: Fix) -> Outcome? {
-  claim result == (if old @trip.is_over() { none } else { @outcome })
+// A finished trip on its way to the logbook. It can't be copied or dropped, so code that would save
+// it twice, or forget to, doesn't compile.
+pub unique type Report { outcome: Outcome } must finish
+
+pub fn Report.hand_in(take self) -> Outcome {
+  claim result == @outcome
+
+  Report { outcome } = take self
+  outcome
+}
+
+// Returns a report if this guess ended the trip, which happens only once.
+pub fn Outing.point(edit self, guess: Fix) -> Report? {
+  claim (result is not none) == (@trip.is_over() and not old @trip.is_over())
+  claim if result is some(report) { progress.outcome_of(@trip) == some(report.outcome) }
   claim if old @phase == :aiming {
     identical(@trip.guesses, old @trip.guesses + [guess])
   } else {
@@ -93,7 +105,7 @@ pub fn Outing.point(edit self, guess: Fix) -> Outcome? {
   @trip.guess(guess)
   @outcome = progress.outcome_of(@trip)
   @phase = if @trip.is_over() { :clearing } else { :riding }
-  @outcome
+  Report { outcome: try @outcome }
 }
 
 // The view pulls back from the last halt.

@@ -1,6 +1,12 @@
 import ./aim { Aim }
 
-const any_guess = Fix { aim: Aim {}, meters: 10 }
+// Makes a guess, and returns whether that gave a report.
+fn ends_trip(edit outing: Outing) -> Bool {
+  report = outing.point(Fix { aim: Aim {}, meters: 10 }) else return false
+  outcome = report.hand_in()
+  expect outing.outcome == outcome
+  true
+}
 
 type Step = climb_down | ride(F64) | ride_to_halt | point | show_overview | replay(F64)
 
@@ -14,7 +20,7 @@ test "whatever the player does, a trip hands in one outcome, at its last guess" 
       :climb_down => outing.climb_down()
       :ride(along) => outing.ride_to(along)
       :ride_to_halt => outing.ride_to(F64.infinity())
-      :point => if outing.point(any_guess) is not none { outcomes += 1 }
+      :point => if ends_trip(edit outing) { outcomes += 1 }
       :show_overview => outing.show_overview()
       :replay(along) => outing.replay_at(along)
     }
@@ -35,7 +41,7 @@ test "the view goes where it's sent, between stations too, as far as the halt" {
 
   outing.ride_to(102.5)
   expect outing.viewpoint.along() == 102.0 and outing.phase == :aiming
-  _ = outing.point(any_guess)
+  expect ends_trip(edit outing)
   outing.replay_at(50.5)
   expect outing.viewpoint.along() == 50.5 and outing.phase == :replay
   outing.show_overview()

@@ -93,6 +93,15 @@ proof fn means_follow_marks(first: Outcome, second: Outcome) {
 
 // `bends` is the length of the next route.
 pub type Progress { pub readonly bends: Bends, pub readonly log: List<Outcome> }
+  // The length changes only as a trip is logged that had that length, and was well pointed.
+  claim every method {
+    if @bends != old @bends {
+      @log.get(old @log.size) is some(logged)
+        and logged.bends == old @bends
+        and logged.is_well_pointed()
+    }
+  }
+
 pub Progress is Json
 
 pub fn Progress.new() -> Progress { Progress { bends: fewest_bends, log: [] } }
