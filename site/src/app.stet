@@ -5,11 +5,14 @@ import widgets/shortcuts { Command }
 import ./aiming { AimingPanel }
 import ./game
 import ./logbook { Logbook }
+import ./paint/glass
+import ./paint/sketch { Sketch }
 import ./replay { ReplayPanel }
 import ./results { ResultsPanel }
 import ./rules/outing { Outing, Report }
 import ./rules/progress { Progress }
 import ./rules/survey
+import ./rules/trip { Trip }
 import ./stage { Stage }
 
 // A trip sets out in a cave that has just been dug, at the length that's saved.
@@ -24,6 +27,19 @@ claim never uses Report.hand_in except [game.save]
 claim never uses Progress.record except [game.save]
 claim never uses Storage.set except [game.save, game.start_over]
 claim before game.start_over() { dialog.confirm returned true }
+
+// The transparent cave is a Sketch, which takes no ink and draws no line before the last guess.
+claim before Sketch.dip(_, _) { is_revealed() }
+claim before Sketch.line(_, _) { is_revealed() }
+
+spec fn is_revealed() -> Bool {
+  any Trip.revealed_line(trip) returned _ { trip.is_over() }
+}
+
+// The route that's painted is the one that the trip revealed.
+claim before glass.paint_route(_, route, _, _) {
+  any Trip.revealed_line returned some(line) { identical(route, line) }
+}
 
 const commands = [Command { id: "pause", label: "Pause or resume", keys: "p" }]
 

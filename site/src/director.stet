@@ -77,14 +77,18 @@ fn overview_shot(size: Pixel) -> Shot {
 
 pub fn paint(pen: CanvasRenderingContext2D, shot: Shot) {
   camera = Camera(shot.pose, shot.size)
+  revealed = game.current.trip.revealed_line()
   lamplight.paint_darkness(pen, shot.size)
-  if shot.cleared > 0.0 { paint_glass(Sketch { pen, camera }, shot) }
+  if shot.cleared > 0.0 and revealed is some(route) {
+    paint_glass(Sketch { pen, camera }, shot, route)
+  }
+
   if shot.cleared < 1.0 {
     lamplight.paint(pen, camera, solids(camera), cleared: shot.cleared)
   }
 
-  if shot.phase == :replay {
-    glass.paint_over_rock(Sketch { pen, camera }, revealed_route(), game.scenery.rings)
+  if shot.phase == :replay and revealed is some(route) {
+    glass.paint_over_rock(Sketch { pen, camera }, route, game.scenery.rings)
   }
 
   if shot.phase == :aiming { lamplight.paint(pen, camera, arrow.held(shot.pose)) }
@@ -101,12 +105,8 @@ fn solids(camera: Camera) -> List<Face> {
   faces
 }
 
-fn revealed_route() -> List<Vector> {
-  game.halts[game.halts.size - 1].route.map(station => station.in_meters())
-}
-
-fn paint_glass(sketch: Sketch, shot: Shot) {
-  route = revealed_route()
+fn paint_glass(sketch: Sketch, shot: Shot, route: [Vector]) {
+  halts = game.current.trip.cave.halts.map(halt => route[halt])
   chart = Chart(game.halts[shot.halt], mix(100.0, game.felt_percent, shot.peeled))
 
   sketch.pen.save()
@@ -117,11 +117,6 @@ fn paint_glass(sketch: Sketch, shot: Shot) {
 
   glass.paint_route(sketch, route, game.scenery.rings, shot.pulled_back)
   glass.paint_arrows(sketch, chart, shot.pulled_back)
-  glass.paint_names(
-    sketch,
-    chart,
-    game.current.trip.cave.halts.map(halt => route[halt]),
-    shot.peeled > 0.5,
-  )
+  glass.paint_names(sketch, chart, halts, shot.peeled > 0.5)
   sketch.pen.restore()
 }

@@ -1,4 +1,5 @@
 // One crawl through one cave: how far the cavers have come, and what the player guessed on the way.
+import ./aim { Vector }
 import ./cave { Cave }
 import ./passage { Station }
 import ./score { Fix, Mark }
@@ -78,4 +79,13 @@ pub fn Trip.revealed(self) -> List<Halt> {
     route: @trail[..@cave.halts[i] + 1],
     guess: @guesses[i],
   })
+}
+
+// The line that the transparent cave draws, in meters.
+pub fn Trip.revealed_line(self) -> List<Vector>? {
+  claim (result is not none) == @is_over()
+  claim if result is some(line) { identical(line, @trail.map(station => station.in_meters())) }
+
+  if not @is_over() { return none }
+  @trail.map(station => station.in_meters())
 }
