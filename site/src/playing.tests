@@ -3,6 +3,8 @@
 // - With 2 bends, the cellar is 105° right, 23.5° up and 18.4 m away.
 // - With 3 bends, it's first 72° left, 23.2° up and 11.0 m away, and then 129.7° right, 13.4° up
 //   and 20.0 m away.
+// - With 7 bends, it's 141.2° left, 9.3° up and 32.4 m away, then 23.4° right, 10.5° up and 29.2 m
+//   away, and last 34.0° right, 19.7° up and 22.6 m away.
 import test_tabs { BrowserTab, becomes_true, css, open_blank_tab }
 
 pub fn open_game(bends: Int = 2) -> BrowserTab {
@@ -40,6 +42,23 @@ pub fn finish(tab: BrowserTab, turn: Int, tilt: Int, meters: Int) {
   set_guess(tab, turn, tilt, meters)
   tab.click("Point")
   expect becomes_true(5s, () => tab.is_visible(css(".results")))
+}
+
+// Plays a whole trip, with a turn, a tilt and a distance for each halt.
+pub fn play(bends: Int, guesses: [(Int, Int, Int)]) -> BrowserTab {
+  tab = open_game(bends: bends)
+  saved = tab.stored(:local, "progress")
+  tab.click("Climb down")
+  for i, (turn, tilt, meters) in guesses {
+    ride_to_halt(tab)
+    expect whereabouts(tab).starts_with("{bends} bends · halt {i + 1} of {guesses.size}")
+    expect not tab.is_visible(css(".results")) and tab.stored(:local, "progress") == saved
+    set_guess(tab, turn, tilt, meters)
+    tab.click("Point")
+  }
+
+  expect becomes_true(5s, () => tab.is_visible(css(".results")))
+  tab
 }
 
 pub fn whereabouts(tab: BrowserTab) -> Text { tab.texts(css(".whereabouts")).join("") }

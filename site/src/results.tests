@@ -1,5 +1,5 @@
 import test_tabs { BrowserTab, css }
-import ./playing { finish, open_at_halt, ride_to_halt, set_guess, whereabouts }
+import ./playing { finish, open_at_halt, play, ride_to_halt, set_guess, whereabouts }
 
 with test_tabs
 
@@ -41,6 +41,41 @@ test "each halt has its own report, and one bad arrow keeps the route as it is" 
   expect tab.texts(css(".finding strong"))
     == ["Your arrow was 45° off.", "Your distance was 11 m too far."]
   expect tab.has_text(css(".next-route"), "The next route has 3 bends.")
+}
+
+test "a trip with three halts reports each, scores their means and is logged once" {
+  set_time_limit(120s)
+  tab = play(7, [(-141, 18, 16), (23, 38, 29), (34, 20, 46)])
+  expect whereabouts(tab) == "7 bends · 98 m crawled"
+
+  // The arrows earn 90, 70 and 100 points, and the distances 50, 100 and 50.
+  expect scores(tab) == ["Direction 87 / 100", "Distance 67 / 100"]
+  for (halt, degrees, distance) in [
+    (1, 9, "16 m short"), (2, 27, "exact"), (3, 0, "23 m too far"),
+  ] {
+    tab.click("Halt {halt} {degrees}°")
+    expect tab.texts(css(".finding strong"))
+      == ["Your arrow was {degrees}° off.", "Your distance was {distance}."]
+  }
+
+  tab.click("Ride it again")
+  tab.click("Results")
+  tab.click("Logbook")
+  expect tab.count(css("tbody tr")) == 1 and tab.texts(css("tbody tr"))[0].starts_with("1 7 87 67 ")
+  tab.click("Close")
+  tab.click("Go deeper")
+  expect whereabouts(tab) == "8 bends · halt 1 of 3 · 0 m crawled"
+}
+
+test "an arrow that's 31° off at any one of three halts keeps the route as it is" {
+  set_time_limit(120s)
+  var guesses = [(-141, 9, 32), (23, 11, 29), (34, 20, 23)]
+  missed = each(0..3)
+  guesses[missed].1 += 31
+  tab = play(7, guesses)
+  expect tab.is_visible("Halt {missed + 1} 31°")
+  tab.click("Try a new cave")
+  expect whereabouts(tab) == "7 bends · halt 1 of 3 · 0 m crawled"
 }
 
 test "an exact arrow feels a bend as it is" {
