@@ -44,9 +44,7 @@ pub fn next_shot(size: Pixel) -> Shot {
   }
 }
 
-fn pose_ahead() -> Pose {
-  ride.pose_at(game.current.trip.cave.passage.stations, game.along)
-}
+fn pose_ahead() -> Pose { ride.pose_of(game.current) }
 
 fn riding_pose() -> Pose {
   ahead = pose_ahead()

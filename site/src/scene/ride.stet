@@ -2,7 +2,7 @@
 import vectors { vec3 }
 import ../rules/aim { Aim, Vector }
 import ../rules/cave
-import ../rules/outing
+import ../rules/outing { Outing, Spot }
 import ../rules/passage { Station }
 import ../rules/trip { Trip }
 import ./camera { Pose, ease }
@@ -44,14 +44,32 @@ fn covered(seconds: F64) -> F64 {
   strides_a_second * (speeding_up * speeding_up / seconds_to_speed_up / 2.0 + seconds - speeding_up)
 }
 
-pub fn pose_at(stations: [Station], along: F64) -> Pose {
-  if along < 0.0 {
-    return standing.mix(pose_at(stations, 0.0), ease(start, 0.0, along))
+// What the player sees on the move.
+pub fn pose_of(current: Outing) -> Pose {
+  spec stations = current.trip.cave.passage.stations
+  spec reached = current.trip.station()
+  spec past = current.viewpoint.past
+
+  // Once the eye is down the hole, it's between the trail's last station and the next.
+  claim if current.phase == :riding and past >= 0.0 {
+    identical(
+      result.eye,
+      stations[reached].in_meters().mix(stations[reached + 1].in_meters(), past),
+    )
   }
 
-  // The caver looks a little way ahead, and so into each bend.
-  eye = place_at(stations, along)
-  ahead = place_at(stations, along + 3.5).mix(place_at(stations, along + 5.0), 0.5)
+  pose_at(current.trip.cave.passage.stations, current.viewpoint)
+}
+
+fn pose_at(stations: [Station], spot: Spot) -> Pose {
+  if spot.past >= 0.0 { return crawling_pose(stations, spot) }
+  standing.mix(crawling_pose(stations, Spot { station: 0 }), ease(start, 0.0, spot.past))
+}
+
+// The caver looks a little way ahead, and so into each bend.
+fn crawling_pose(stations: [Station], spot: Spot) -> Pose {
+  eye = stations[spot.station].in_meters().mix(stations[spot.station + 1].in_meters(), spot.past)
+  ahead = place_at(stations, spot.along() + 3.5).mix(place_at(stations, spot.along() + 5.0), 0.5)
   Pose { eye, aim: Aim.along(ahead - eye) }
 }
 
