@@ -3,9 +3,7 @@ import browser
 import math { tau }
 import ../rules/aim { Vector }
 import ../scene/camera { Camera, Pixel }
-
-// Lines are cut off where they come this many meters in front of the eye.
-const cutoff = 0.3
+import ../scene/tracing { cutoff }
 
 pub const night: Literal = "#05080d"
 
@@ -28,19 +26,9 @@ fn Sketch.depth(self, place: Vector) -> F64 { @camera.relative(place).z }
 
 pub fn Sketch.line(self, places: [Vector]) {
   @pen.begin_path()
-  for i in 1..places.size {
-    (from, to) = (places[i - 1], places[i])
-    (from_depth, to_depth) = (@depth(from), @depth(to))
-    if from_depth < cutoff and to_depth < cutoff { continue }
-
-    cut = from.mix(to, (cutoff - from_depth) / (to_depth - from_depth))
-    if i == 1 or from_depth < cutoff {
-      start = @camera.project(if from_depth < cutoff { cut } else { from })
-      @pen.move_to(start.x, start.y)
-    }
-
-    end = @camera.project(if to_depth < cutoff { cut } else { to })
-    @pen.line_to(end.x, end.y)
+  for move in tracing.pen_moves(@camera, places) {
+    (x, y) = (move.to.x, move.to.y)
+    if move.is_drawn { @pen.line_to(x, y) } else { @pen.move_to(x, y) }
   }
 
   @pen.stroke()
