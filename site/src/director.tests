@@ -58,6 +58,87 @@ test "the canvas shows the route that was traveled, the imagined one and the arr
   }
 }
 
+// How many pixels it is to the nearest part of a line.
+fn gap_to(line: [Pixel], pixel: Pixel) -> F64 {
+  var least = F64.infinity()
+  for i in 1..line.size {
+    (from, step) = (line[i - 1], line[i] - line[i - 1])
+    share = ((pixel - from).dot(step) / max(step.length_squared(), 1e-9)).clamp(0.0, 1.0)
+    least = min(least, (from + step * share - pixel).length())
+  }
+
+  least
+}
+
+// Every other pixel along the lines of a 24-pixel grid. The route is 3 pixels wide, so no line like
+// it can cross the grid unseen.
+fn net_over(size: Pixel) -> List<Pixel> {
+  var net = List<Pixel>()
+  for y in 0..size.y.to_int_clamped() by 2 {
+    for x in 0..size.x.to_int_clamped() by 2 {
+      if x % 24 == 0 or y % 24 == 0 { net.push(vec2(F64(x), F64(y))) }
+    }
+  }
+
+  net
+}
+
+fn expect_no_other_amber(tab: BrowserTab, viewer: Camera, route: [Vector]) {
+  line = route.map(place => viewer.project(place))
+  nearest = route.map(place => viewer.relative(place).z).min() else panic("no route")
+  meter = viewer.focal_length / nearest
+  (house, rooftop) = (viewer.project(vec3(0.0, 0.0, 1.5)), viewer.project(vec3(0.0, 0.0, 5.0)))
+  var caught = 0
+  for pixel in net_over(viewer.size) {
+    if (pixel - house).length() < 3.4 * meter or is_in_label(rooftop, pixel) { continue }
+    color = tab.color_at(css("canvas"), pixel.x, pixel.y)
+
+    // The walls are a fainter amber than the center line.
+    if color.r > color.b + 10 { expect gap_to(line, pixel) < 1.8 * meter + 2.0 }
+    if is_amber(color) {
+      expect gap_to(line, pixel) < 3.0
+      caught += 1
+    }
+  }
+
+  expect caught > 20
+}
+
+fn is_in_label(of: Pixel, pixel: Pixel) -> Bool {
+  (pixel.x - of.x).abs() < 26.0 and 8.0 < of.y - pixel.y < 28.0
+}
+
+test "a long route is drawn with every stride, and with nothing else" with test_tabs {
+  set_time_limit(240s)
+  bends: cave.Bends = each(7, 12)
+  dug = cave.dig(7, bends)
+  halts = dug.halts.map(station => halt_at(bends, station, 90.0, 5))
+  route = halts[2].route.map(station => station.in_meters())
+  tab = playing.play(bends, [(90, 0, 5); 3])
+  ahead = survey.facing(halts[2].route)
+  expect_no_other_amber(tab, overview(tab, halts, Aim { turn: ahead, tilt: -55.0 }), route)
+
+  // A halt's dot covers the strides next to it. Labels and arrows cover others, but not from all
+  // sides.
+  tab.resize(1600, 1200)
+  var unseen = List<Vector>()
+  for i in 1..route.size {
+    middle = route[i - 1].mix(route[i], 0.5)
+    if dug.halts.all(halt => (route[halt] - middle).length() > 0.6) { unseen.push(middle) }
+  }
+
+  for side in 0..4 {
+    viewer = overview(tab, halts, Aim { turn: ahead + 90.0 * F64(side), tilt: -55.0 })
+    unseen.retain(place => not is_amber(color_of(tab, viewer, place)))
+    tab.point_at(css("canvas"), 100.0, 300.0)
+    tab.pointer_down()
+    tab.point_at(css("canvas"), 400.0, 300.0)
+    tab.pointer_up()
+  }
+
+  expect unseen == []
+}
+
 test "choosing a halt shows its arrow, and the cave turns and zooms" with test_tabs {
   set_time_limit(120s)
   tab = open_at_halt(bends: 3)
