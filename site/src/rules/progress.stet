@@ -15,6 +15,8 @@ pub fn outcome_of(trip: Trip) -> Outcome? {
     outcome.bends == trip.cave.bends and outcome.marks == trip.revealed().map(halt => halt.mark())
   }
 
+  claim if result is some(outcome) { outcome.tendency == tendency.fit(trip.revealed()) }
+
   halts = trip.revealed()
   if halts.is_empty() { return none }
   marks = halts.map(halt => halt.mark())

@@ -43,3 +43,78 @@ test "an imagined route keeps every stride's length and depth" (seed: u32, perce
     expect (places[i] - places[i - 1]).length().is_near(0.3, 0.003)
   }
 }
+
+// A model of a caver who feels each turn as `percent` of its size, and keeps a running reckoning on
+// the way in. It returns how many degrees to the right they'd point. It shares no code with
+// `imagined`, which works back from the halt.
+fn reckoned_turn(route: [Station], percent: Int) -> F64 {
+  var heading = 0.0, east = 0.0, north = 0.0, last_x = 0.0, last_y = 1.0
+  for i in 1..route.size {
+    (x, y) = (F64(route[i].x - route[i - 1].x), F64(route[i].y - route[i - 1].y))
+    if x == 0.0 and y == 0.0 { continue }
+    heading += (last_y * x - last_x * y).atan2(last_x * x + last_y * y) * F64(percent) / 100.0
+    east += x.hypot(y) * heading.sin()
+    north += x.hypot(y) * heading.cos()
+    (last_x, last_y) = (x, y)
+  }
+
+  turn = (-east).atan2(-north) - heading
+  turn.sin().atan2(turn.cos()).to_degrees()
+}
+
+fn played_with_habit(dug: cave.Cave, percent: Int) -> List<Halt> {
+  routes = dug.halts.map(halt => dug.passage.stations[..=halt])
+  routes.map(route => pointing(route, reckoned_turn(route, percent)))
+}
+
+test "a steady habit is recovered from three halts" {
+  dug = cave.dig(7, each(7, 12))
+  percent: Percent = each(50, 70, 85, 115, 130, 150)
+  expect fit(played_with_habit(dug, percent)) == Tendency { percent, explains_arrows: true }
+}
+
+// On a few caves, two habits give nearly the same arrows, and the fit takes the milder one.
+test "on any cave, the fit finds the habit or a milder one that points nearly the same way" (
+  seed: u32,
+  bends: cave.Bends,
+  percent: Percent,
+) {
+  halts = played_with_habit(cave.dig(seed, bends), percent)
+  found = fit(halts)
+  expect found.explains_arrows and (found.percent - 100).abs() <= (percent - 100).abs()
+  for halt in halts {
+    off = aim.wrapped(reckoned_turn(halt.route, found.percent) - halt.guess.aim.turn)
+    expect off.abs() <= 0.15 * F64((percent - 100).abs()) + 1e-6
+  }
+}
+
+test "a wild arrow at any one halt moves the fit, and isn't explained by it" {
+  var halts = played_with_habit(cave.dig(7, 7), 100)
+  halts[each(0..3)].guess.aim.turn += each(-60.0, 60.0)
+  found = fit(halts)
+  expect found.percent != 100 and not found.explains_arrows
+}
+
+test "whatever the three arrows are, no habit fits them all better" (seed: u32, turns: [i16; 3]) {
+  var halts = played_with_habit(cave.dig(seed, 7), 100)
+  for i, turn in turns { halts[i].guess.aim.turn = F64(turn % 180) }
+  least = reckoned_cost(halts, fit(halts).percent)
+  for percent in 30..=170 { expect least <= reckoned_cost(halts, percent) + 1e-6 }
+}
+
+fn reckoned_cost(halts: [Halt], percent: Int) -> F64 {
+  misses = halts.map(halt => aim.wrapped(reckoned_turn(halt.route, percent) - halt.guess.aim.turn))
+  misses.sum(miss => miss * miss) + (0.15 * F64(percent - 100)).powi(2)
+}
+
+test "the imagined cellar lies the way that a caver with that habit points" (
+  seed: u32,
+  bends: cave.Bends,
+  percent: Percent,
+) {
+  for halt in played_with_habit(cave.dig(seed, bends), percent) {
+    places = imagined(halt.route, F64(percent))
+    home = Aim.along(places[0] - places[places.size - 1]).turned(-survey.facing(halt.route))
+    expect aim.wrapped(home.turn - halt.guess.aim.turn).abs() < 1e-6
+  }
+}
