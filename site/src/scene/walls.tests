@@ -1,5 +1,12 @@
 test "the walls keep within reach, leave room to crawl, and never fold back" {
-  all = rings(cave.dig(u32(each(0..12)), 8))
+  expect_sound(rings(cave.dig(u32(each(0..12)), 8)))
+}
+
+test "the walls are as sound in a cave of any seed and length" (seed: u32, bends: cave.Bends) {
+  expect_sound(rings(cave.dig(seed, bends)))
+}
+
+fn expect_sound(all: [Ring]) {
   for i in 0..all.size - 1 {
     expect all[i].corners.all(corner => 0.6 < (corner - all[i].center).length() <= 1.8)
 
