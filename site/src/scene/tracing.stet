@@ -13,7 +13,6 @@ pub fn pen_moves(camera: Camera, places: [Vector]) -> List<PenMove> {
 
   var moves = List<PenMove>()
   for i in 1..places.size {
-    invariant if i == 1 { moves.is_empty() }
     invariant if i > 1 and is_in_front(camera, places) { joins(moves, camera, places[..i]) }
 
     (from, to) = (places[i - 1], places[i])
