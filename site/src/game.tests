@@ -13,6 +13,16 @@ test "good pointing lengthens the route, and a reload remembers it" {
   expect whereabouts(tab) == "3 bends · halt 1 of 2 · 0 m crawled"
 }
 
+test "after a miss, the next route is no longer" {
+  tab = open_at_halt()
+  finish(tab, 180, 0, 10)
+  missed = whereabouts(tab)
+  tab.click("Try a new cave")
+  ride_to_halt(tab)
+  finish(tab, 180, 0, 10)
+  expect whereabouts(tab) == missed
+}
+
 test "pressing Enter twice answers one halt, and the next starts blank" {
   tab = open_at_halt(bends: 3)
   set_guess(tab, -72, 23, 11)
