@@ -38,6 +38,9 @@ pub type Cave {
   // The route really has the length that it's said to have.
   claim winding.count_bends(@passage.stations[..@halts[@halts.size - 1] + 1]) == @bends
 
+// How far it is along the passage from the cellar to the last halt.
+pub spec fn Cave.strides(self) -> Int { @halts[@halts.size - 1] }
+
 // The cellar is at least 6 m to one side, and no more than 60 m away, to the nearest meter.
 spec fn can_point_from(place: Station) -> Bool {
   aside = place.x * place.x + place.y * place.y

@@ -1,6 +1,6 @@
 // The logbook of finished trips, and the rule for when the route gets longer.
 import json { Json }
-import ./cave { Bends, fewest_bends, most_bends }
+import ./cave { Bends, Cave, fewest_bends, most_bends }
 import ./score { Mark }
 import ./tendency { Tendency }
 import ./trip { Trip }
@@ -121,6 +121,26 @@ pub fn Progress.record(edit self, outcome: Outcome) {
   // A trip that began before another tab moved on may be of some other length.
   if outcome.bends == @bends and outcome.is_well_pointed() and @bends < most_bends { @bends += 1 }
   @log.push(outcome)
+}
+
+// Whichever caves are dug, the next is further to crawl just when this one was well pointed, and
+// it's never shorter.
+pub proof fn only_good_pointing_lengthens_the_crawl(
+  earlier: Progress,
+  played: Cave,
+  outcome: Outcome,
+  next: Cave,
+) {
+  require played.bends == earlier.bends and outcome.bends == played.bends
+  require next.bends == bends_after(earlier, outcome)
+  claim next.strides() >= played.strides()
+  claim (next.strides() > played.strides()) == (outcome.is_well_pointed() and played.bends < 12)
+}
+
+spec fn bends_after(earlier: Progress, outcome: Outcome) -> Bends {
+  var later = copy earlier
+  later.record(outcome)
+  later.bends
 }
 
 // The player's usual feel for turns, over the trips that a habit explained.
