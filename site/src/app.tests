@@ -45,7 +45,7 @@ test "the controls fit on a phone, held either way" {
   tab.click("Climb down")
   playing.ride_to_halt(tab)
   expect is_on_screen(tab, "Point") and not tab.overflows_horizontally(css(".aiming"))
-  playing.finish(tab, 105, 24, 18)
+  playing.finish(tab, -98, 19, 18)
   wait(2s)
   expect is_on_screen(tab, "Go deeper") and is_on_screen(tab, "Ride it again")
 }

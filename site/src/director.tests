@@ -35,21 +35,21 @@ fn is_blue(color: TestColor) -> Bool { color.b > 220 and color.r < 130 }
 test "the canvas shows the route that was traveled, the imagined one and the arrow" with test_tabs {
   set_time_limit(120s)
   tab = open_at_halt()
-  finish(tab, 150, 0, 10)
+  finish(tab, -140, 0, 10)
   tab.resize(1280, 800)
-  halt = halt_at(2, 102, 150.0, 10)
-  viewer = overview(tab, [halt], Aim { turn: 122.05, tilt: -55.0 })
+  halt = halt_at(2, 120, -140.0, 10)
+  viewer = overview(tab, [halt], Aim { turn: -148.91, tilt: -55.0 })
 
   stations = cave.dig(7, 2).passage.stations
-  for i in 8..=98 by 6 {
+  for i in 8..=116 by 6 {
     expect is_amber(color_of(tab, viewer, stations[i].in_meters()))
   }
 
-  for i in 112..=120 { expect color_of(tab, viewer, stations[i].in_meters()).r < 45 }
+  for i in 130..=138 { expect color_of(tab, viewer, stations[i].in_meters()).r < 45 }
 
-  // The caver is at (12.33, 11.48) and faces 122°, so the arrow runs almost due west.
-  expect is_blue(color_of(tab, viewer, vec3(2.84, 11.82, -7.34)))
-  expect not is_blue(color_of(tab, viewer, vec3(1.94, 11.85, -7.34)))
+  // The caver is at (-15.61, 6.60) and faces -149°, so the arrow runs 71° east of north.
+  expect is_blue(color_of(tab, viewer, vec3(-6.63, 9.68, -5.70)))
+  expect not is_blue(color_of(tab, viewer, vec3(-5.78, 9.97, -5.70)))
 
   imagined = tendency.imagined(halt.route, F64(tendency.fit([halt]).percent))
   for i in 0..=48 by 6 {
@@ -142,16 +142,16 @@ test "a long route is drawn with every stride, and with nothing else" with test_
 test "choosing a halt shows its arrow, and the cave turns and zooms" with test_tabs {
   set_time_limit(120s)
   tab = open_at_halt(bends: 3)
-  set_guess(tab, -5, 0, 10)
+  set_guess(tab, -20, 0, 10)
   tab.click("Point")
   ride_to_halt(tab)
-  finish(tab, 130, 0, 20)
-  halts = [halt_at(3, 99, -5.0, 10), halt_at(3, 155, 130.0, 20)]
+  finish(tab, 91, 0, 20)
+  halts = [halt_at(3, 113, -20.0, 10), halt_at(3, 160, 91.0, 20)]
 
-  // The first halt is at (-9.34, 3.96) and faces -175°, so its arrow runs due south.
-  on_first_arrow = vec3(-9.33, -1.0, -4.34)
+  // The first halt is at (-14.37, 2.92) and faces -160°, so its arrow runs due south.
+  on_first_arrow = vec3(-14.38, -2.0, -4.24)
   expect not is_blue(
-    color_of(tab, overview(tab, halts, Aim { turn: -17.05, tilt: -55.0 }), on_first_arrow)
+    color_of(tab, overview(tab, halts, Aim { turn: 19.04, tilt: -55.0 }), on_first_arrow)
   )
 
   tab.click(css("[role=tab]:first-child"))
@@ -159,7 +159,7 @@ test "choosing a halt shows its arrow, and the cave turns and zooms" with test_t
   tab.pointer_down()
   tab.point_at(css("canvas"), 300.0, 400.0)
   tab.pointer_up()
-  turned = overview(tab, halts, Aim { turn: 42.95, tilt: -85.0 })
+  turned = overview(tab, halts, Aim { turn: 79.04, tilt: -85.0 })
   expect is_blue(color_of(tab, turned, on_first_arrow))
 
   tab.press_in(css("canvas"), "+")
@@ -172,11 +172,12 @@ test "choosing a halt shows its arrow, and the cave turns and zooms" with test_t
 test "when the rock clears, an exact arrow is pointing straight at the cellar" with test_tabs {
   set_time_limit(120s)
   tab = open_at_halt()
-  set_guess(tab, 105, 24, 18)
+  set_guess(tab, -98, 19, 18)
   tab.click("Point")
   wait(2s)
 
-  // The guess's dot covers the hole, and the shaft hangs straight below it.
+  // The guess's dot covers the hole, and the shaft hangs straight below it. The slider's whole
+  // degrees leave the shaft a pixel to the left.
   expect is_blue(tab.color_at(css("canvas"), 450.0, 300.0))
-  for y in [350.0, 380.0, 410.0] { expect tab.color_at(css("canvas"), 450.0, y).r > 110 }
+  for y in [350.0, 380.0, 410.0] { expect tab.color_at(css("canvas"), 449.0, y).r > 110 }
 }

@@ -5,7 +5,7 @@ with test_tabs
 
 test "good pointing lengthens the route, and a reload remembers it" {
   tab = open_at_halt()
-  finish(tab, 105, 24, 60)
+  finish(tab, -98, 19, 60)
   tab.click("Go deeper")
   expect whereabouts(tab) == "3 bends · halt 1 of 2 · 0 m crawled"
   tab.reload()
@@ -25,18 +25,18 @@ test "after a miss, the next route is no longer" {
 
 test "pressing Enter twice answers one halt, and the next starts blank" {
   tab = open_at_halt(bends: 3)
-  set_guess(tab, -72, 23, 11)
+  set_guess(tab, -99, 16, 15)
   tab.press_in("Point", "enter")
   tab.press("enter")
   ride_to_halt(tab)
-  expect whereabouts(tab) == "3 bends · halt 2 of 2 · 47 m crawled"
+  expect whereabouts(tab) == "3 bends · halt 2 of 2 · 48 m crawled"
   expect tab.texts(css(".sliders strong")) == ["straight ahead", "level", "10 m"]
 }
 
 test "two tabs that pass the same length lengthen the route only once" {
   (first, second, waiting) = (open_at_halt(), open_at_halt(), open_game())
-  finish(first, 105, 24, 18)
-  finish(second, 105, 24, 18)
+  finish(first, -98, 19, 18)
+  finish(second, -98, 19, 18)
   waiting.click("Climb down")
   expect whereabouts(waiting).starts_with("3 bends")
 }
@@ -62,7 +62,7 @@ test "the ride waits while its tab is hidden" {
 test "the game goes on when nothing can be saved" {
   tab = open_at_halt()
   tab.set_storage_full(true)
-  finish(tab, 105, 24, 18)
+  finish(tab, -98, 19, 18)
   tab.click("Go deeper")
   expect whereabouts(tab).starts_with("3 bends")
 }

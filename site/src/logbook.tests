@@ -6,11 +6,11 @@ with test_tabs
 test "the logbook lists each trip once, with the latest first" {
   set_time_limit(120s)
   tab = open_at_halt()
-  finish(tab, -75, -24, 9)
+  finish(tab, 82, -19, 9)
   tab.reload()
   tab.click("Climb down")
   ride_to_halt(tab)
-  finish(tab, 105, 24, 24)
+  finish(tab, -98, 19, 24)
   tab.click("Logbook")
   expect tab.texts(css("tbody tr")) == ["2 2 100 75 100 Passed", "1 2 0 50 Missed"]
   expect tab.texts(css(".standing"))
@@ -26,7 +26,7 @@ test "a new logbook says that it's empty" {
 test "starting over asks first, and then goes back to the cellar and the shortest route" {
   set_time_limit(120s)
   tab = open_at_halt()
-  finish(tab, 105, 24, 18)
+  finish(tab, -98, 19, 18)
   tab.click("Logbook")
   tab.click("Start over")
   tab.click("Cancel")

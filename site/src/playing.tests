@@ -1,10 +1,10 @@
 // Steps that the page's tests share. They play cave 7, whose answers were worked out by hand from
 // its stations:
-// - With 2 bends, the cellar is 105° right, 23.5° up and 18.4 m away.
-// - With 3 bends, it's first 72° left, 23.2° up and 11.0 m away, and then 129.7° right, 13.4° up
-//   and 20.0 m away.
-// - With 7 bends, it's 141.2° left, 9.3° up and 32.4 m away, then 23.4° right, 10.5° up and 29.2 m
-//   away, and last 34.0° right, 19.7° up and 22.6 m away.
+// - With 2 bends, the cellar is 98.2° left, 18.6° up and 17.9 m away.
+// - With 3 bends, it's first 98.6° left, 16.1° up and 15.3 m away, and then 91.49° right, 12.1° up
+//   and 20.8 m away.
+// - With 7 bends, it's 61.8° left, 12.4° up and 28.7 m away, then 132.51° left, 8.3° up and 43.4 m
+//   away, and last 61.6° right, 14.55° up and 33.2 m away.
 import test_tabs { BrowserTab, becomes_true, css, open_blank_tab }
 
 pub fn open_game(bends: Int = 2) -> BrowserTab {

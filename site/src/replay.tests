@@ -5,13 +5,13 @@ with test_tabs
 
 test "a replay tracks the cellar to the last halt, and changes no score" {
   tab = open_at_halt()
-  finish(tab, 130, 20, 10)
+  finish(tab, -122, 15, 10)
   (results, saved) = (tab.texts(css(".results")), tab.stored(:local, "progress"))
   tab.click("Ride it again")
 
   // The foot of the shaft is 3.01 m on from the hole, and 6.91 m below it.
   expect tab.texts(css(".replay p")) == ["The cellar is straight behind and 66° up, 8 m away."]
-  at_the_halt = "The cellar is 105° right and 24° up, 18 m away."
+  at_the_halt = "The cellar is 98° left and 19° up, 18 m away."
   expect becomes_true(20s, () => tab.texts(css(".replay p")) == [at_the_halt])
   tab.click("Results")
   expect tab.texts(css(".results")) == results and tab.stored(:local, "progress") == saved

@@ -7,22 +7,22 @@ fn scores(tab: BrowserTab) -> List<Text> { tab.texts(css(".scores > div")) }
 
 test "the results give the figures that were worked out by hand" {
   tab = open_at_halt()
-  finish(tab, 130, 20, 10)
-  expect whereabouts(tab) == "2 bends · 31 m crawled"
+  finish(tab, -122, 15, 10)
+  expect whereabouts(tab) == "2 bends · 36 m crawled"
   expect tab.texts(css("h2")) == ["Well pointed."]
   expect scores(tab) == ["Direction 74 / 100", "Distance 55 / 100"]
   expect tab.texts(css(".finding")) == [
-    "Your arrow was 23° off. You pointed 130° right and 20° up. The cellar was 105° right and 24° up.",
+    "Your arrow was 23° off. You pointed 122° left and 15° up. The cellar was 98° left and 19° up.",
     "Your distance was 8 m short. You guessed 10 m. It was 18 m.",
   ]
 
-  // Both bends go right, so an arrow that's too far behind means that they felt too small.
+  // Both bends go left, so an arrow that's too far behind means that they felt too small.
   expect tab.has_text(css(".habit"), "You underestimated the turns.")
 }
 
 test "an exact distance doesn't make up for a bad arrow" {
   tab = open_at_halt()
-  finish(tab, 65, 24, 18)
+  finish(tab, -60, 18, 18)
   expect scores(tab) == ["Direction 60 / 100", "Distance 100 / 100"]
   expect tab.has_text(css(".habit"), "You exaggerated the turns.")
   tab.click("Try a new cave")
@@ -31,27 +31,27 @@ test "an exact distance doesn't make up for a bad arrow" {
 
 test "each halt has its own report, and one bad arrow keeps the route as it is" {
   tab = open_at_halt(bends: 3)
-  set_guess(tab, -72, 68, 22)
+  set_guess(tab, -99, 61, 30)
   tab.click("Point")
   ride_to_halt(tab)
-  finish(tab, 130, 13, 20)
+  finish(tab, 91, 12, 21)
   expect scores(tab) == ["Direction 75 / 100", "Distance 75 / 100"]
   expect tab.texts(css(".finding strong")) == ["Your arrow was 0° off.", "Your distance was exact."]
   tab.click("Halt 1 45°")
   expect tab.texts(css(".finding strong"))
-    == ["Your arrow was 45° off.", "Your distance was 11 m too far."]
+    == ["Your arrow was 45° off.", "Your distance was 15 m too far."]
   expect tab.has_text(css(".next-route"), "The next route has 3 bends.")
 }
 
 test "a trip with three halts reports each, scores their means and is logged once" {
   set_time_limit(120s)
-  tab = play(7, [(-141, 18, 16), (23, 38, 29), (34, 20, 46)])
-  expect whereabouts(tab) == "7 bends · 98 m crawled"
+  tab = play(7, [(-62, 12, 58), (-133, 35, 43), (62, 24, 17)])
+  expect whereabouts(tab) == "7 bends · 96 m crawled"
 
-  // The arrows earn 90, 70 and 100 points, and the distances 50, 100 and 50.
+  // The arrows earn 100, 70 and 90 points, and the distances 50, 100 and 51.
   expect scores(tab) == ["Direction 87 / 100", "Distance 67 / 100"]
   for (halt, degrees, distance) in [
-    (1, 9, "16 m short"), (2, 27, "exact"), (3, 0, "23 m too far"),
+    (1, 0, "29 m too far"), (2, 27, "exact"), (3, 9, "16 m short"),
   ] {
     tab.click("Halt {halt} {degrees}°")
     expect tab.texts(css(".finding strong"))
@@ -69,7 +69,7 @@ test "a trip with three halts reports each, scores their means and is logged onc
 
 test "an arrow that's 31° off at any one of three halts keeps the route as it is" {
   set_time_limit(120s)
-  var guesses = [(-141, 9, 32), (23, 11, 29), (34, 20, 23)]
+  var guesses = [(-62, 12, 29), (-133, 8, 43), (62, 15, 33)]
   missed = each(0..3)
   guesses[missed].1 += 31
   tab = play(7, guesses)
@@ -80,7 +80,7 @@ test "an arrow that's 31° off at any one of three halts keeps the route as it i
 
 test "an exact arrow feels a bend as it is" {
   tab = open_at_halt()
-  finish(tab, 105, 24, 18)
+  finish(tab, -98, 19, 18)
   expect tab.has_text(css(".habit"), "a 90° bend were 90°") and tab.is_visible("With turns at 100%")
   expect tab.attribute(css("path.imagined"), "transform") == "rotate(90)"
 }

@@ -10,8 +10,11 @@ import ./winding
 pub const fewest_bends = 2
 pub const most_bends = 12
 
-// A route's length is counted in bends.
+// A route's length is counted in bends, which also fix how far it is to crawl.
 pub type Bends = Int where fewest_bends <= it <= most_bends
+
+// That's 12 m for each bend, and 12 m more for the way in.
+fn route_strides(bends: Bends) -> Int { 40 * (bends + 1) }
 
 // After this many proposals for one leg, the cave is taken to have dug itself into a corner.
 const tries_for_a_leg = 20
@@ -37,6 +40,7 @@ pub type Cave {
   claim every halt in @halts { can_point_from(@passage.stations[halt]) }
   // The route really has the length that it's said to have.
   claim winding.count_bends(@passage.stations[..@halts[@halts.size - 1] + 1]) == @bends
+  claim @halts[@halts.size - 1] == route_strides(@bends)
 
 // How far it is along the passage from the cellar to the last halt.
 pub spec fn Cave.strides(self) -> Int { @halts[@halts.size - 1] }
@@ -81,6 +85,7 @@ fn try_digging(edit rng: Rng, seed: u32, bends: Bends) -> Cave? {
       doubles_back: bend == hairpin,
       climbs: bend == climb,
       ends_at_halt: has_halt_after(bend, bends),
+      strides: if bend == bends { route_strides(bends) - (dug.stations.size - 1) } else { none },
     }
 
     dug = try with_some_leg(edit rng, dug, wish)
@@ -91,8 +96,12 @@ fn try_digging(edit rng: Rng, seed: u32, bends: Bends) -> Cave? {
   dug = try with_some_leg(edit rng, dug, Wish {})
   dug = try with_some_leg(edit rng, dug, Wish {})
 
-  // Each leg was meant to have one bend, but it's the stations that count.
-  if winding.count_bends(dug.stations[..=halts[halts.size - 1]]) != bends { return none }
+  // The legs were meant to add up to the route's length, but it's the stations that count.
+  end = halts[halts.size - 1]
+  if end != route_strides(bends) or winding.count_bends(dug.stations[..=end]) != bends {
+    return none
+  }
+
   Cave { seed, bends, passage: dug, halts }
 }
 
@@ -112,22 +121,39 @@ fn shaft() -> Passage? {
   dug
 }
 
-data Wish { doubles_back: Bool = false, climbs: Bool = false, ends_at_halt: Bool = false }
+data Wish {
+  doubles_back: Bool = false,
+  climbs: Bool = false,
+  ends_at_halt: Bool = false,
+  // A route's last leg has to take just the strides that are left.
+  strides: Int? = none,
+}
 
 // A leg is a short straight, a bend and a longer straight. It starts and ends level, and is
 // steepest in the middle. Its angles are in degrees.
 data Leg { turn: Int, steepest: Int, bend_strides: Size, run_strides: Size }
 
 const lead_strides = 5
+const shortest_run = 8
+const longest_run = 22
 
-fn propose_leg(edit rng: Rng, wish: Wish) -> Leg {
+// Returns none if the bend that it drew doesn't suit the strides that were wished for.
+fn propose_leg(edit rng: Rng, wish: Wish) -> Leg? {
   angle = if wish.doubles_back { rng.between(150, 180) } else { rng.between(40, 125) }
+
+  // Bends differ in how tight they are, so that timing one doesn't give its angle away.
+  bend_strides = angle.ceil_div(rng.between(4, 6))
+  run_strides = match wish.strides {
+    some(strides) => strides - lead_strides - bend_strides
+    none => rng.between(shortest_run, longest_run)
+  }
+
+  if not shortest_run <= run_strides <= longest_run { return none }
   Leg {
     turn: if rng.chance(0.5) { angle } else { -angle },
     steepest: if wish.climbs { rng.between(18, 30) } else { rng.between(-30, 22) },
-    // Bends differ in how tight they are, so that timing one doesn't give its angle away.
-    bend_strides: angle.ceil_div(rng.between(4, 6)),
-    run_strides: rng.between(8, 22),
+    bend_strides,
+    run_strides,
   }
 }
 
@@ -142,7 +168,8 @@ fn with_some_leg(edit rng: Rng, dug: Passage, wish: Wish) -> Passage? {
   }
 
   for _ in 0..tries_for_a_leg {
-    longer = with_leg(dug, propose_leg(edit rng, wish)) else continue
+    leg = propose_leg(edit rng, wish) else continue
+    longer = with_leg(dug, leg) else continue
     if not wish.ends_at_halt or is_fair_halt(longer.stations) { return longer }
   }
 

@@ -34,16 +34,16 @@ test "whatever the player does, a trip hands in one outcome, at its last guess" 
 test "the view goes where it's sent, between stations too, as far as the halt" {
   var outing = Outing(7, Progress())
   outing.climb_down()
-  for along in [-12.0, -0.25, 0.0, 0.5, 41.75, 101.5] {
+  for along in [-12.0, -0.25, 0.0, 0.5, 41.75, 119.5] {
     outing.ride_to(along)
     expect outing.viewpoint.along() == along and outing.phase == :riding
   }
 
-  outing.ride_to(102.5)
-  expect outing.viewpoint.along() == 102.0 and outing.phase == :aiming
+  outing.ride_to(120.5)
+  expect outing.viewpoint.along() == 120.0 and outing.phase == :aiming
   expect ends_trip(edit outing)
   outing.replay_at(50.5)
   expect outing.viewpoint.along() == 50.5 and outing.phase == :replay
   outing.show_overview()
-  expect outing.viewpoint.along() == 102.0 and outing.phase == :overview
+  expect outing.viewpoint.along() == 120.0 and outing.phase == :overview
 }

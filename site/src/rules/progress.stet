@@ -132,12 +132,13 @@ pub proof fn only_good_pointing_lengthens_the_crawl(
   next: Cave,
 ) {
   require played.bends == earlier.bends and outcome.bends == played.bends
-  require next.bends == bends_after(earlier, outcome)
+  require bends_after(earlier, outcome) == some(next.bends)
   claim next.strides() >= played.strides()
   claim (next.strides() > played.strides()) == (outcome.is_well_pointed() and played.bends < 12)
 }
 
-spec fn bends_after(earlier: Progress, outcome: Outcome) -> Bends {
+// This is only for that proof, where its `some` says that the call returned.
+fn bends_after(earlier: Progress, outcome: Outcome) -> Bends? {
   var later = copy earlier
   later.record(outcome)
   later.bends

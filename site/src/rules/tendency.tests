@@ -89,7 +89,7 @@ test "on any cave, the fit finds the habit or a milder one that points nearly th
 }
 
 test "a wild arrow at any one halt moves the fit, and isn't explained by it" {
-  var halts = played_with_habit(cave.dig(7, 7), 100)
+  var halts = played_with_habit(cave.dig(3, 7), 100)
   halts[each(0..3)].guess.aim.turn += each(-60.0, 60.0)
   found = fit(halts)
   expect found.percent != 100 and not found.explains_arrows
