@@ -84,3 +84,11 @@ test "an exact arrow feels a bend as it is" {
   expect tab.has_text(css(".habit"), "a 90° bend were 90°") and tab.is_visible("With turns at 100%")
   expect tab.attribute(css("path.imagined"), "transform") == "rotate(90)"
 }
+
+test "an arrow that reads the same as the cellar's direction is exact" {
+  set_time_limit(120s)
+  tab = play(7, [(-62, 12, 29), (-133, 8, 43), (62, 15, 33)])
+  expect tab.texts(css(".finding"))[0]
+    == "Your arrow was 0° off. You pointed 62° right and 15° up. The cellar was 62° right and 15° up."
+  expect scores(tab) == ["Direction 100 / 100", "Distance 100 / 100"]
+}
