@@ -19,3 +19,30 @@ expect next_route(missed_by(0, bends: 12), 12).ends_with("No cave is longer than
 expect habit(steady(94)) == "You underestimated the turns."
 expect habit(steady(106)) == "You exaggerated the turns."
 expect habit_detail(steady(80)).starts_with("You pointed as if a 90° bend were 72°.")
+
+type TurnTenths = Int where -1800 <= it <= 1800
+type TiltTenths = Int where -900 <= it <= 900
+
+fn fix_of(tenths: (TurnTenths, TiltTenths)) -> score.Fix {
+  score.Fix { aim: Aim { turn: F64(tenths.0) / 10.0, tilt: F64(tenths.1) / 10.0 }, meters: 1 }
+}
+
+// Reads an angle back from its words, in radians.
+fn read_angle(words: Str) -> F64 {
+  if words == "straight ahead" or words == "level" { return 0.0 }
+  if words == "straight behind" { return 180.0.to_radians() }
+  degrees = words.cut_text("°").0.to_float() else panic("not an angle")
+  (if words.ends_with("left") or words.ends_with("down") { -degrees } else { degrees }).to_radians()
+}
+
+test "a miss is the angle between the two directions that the player reads" (
+  pointed: (TurnTenths, TiltTenths),
+  cellar: (TurnTenths, TiltTenths),
+) {
+  (guess, truth) = (fix_of(pointed), fix_of(cellar))
+  across = read_angle(turn(guess.aim.turn)) - read_angle(turn(truth.aim.turn))
+  (up, true_up) = (read_angle(tilt(guess.aim.tilt)), read_angle(tilt(truth.aim.tilt)))
+  cosine = up.sin() * true_up.sin() + up.cos() * true_up.cos() * across.cos()
+  between = cosine.clamp(-1.0, 1.0).acos().to_degrees()
+  expect (F64(score.mark(guess, truth).degrees_off) - between).abs() <= 0.5
+}
