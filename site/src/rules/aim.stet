@@ -22,6 +22,9 @@ pub fn Aim.vector(self) -> Vector {
 
 pub fn Aim.turned(self, degrees: F64) -> Aim { Aim { turn: wrapped(@turn + degrees), tilt: @tilt } }
 
+// In whole degrees, as the player sees it.
+pub fn Aim.rounded(self) -> Aim { Aim { turn: @turn.round(), tilt: @tilt.round() } }
+
 // Swings part of the way to another aim, by the shorter way round.
 pub fn Aim.mix(self, other: Aim, share: F64) -> Aim {
   Aim {

@@ -204,7 +204,7 @@ fn dig_stride(edit dug: Passage, course: Aim) -> Bool {
 
 // Pointing back down the passage must never be good enough, however the arrow is tilted.
 fn is_fair_halt(route: [Station]) -> Bool {
-  truth = survey.true_fix(route).aim.vector()
+  truth = survey.true_fix(route).aim.rounded().vector()
   least_miss = min(truth.x.hypot(max(truth.y, 0.0)), 1.0).asin().to_degrees()
   least_miss > F64(score.good_degrees + 1) and is_in_range(route[route.size - 1])
 }

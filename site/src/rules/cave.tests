@@ -42,7 +42,7 @@ test "a halt is within range, and pointing back the way you came never passes" (
   for halt in cave.halts {
     truth = survey.true_fix(cave.passage.stations[..=halt])
     expect truth.meters <= 60
-    for tilt in -90..=90 by 5 {
+    for tilt in -90..=90 {
       guess = score.Fix { aim: Aim { turn: 180.0, tilt: F64(tilt) }, meters: 1 }
       expect not score.mark(guess, truth).is_well_pointed()
     }

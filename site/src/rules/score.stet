@@ -20,8 +20,9 @@ pub data Mark { degrees_off: Miss, guessed_meters: Meters, true_meters: Meters }
 pub Mark is Json
 
 pub fn mark(guess: Fix, truth: Fix) -> Mark {
+  miss = guess.aim.rounded().degrees_from(truth.aim.rounded())
   Mark {
-    degrees_off: guess.aim.degrees_from(truth.aim).round().to_int_clamped(0, 180),
+    degrees_off: miss.round().to_int_clamped(0, 180),
     guessed_meters: guess.meters,
     true_meters: truth.meters,
   }
