@@ -1,4 +1,5 @@
 import vectors { vec3 }
+import ../words
 import ./cave
 import ./score { Fix }
 
@@ -86,6 +87,12 @@ test "on any cave, the fit finds the habit or a milder one that points nearly th
     off = aim.wrapped(reckoned_turn(halt.route, found.percent) - halt.guess.aim.turn)
     expect off.abs() <= 0.15 * F64((percent - 100).abs()) + 1e-6
   }
+}
+
+test "a caver who feels turns at 150% isn't told that they underestimate them" {
+  // In this cave, 58% points nearly the same way.
+  expect words.habit(fit(played_with_habit(cave.dig(62, 2), 150)))
+    != "You underestimated the turns."
 }
 
 test "a wild arrow at any one halt moves the fit, and isn't explained by it" {
