@@ -95,6 +95,42 @@ test "a caver who feels turns at 150% isn't told that they underestimate them" {
     != "You underestimated the turns."
 }
 
+type Slip = Int where -4 <= it <= 4
+
+const habits = [40, 55, 70, 85, 115, 130, 145, 160]
+
+fn name_of(percent: Int) -> Text {
+  if percent < 100 { "You underestimated the turns." } else { "You exaggerated the turns." }
+}
+
+test "no caver is told the opposite of their habit, even if their hand slips a little" (
+  seed: u32,
+  bends: cave.Bends,
+  slips: [Slip; 3],
+) {
+  set_time_limit(120s)
+  dug = cave.dig(seed, bends)
+  for percent in habits {
+    var halts = played_with_habit(dug, percent)
+    for i, edit halt in halts { halt.guess.aim.turn += F64(slips[i]) }
+    expect words.habit(fit(halts)) != name_of(200 - percent)
+  }
+}
+
+test "most cavers are told their habit, even on the shortest routes" {
+  set_time_limit(120s)
+  bends: cave.Bends = each(2, 3)
+  var told = 0
+  for seed in 0..50 {
+    dug = cave.dig(u32(seed), bends)
+    told += habits.count(
+      percent => words.habit(fit(played_with_habit(dug, percent))) == name_of(percent)
+    )
+  }
+
+  expect told * 100 >= 50 * habits.size * 90
+}
+
 test "a wild arrow at any one halt moves the fit, and isn't explained by it" {
   var halts = played_with_habit(cave.dig(3, 7), 100)
   halts[each(0..3)].guess.aim.turn += each(-60.0, 60.0)
