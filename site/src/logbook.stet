@@ -15,7 +15,7 @@ fn Line.new(trip: Int, outcome: Outcome) -> Line {
     bends: outcome.bends,
     direction: outcome.direction_points(),
     distance: outcome.distance_points(),
-    turns: if felt.explains_arrows { felt.percent } else { none },
+    turns: if felt.is_known() { felt.percent } else { none },
     result: if outcome.is_well_pointed() { "Passed" } else { "Missed" },
   }
 }

@@ -1,4 +1,4 @@
-import test_tabs { css }
+import test_tabs { BrowserTab, css }
 import ./playing { finish, open_at_halt, open_game, ride_to_halt, whereabouts }
 
 with test_tabs
@@ -15,6 +15,30 @@ test "the logbook lists each trip once, with the latest first" {
   expect tab.texts(css("tbody tr")) == ["2 2 100 75 100 Passed", "1 2 0 50 Missed"]
   expect tab.texts(css(".standing"))
     == ["Your next route has 3 bends. On average, you feel a turn as 100% of its real size."]
+}
+
+// A missed trip as it's saved.
+fn saved_trip(tendency: Str) -> Text {
+  `{"bends":2,"marks":[{"degrees_off":45,"guessed_meters":9,"true_meters":9}],"tendency":`
+    + tendency
+    + `}`
+}
+
+fn open_logbook(trips: [Text]) -> BrowserTab {
+  tab = open_game()
+  tab.store(:local, "progress", `{"bends":2,"log":[` + trips.join(",") + `]}`)
+  tab.click("Logbook")
+  tab
+}
+
+test "an unclear habit isn't listed or averaged, and one that was saved without that field is" {
+  tab = open_logbook([
+    saved_trip(`{"percent":130,"explains_arrows":true}`),
+    saved_trip(`{"percent":58,"explains_arrows":true,"is_unclear":true}`),
+  ])
+
+  expect tab.texts(css("tbody tr")) == ["2 2 50 100 Missed", "1 2 50 100 130 Missed"]
+  expect tab.has_text(css(".standing"), "you feel a turn as 130%")
 }
 
 test "a new logbook says that it's empty" {

@@ -56,14 +56,21 @@ pub fn next_route(outcome: Outcome, bends: Bends) -> Text {
 
 pub fn habit(felt: Tendency) -> Text {
   if not felt.explains_arrows { return "No steady habit explains your pointing." }
-  if felt.percent < 95 { return "You underestimated the turns." }
-  if felt.percent > 105 { return "You exaggerated the turns." }
-  "You didn’t shrink or stretch the turns by much."
+  if felt.is_unclear { return "This trip doesn’t show how you feel turns." }
+  match tendency.lean(felt.percent) {
+    :underestimates => "You underestimated the turns."
+    :exaggerates => "You exaggerated the turns."
+    :neither => "You didn’t shrink or stretch the turns by much."
+  }
 }
 
 pub fn habit_detail(felt: Tendency) -> Text {
   if not felt.explains_arrows {
     return "You may have lost track of a turn. The blue route is only the nearest fit."
+  }
+
+  if felt.is_unclear {
+    return "Shrinking them or stretching them could both explain your pointing. The blue route is only the nearest fit."
   }
 
   "You pointed as if a 90° bend were {felt.right_angle()}°. The blue route is the cave with every turn felt that way."

@@ -20,6 +20,12 @@ expect habit(steady(94)) == "You underestimated the turns."
 expect habit(steady(106)) == "You exaggerated the turns."
 expect habit_detail(steady(80)).starts_with("You pointed as if a 90° bend were 72°.")
 
+test "an unclear fit names no habit, and no felt angle" {
+  unclear = Tendency { ..steady(80), is_unclear: true }
+  expect habit(unclear) == "This trip doesn’t show how you feel turns."
+  expect habit_detail(unclear).starts_with("Shrinking them or stretching them could both")
+}
+
 type TurnTenths = Int where -1800 <= it <= 1800
 type TiltTenths = Int where -900 <= it <= 900
 

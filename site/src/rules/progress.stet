@@ -144,9 +144,9 @@ fn bends_after(earlier: Progress, outcome: Outcome) -> Bends? {
   later.bends
 }
 
-// The player's usual feel for turns, over the trips that a habit explained.
+// The player's usual feel for turns, over the trips that one habit explained.
 pub fn Progress.usual_percent(self) -> Int? {
-  explained = @log.filter(outcome => outcome.tendency.explains_arrows)
+  explained = @log.filter(outcome => outcome.tendency.is_known())
   if explained.is_empty() { return none }
   mean(explained.map(outcome => Int(outcome.tendency.percent)))
 }

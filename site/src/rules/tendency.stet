@@ -19,8 +19,21 @@ const degrees_for_a_point = 0.15
 // A fit that leaves the arrows further off than this doesn't really explain them.
 const loosest_fit_degrees = 25.0
 
-pub data Tendency { percent: Percent, explains_arrows: Bool }
+// A hand can slip by this many degrees, which is too little to tell two habits apart by.
+const slip_degrees = 5.0
+
+pub type Lean = underestimates | neither | exaggerates
+
+pub fn lean(percent: Percent) -> Lean {
+  if percent < 95 { :underestimates } else if percent > 105 { :exaggerates } else { :neither }
+}
+
+// It's unclear if a habit that leans the other way would fit about as well.
+pub data Tendency { percent: Percent, explains_arrows: Bool, is_unclear: Bool = false }
 pub Tendency is Json
+
+// Whether the percentage can be taken for the player's habit.
+pub fn Tendency.is_known(self) -> Bool { @explains_arrows and not @is_unclear }
 
 // How many degrees a 90° bend feels like.
 pub fn Tendency.right_angle(self) -> Int { (90 * @percent + 50) / 100 }
@@ -53,7 +66,23 @@ pub fn fit(halts: [Halt]) -> Tendency {
   Tendency {
     percent: best,
     explains_arrows: halts.all(halt => unexplained(halt, best).abs() <= loosest_fit_degrees),
+    is_unclear: opposite_fits_too(halts, best),
   }
+}
+
+fn opposite_fits_too(halts: [Halt], best: Percent) -> Bool {
+  opposite: Lean = match lean(best) {
+    :underestimates => :exaggerates
+    :exaggerates => :underestimates
+    :neither => return false
+  }
+
+  about_as_good = misfit(halts, best) + F64(halts.size) * slip_degrees.powi(2)
+  for percent in least_percent..=most_percent {
+    if lean(percent) == opposite and misfit(halts, percent) <= about_as_good { return true }
+  }
+
+  false
 }
 
 fn misfit(halts: [Halt], percent: Percent) -> F64 {
