@@ -92,3 +92,9 @@ test "an arrow that reads the same as the cellar's direction is exact" {
     == "Your arrow was 0° off. You pointed 62° right and 15° up. The cellar was 62° right and 15° up."
   expect scores(tab) == ["Direction 100 / 100", "Distance 100 / 100"]
 }
+
+test "an arrow that points straight up shows no habit" {
+  tab = open_at_halt()
+  finish(tab, each(-130, -70), 90, 18)
+  expect tab.texts(css(".habit strong")) == ["This trip doesn’t show how you feel turns."]
+}
