@@ -131,6 +131,28 @@ test "most cavers are told their habit, even on the shortest routes" {
   expect told * 100 >= 50 * habits.size * 90
 }
 
+type Turn = Int where -180 <= it <= 180
+type Tilt = Int where -90 <= it <= 90
+
+test "arrows that point the same way give the same habit, however they were set" (
+  seed: u32,
+  arrows: [(Turn, Tilt); 2],
+  other_turn: Turn,
+) {
+  var halts = played_with_habit(cave.dig(seed, 3), 100)
+  for i, (turn, tilt) in arrows {
+    halts[i].guess.aim = Aim { turn: F64(turn), tilt: F64(tilt) }
+  }
+
+  found = fit(halts)
+  for edit halt in halts {
+    other = Aim { ..halt.guess.aim, turn: F64(other_turn) }
+    if other.degrees_from(halt.guess.aim) < 0.01 { halt.guess.aim = other }
+  }
+
+  expect fit(halts) == found
+}
+
 test "a wild arrow at any one halt moves the fit, and isn't explained by it" {
   var halts = played_with_habit(cave.dig(3, 7), 100)
   halts[each(0..3)].guess.aim.turn += each(-60.0, 60.0)
