@@ -22,6 +22,9 @@ const loosest_fit_degrees = 25.0
 // A hand can slip by this many degrees, which is too little to tell two habits apart by.
 const slip_degrees = 5.0
 
+// An arrow that's tilted by more than this says too little about left and right.
+const steepest_arrow = 80.0
+
 pub type Lean = underestimates | neither | exaggerates
 
 pub fn lean(percent: Percent) -> Lean {
@@ -56,7 +59,8 @@ pub fn imagined(route: [Station], percent: F64) -> List<Vector> {
 }
 
 // Finds the habit that best explains how far left or right the arrows pointed.
-pub fn fit(halts: [Halt]) -> Tendency {
+pub fn fit(all_halts: [Halt]) -> Tendency {
+  halts = all_halts.filter(halt => halt.guess.aim.tilt.abs() <= steepest_arrow)
   var best: Percent = 100, least_cost = F64.infinity()
   for percent in least_percent..=most_percent {
     cost = misfit(halts, percent) + (F64(percent - 100) * degrees_for_a_point).powi(2)
@@ -66,7 +70,7 @@ pub fn fit(halts: [Halt]) -> Tendency {
   Tendency {
     percent: best,
     explains_arrows: halts.all(halt => unexplained(halt, best).abs() <= loosest_fit_degrees),
-    is_unclear: opposite_fits_too(halts, best),
+    is_unclear: halts.is_empty() or opposite_fits_too(halts, best),
   }
 }
 
