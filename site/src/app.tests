@@ -15,6 +15,15 @@ test "the ride stops for a pause, and then goes on to the halt" {
   expect tab.is_visible("Point")
 }
 
+test "holding P down leaves the ride paused" {
+  tab = playing.open_game()
+  tab.click("Climb down")
+  tab.key_down("p")
+  tab.key_repeat("p")
+  tab.key_up("p")
+  expect tab.is_visible("Paused")
+}
+
 test "the rock is solid until the guess is in, and then it clears" {
   set_time_limit(120s)
   tab = open_at_halt()
