@@ -24,6 +24,17 @@ test "holding P down leaves the ride paused" {
   expect tab.is_visible("Paused")
 }
 
+test "each press of P pauses or resumes once, however long it's held" {
+  tab = playing.open_game()
+  tab.click("Climb down")
+  for button in ["Resume", "Pause"] {
+    tab.key_down("p")
+    for _ in 0..each(0..4) { tab.key_repeat("p") }
+    tab.key_up("p")
+    expect tab.texts(css(".top-bar button")) == [button]
+  }
+}
+
 test "the rock is solid until the guess is in, and then it clears" {
   set_time_limit(120s)
   tab = open_at_halt()
