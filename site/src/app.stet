@@ -48,7 +48,9 @@ view Page() {
 
   <main
     class="dark game phase-{game.phase.name}"
-    on.keydown={if @keys.press(event, commands) is not none { game.toggle_pause() }}
+    on.keydown={
+      if @keys.press(event, commands) is not none and not event.repeat { game.toggle_pause() }
+    }
   >
     <div class="stage">
       <Stage/>
