@@ -41,6 +41,16 @@ test "an unclear habit isn't listed or averaged, and one that was saved without 
   expect tab.has_text(css(".standing"), "you feel a turn as 130%")
 }
 
+fn open_with_trips(count: Size) -> BrowserTab {
+  open_logbook(List.filled(count, saved_trip(`{"percent":100,"explains_arrows":true}`)))
+}
+
+test "the choice of rows per page stays when every trip fits" {
+  tab = open_with_trips(30)
+  tab.type("Rows per page", "50")
+  expect tab.is_visible("Rows per page")
+}
+
 test "a new logbook says that it's empty" {
   tab = open_game()
   tab.click("Logbook")
