@@ -51,6 +51,15 @@ test "the choice of rows per page stays when every trip fits" {
   expect tab.is_visible("Rows per page")
 }
 
+test "every page size shows its rows and keeps the focus, for a logbook of any length" {
+  trips: Size = each(26, 50, 51, 101)
+  tab = open_with_trips(trips)
+  for rows in [10, 50, 100, 25] {
+    tab.type("Rows per page", "{rows}")
+    expect tab.count(css("tbody tr")) == min(rows, trips) and tab.is_focused("Rows per page")
+  }
+}
+
 test "a new logbook says that it's empty" {
   tab = open_game()
   tab.click("Logbook")
