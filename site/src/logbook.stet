@@ -47,7 +47,7 @@ pub view Logbook(on.close) {
         empty="No trips yet."
         style.max-height="45vh"
       />
-      if @table.page_count > 1 { <data_table.Footer table={@table}/> }
+      if not @lines.is_empty() { <data_table.Footer table={@table}/> }
       <footer class="row">
         <button class="ghost" disabled={@lines.is_empty()} on.click={ask_to_erase()}>
           "Start over"
