@@ -70,6 +70,13 @@ test "the controls fit on a phone, held either way" {
   expect is_on_screen(tab, "Go deeper") and is_on_screen(tab, "Ride it again")
 }
 
+test "the game can be started on a small phone that's on its side" {
+  set_time_limit(120s)
+  tab = playing.open_game()
+  tab.resize(640, 260)
+  expect is_on_screen(tab, "Climb down")
+}
+
 fn is_on_screen(tab: test_tabs.BrowserTab, target: Str) -> Bool {
   (box, screen) = (tab.bounding_box(target), tab.bounding_box(css(".game")))
   0.0 <= box.x <= screen.width - box.width and 0.0 <= box.y <= screen.height - box.height
