@@ -77,6 +77,25 @@ test "the game can be started on a small phone that's on its side" {
   expect is_on_screen(tab, "Climb down")
 }
 
+test "every control can be reached in a tiny window, as at 400% zoom" {
+  set_time_limit(120s)
+  (width, height) = each((320, 256), (568, 232))
+  tab = playing.open_game()
+  tab.resize(width, height)
+  tab.scroll_by(css(".welcome h1"), 0.0, 1000.0)
+  wait(1s)
+  expect is_on_screen(tab, "Climb down") and is_on_screen(tab, "Logbook")
+  tab.click("Climb down")
+  expect is_on_screen(tab, "Pause")
+  playing.ride_to_halt(tab)
+  for control in ["Turn", "Tilt", "Distance", "Point"] { expect is_on_screen(tab, control) }
+  playing.finish(tab, -98, 19, 18)
+  wait(2s)
+  for control in ["Logbook", "Go deeper", "Ride it again"] { expect is_on_screen(tab, control) }
+  tab.click("Ride it again")
+  expect is_on_screen(tab, "Results")
+}
+
 fn is_on_screen(tab: test_tabs.BrowserTab, target: Str) -> Bool {
   (box, screen) = (tab.bounding_box(target), tab.bounding_box(css(".game")))
   0.0 <= box.x <= screen.width - box.width and 0.0 <= box.y <= screen.height - box.height
