@@ -41,6 +41,8 @@ button.primary { padding: 0.7rem 1.4rem; background: var(--lamp); color: #231503
 .welcome {
   position: absolute;
   inset: 0 0 auto;
+  max-height: 100%;
+  overflow-y: auto;
   padding: clamp(1.25rem, 6vh, 4rem) clamp(1.25rem, 5vw, 4rem) 9rem;
   background: radial-gradient(62rem 100% at 0 0, rgb(5 8 13 / 0.85) 45%, transparent);
 
@@ -52,6 +54,10 @@ button.primary { padding: 0.7rem 1.4rem; background: var(--lamp); color: #231503
 
 @media (max-width: 640px) {
   .welcome { padding-top: 4rem }
+}
+
+@media (max-height: 400px) {
+  .welcome { height: 100%; padding-block: 1.25rem }
 }
 
 dialog.logbook { width: min(44rem, 100vw - 2rem); max-width: none }
