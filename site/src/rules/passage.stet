@@ -77,17 +77,28 @@ fn Passage.has_room_for(self, next: Station) -> Bool {
     and @stations[..max(count - same_stretch, 0)].all(earlier => are_clear(earlier, next))
 }
 
-// The harm to rule out is a spot that two stretches both hollow out. The 200 mm beyond `reach`
-// covers the walls between one station and the next.
+// These two proofs give their own figures, so that a slip in a limit above can't loosen them too.
+pub proof fn keeps_its_shape(passage: Passage, earlier: Int, later: Int) {
+  require 0 <= earlier < later < passage.stations.size
+
+  spec a = passage.stations[earlier]
+  spec b = passage.stations[later]
+  claim if later == earlier + 1 { is_within(a, 303, b) and not is_within(a, 296, b) }
+  claim if later == earlier + 2 { swerves_within(40, a, passage.stations[earlier + 1], b) }
+  claim if later > earlier + 18 { not is_within(a, 4199, b) }
+}
+
+// The harm to rule out is a spot that two stretches both hollow out. Walls keep within 1.8 m of a
+// station, and 200 mm more covers those between one station and the next.
 pub proof fn no_spot_is_in_two_stretches(
   passage: Passage,
   earlier: Int,
   later: Int,
   spot: Station,
 ) {
-  require 0 <= earlier and earlier + same_stretch < later < passage.stations.size
-  claim not is_within(spot, reach + 200, passage.stations[earlier])
-    or not is_within(spot, reach + 200, passage.stations[later])
+  require 0 <= earlier and earlier + 18 < later < passage.stations.size
+  claim not is_within(spot, 2000, passage.stations[earlier])
+    or not is_within(spot, 2000, passage.stations[later])
 
   (a, b) = (passage.stations[earlier], passage.stations[later])
   prove are_clear(a, b)
@@ -102,5 +113,11 @@ proof fn detour_is_no_shorter(from: Int, via: Int, to: Int) {
 
 spec fn is_within(spot: Station, distance: Int, of: Station) -> Bool {
   (x, y, z) = (spot.x - of.x, spot.y - of.y, spot.z - of.z)
+  x * x + y * y + z * z <= distance * distance
+}
+
+// The stride from b to c differs from the one before by no more than this distance.
+spec fn swerves_within(distance: Int, a: Station, b: Station, c: Station) -> Bool {
+  (x, y, z) = ((c.x - b.x) - (b.x - a.x), (c.y - b.y) - (b.y - a.y), (c.z - b.z) - (b.z - a.z))
   x * x + y * y + z * z <= distance * distance
 }

@@ -20,6 +20,8 @@ pub data Mark { degrees_off: Miss, guessed_meters: Meters, true_meters: Meters }
 pub Mark is Json
 
 pub fn mark(guess: Fix, truth: Fix) -> Mark {
+  claim result.guessed_meters == guess.meters and result.true_meters == truth.meters
+
   miss = guess.aim.rounded().degrees_from(truth.aim.rounded())
   Mark {
     degrees_off: miss.round().to_int_clamped(0, 180),
