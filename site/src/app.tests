@@ -15,15 +15,6 @@ test "the ride stops for a pause, and then goes on to the halt" {
   expect tab.is_visible("Point")
 }
 
-test "holding P down leaves the ride paused" {
-  tab = playing.open_game()
-  tab.click("Climb down")
-  tab.key_down("p")
-  tab.key_repeat("p")
-  tab.key_up("p")
-  expect tab.is_visible("Paused")
-}
-
 test "each press of P pauses or resumes once, however long it's held" {
   tab = playing.open_game()
   tab.click("Climb down")

@@ -45,12 +45,6 @@ fn open_with_trips(count: Size) -> BrowserTab {
   open_logbook(List.filled(count, saved_trip(`{"percent":100,"explains_arrows":true}`)))
 }
 
-test "the choice of rows per page stays when every trip fits" {
-  tab = open_with_trips(30)
-  tab.type("Rows per page", "50")
-  expect tab.is_visible("Rows per page")
-}
-
 test "every page size shows its rows and keeps the focus, for a logbook of any length" {
   trips: Size = each(26, 50, 51, 101)
   tab = open_with_trips(trips)
