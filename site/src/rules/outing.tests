@@ -1,4 +1,5 @@
 import ./aim { Aim }
+import ./survey
 
 // Makes a guess, and returns whether that gave a report.
 fn ends_trip(edit outing: Outing) -> Bool {
@@ -46,4 +47,39 @@ test "the view goes where it's sent, between stations too, as far as the halt" {
   expect outing.viewpoint.along() == 50.5 and outing.phase == :replay
   outing.show_overview()
   expect outing.viewpoint.along() == 120.0 and outing.phase == :overview
+}
+
+// With so few caves, trips often share a number, a length or both.
+type FewSeeds = u32 where 7 <= it <= 8
+type FewBends = Int where 2 <= it <= 3
+data Visit { seed: FewSeeds, bends: FewBends, points_well: Bool }
+
+// Plays a whole trip, with every arrow at the cellar, or every arrow turned away from it.
+fn outcome_of_visit(visit: Visit) -> Outcome {
+  var played = Trip(cave.dig(visit.seed, visit.bends))
+  while not played.is_over() {
+    while not played.is_halted() { played.stride() }
+    truth = survey.true_fix(played.cave.passage.stations[..=played.station()])
+    played.guess(
+      if visit.points_well { truth } else { Fix { ..truth, aim: truth.aim.turned(180.0) } }
+    )
+  }
+
+  progress.outcome_of(played) else panic("the trip is over")
+}
+
+test "in any run of trips, just the first through each cave counts" (visits: [Visit; 6]) {
+  set_time_limit(120s)
+  var record = Progress(), seen = Set<(u32, Int)>(), log = List<Outcome>(), bends = 2
+  for visit in visits {
+    outcome = outcome_of_visit(visit)
+    if not seen.has((visit.seed, visit.bends)) {
+      seen.add((visit.seed, visit.bends))
+      log.push(outcome)
+      if visit.points_well and visit.bends == bends { bends += 1 }
+    }
+
+    record.record(outcome)
+    expect record.bends == bends and record.log == log
+  }
 }

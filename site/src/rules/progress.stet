@@ -144,6 +144,29 @@ fn bends_after(earlier: Progress, outcome: Outcome) -> Bends? {
   later.bends
 }
 
+// Once a trip has shown a cave's answer, no later trip through that cave changes the logbook or the
+// route's length, whatever was guessed on either, and whatever was played in between.
+pub proof fn a_shown_answer_gains_nothing(
+  earlier: Progress,
+  one: Trip,
+  since: [Outcome],
+  again: Trip,
+  later: Progress,
+) {
+  require one.cave.seed == again.cave.seed and one.cave.bends == again.cave.bends
+  require logbook_after(earlier, one, since) == some(later)
+  claim if logbook_after(later, again, []) is some(last) { last == later }
+}
+
+// This is only for that proof. It returns none if the trip isn't over.
+fn logbook_after(earlier: Progress, trip: Trip, since: [Outcome]) -> Progress? {
+  first = try outcome_of(trip)
+  var later = copy earlier
+  later.record(first)
+  for outcome in since { later.record(outcome) }
+  later
+}
+
 // The player's usual feel for turns, over the trips that one habit explained.
 pub fn Progress.usual_percent(self) -> Int? {
   explained = @log.filter(outcome => outcome.tendency.is_known())
