@@ -138,7 +138,7 @@ pub fn point() {
 
 fn save(take report: Report) {
   finished = report.hand_in()
-  @saved.change(it => it.record(finished))
+  _ = @saved.change(it => it.record(finished))
 }
 
 fn frame_cave() {

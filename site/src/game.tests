@@ -34,9 +34,9 @@ test "pressing Enter twice answers one halt, and the next starts blank" {
 }
 
 test "two tabs that pass the same length lengthen the route only once" {
-  (first, second, waiting) = (open_at_halt(), open_at_halt(), open_game())
+  (first, second, waiting) = (open_at_halt(), open_at_halt(cave: 8), open_game())
   finish(first, -98, 19, 18)
-  finish(second, -98, 19, 18)
+  finish(second, 88, 24, 18)
   waiting.click("Climb down")
   expect whereabouts(waiting).starts_with("3 bends")
 }

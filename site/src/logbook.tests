@@ -7,10 +7,10 @@ test "the logbook lists each trip once, with the latest first" {
   set_time_limit(120s)
   tab = open_at_halt()
   finish(tab, 82, -19, 9)
-  tab.reload()
+  tab.visit("/?cave=8")
   tab.click("Climb down")
   ride_to_halt(tab)
-  finish(tab, -98, 19, 24)
+  finish(tab, 88, 24, 24)
   tab.click("Logbook")
   expect tab.texts(css("tbody tr")) == ["2 2 100 75 100 Passed", "1 2 0 50 Missed"]
   expect tab.texts(css(".standing"))

@@ -5,9 +5,11 @@
 //   and 20.8 m away.
 // - With 7 bends, it's 61.8° left, 12.4° up and 28.7 m away, then 132.51° left, 8.3° up and 43.4 m
 //   away, and last 61.6° right, 14.55° up and 33.2 m away.
+// Where a second cave is needed, cave 8 with 2 bends has its cellar 88° right, 24° up and 18 m
+// away.
 import test_tabs { BrowserTab, becomes_true, css, open_blank_tab }
 
-pub fn open_game(bends: Int = 2) -> BrowserTab {
+pub fn open_game(bends: Int = 2, cave: Int = 7) -> BrowserTab {
   tab = open_blank_tab()
   if bends > 2 {
     tab.store(:local, "progress", "\{\"bends\":{bends},\"log\":[]}")
@@ -15,7 +17,7 @@ pub fn open_game(bends: Int = 2) -> BrowserTab {
 
   // A small window and few frames keep a whole trip quick.
   tab.resize(900, 600)
-  tab.visit("/?cave=7")
+  tab.visit("/?cave={cave}")
   tab.set_frame_rate(4)
   tab
 }
@@ -24,8 +26,8 @@ pub fn ride_to_halt(tab: BrowserTab) {
   expect becomes_true(60s, () => tab.is_visible(css(".aiming")))
 }
 
-pub fn open_at_halt(bends: Int = 2) -> BrowserTab {
-  tab = open_game(bends: bends)
+pub fn open_at_halt(bends: Int = 2, cave: Int = 7) -> BrowserTab {
+  tab = open_game(bends: bends, cave: cave)
   tab.click("Climb down")
   ride_to_halt(tab)
   tab

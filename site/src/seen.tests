@@ -1,6 +1,6 @@
-// Caves that have been seen. At 2 bends, cave 8's cellar is 88° right, 24° up and 18 m away.
+// Which trips count, and what the player is told about those that don't.
 import test_tabs { BrowserTab, css }
-import ./playing { finish, open_at_halt, ride_to_halt }
+import ./playing { finish, open_at_halt, open_game, ride_to_halt, set_guess }
 
 with test_tabs
 
@@ -25,4 +25,102 @@ test "a cave whose answer was shown is scored and revealed again, but doesn't co
   answer(tab)
   expect tab.texts(css(".scores > div")) == ["Direction 100 / 100", "Distance 100 / 100"]
   expect tab.stored(:local, "progress") == saved
+}
+
+fn expect_logbook(tab: BrowserTab, bends: Int, latest_first: [Text]) {
+  tab.click("Logbook")
+  expect tab.has_text(css(".standing"), "Your next route has {bends} bends.")
+  expect tab.texts(css("tbody td:last-child")) == latest_first
+  tab.click("Close")
+}
+
+test "after a trip that didn't count, another cave does" {
+  set_time_limit(120s)
+  tab = open_at_halt()
+  miss(tab)
+  tab.reload()
+  climb_to_halt(tab)
+  answer(tab)
+  tab.visit("/?cave=8")
+  climb_to_halt(tab)
+  finish(tab, 88, 24, 18)
+  expect tab.texts(css(".scores > div")) == ["Direction 100 / 100", "Distance 100 / 100"]
+  expect_logbook(tab, 3, ["Passed", "Missed"])
+}
+
+test "the same number with more bends is another cave" {
+  set_time_limit(120s)
+  tab = open_at_halt()
+  answer(tab)
+  tab.reload()
+  climb_to_halt(tab)
+  set_guess(tab, -99, 16, 15)
+  tab.click("Point")
+  ride_to_halt(tab)
+  finish(tab, 91, 12, 21)
+  expect_logbook(tab, 4, ["Passed", "Passed"])
+}
+
+test "a trip doesn't count if another tab showed the answer on the way" {
+  set_time_limit(120s)
+  (first, second) = (open_at_halt(), open_at_halt())
+  has_passed = each(false, true)
+  if has_passed { answer(first) } else { miss(first) }
+  answer(second)
+  (bends, verdict) = if has_passed { (3, "Passed") } else { (2, "Missed") }
+  expect_logbook(second, bends, [verdict])
+}
+
+test "a trip that was left before its last guess doesn't make its cave seen" {
+  set_time_limit(120s)
+  tab = open_at_halt()
+  tab.reload()
+  climb_to_halt(tab)
+  answer(tab)
+  expect_logbook(tab, 3, ["Passed"])
+}
+
+// This is the miss as it was saved before trips named their caves.
+const old_logbook = `{"bends":2,"log":[{"bends":2,"marks":[{"degrees_off":82,"guessed_meters":10,"true_meters":18}],"tendency":{"percent":30,"explains_arrows":true,"is_unclear":false}}]}`
+const missed_cave_7 = old_logbook.replace(`"marks"`, `"seed":7,"marks"`)
+
+test "an old logbook keeps its trips, which make no cave seen" {
+  tab = open_game()
+  tab.store(:local, "progress", old_logbook)
+  tab.reload()
+  climb_to_halt(tab)
+  answer(tab)
+  expect_logbook(tab, 3, ["Passed", "Missed"])
+}
+
+test "a trip doesn't count if its tab slept while another showed the answer" {
+  tab = open_at_halt()
+  tab.store(:local, "progress", missed_cave_7, is_heard: false)
+  answer(tab)
+  expect tab.stored(:local, "progress") == missed_cave_7
+}
+
+test "starting over forgets which caves were seen" {
+  set_time_limit(120s)
+  tab = open_at_halt()
+  miss(tab)
+  start_over(tab)
+  tab.reload()
+  climb_to_halt(tab)
+  answer(tab)
+  expect_logbook(tab, 3, ["Passed"])
+}
+
+test "a trip through a seen cave counts if another tab started over on the way" {
+  set_time_limit(120s)
+  first = open_at_halt()
+  miss(first)
+  second = open_at_halt()
+  start_over(first)
+  answer(second)
+  expect_logbook(second, 3, ["Passed"])
+}
+
+fn start_over(tab: BrowserTab) {
+  for button in ["Logbook", "Start over", "Erase", "Close"] { tab.click(button) }
 }

@@ -5,7 +5,7 @@ expect [0.4, -10.0, 33.3].map(tilt) == ["level", "10° down", "33° up"]
 
 fn missed_by(degrees_off: score.Miss, bends: Bends = 3) -> Outcome {
   exact = Mark { degrees_off: 0, guessed_meters: 9, true_meters: 9 }
-  Outcome { bends, marks: [Mark { ..exact, degrees_off }, exact], tendency: steady(100) }
+  Outcome { seed: 7, bends, marks: [Mark { ..exact, degrees_off }, exact], tendency: steady(100) }
 }
 
 fn steady(percent: tendency.Percent) -> Tendency { Tendency { percent, explains_arrows: true } }

@@ -52,7 +52,7 @@ spec fn can_point_from(place: Station) -> Bool {
 }
 
 pub fn dig(seed: u32, bends: Bends) -> Cave {
-  claim result.bends == bends
+  claim result.seed == seed and result.bends == bends
 
   var rng = random.new(seed)
   loop {
@@ -73,7 +73,7 @@ fn has_halt_after(bend: Int, bends: Bends) -> Bool {
 }
 
 fn try_digging(edit rng: Rng, seed: u32, bends: Bends) -> Cave? {
-  claim if result is some(cave) { cave.bends == bends }
+  claim if result is some(cave) { cave.seed == seed and cave.bends == bends }
 
   var dug = try shaft(), halts = List<Int>()
   hairpin = if bends > fewest_bends { rng.between(1, bends) } else { 0 }

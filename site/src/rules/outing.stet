@@ -54,7 +54,8 @@ pub type Outing {
   claim every method except [point] { identical(@trip.guesses, old @trip.guesses) }
 
 pub fn Outing.new(seed: u32, record: Progress) -> Outing {
-  claim result.trip.cave.bends == record.bends and result.phase == :cellar
+  claim result.trip.cave.seed == seed and result.trip.cave.bends == record.bends
+  claim result.phase == :cellar
 
   trip = Trip(cave.dig(seed, record.bends))
   Outing { phase: :cellar, trip, viewpoint: in_cellar, outcome: none }

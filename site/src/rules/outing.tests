@@ -49,10 +49,7 @@ test "the view goes where it's sent, between stations too, as far as the halt" {
   expect outing.viewpoint.along() == 120.0 and outing.phase == :overview
 }
 
-// With so few caves, trips often share a number, a length or both.
-type FewSeeds = u32 where 7 <= it <= 8
-type FewBends = Int where 2 <= it <= 3
-data Visit { seed: FewSeeds, bends: FewBends, points_well: Bool }
+data Visit { seed: u32, bends: cave.Bends, points_well: Bool }
 
 // Plays a whole trip, with every arrow at the cellar, or every arrow turned away from it.
 fn outcome_of_visit(visit: Visit) -> Outcome {
@@ -68,18 +65,32 @@ fn outcome_of_visit(visit: Visit) -> Outcome {
   progress.outcome_of(played) else panic("the trip is over")
 }
 
-test "in any run of trips, just the first through each cave counts" (visits: [Visit; 6]) {
-  set_time_limit(120s)
-  var record = Progress(), seen = Set<(u32, Int)>(), log = List<Outcome>(), bends = 2
-  for visit in visits {
-    outcome = outcome_of_visit(visit)
-    if not seen.has((visit.seed, visit.bends)) {
-      seen.add((visit.seed, visit.bends))
-      log.push(outcome)
-      if visit.points_well and visit.bends == bends { bends += 1 }
+test "in any run of trips, just the first through each cave counts" {
+  // These caves share a number, a length or neither. Digging is slow, so it's all done first.
+  var visits = List<(Visit, Outcome)>()
+  for seed in u32(7)..=8 {
+    for bends in 2..=3 {
+      for points_well in [false, true] {
+        visit = Visit { seed, bends, points_well }
+        visits.push((visit, outcome_of_visit(visit)))
+      }
     }
+  }
 
-    record.record(outcome)
-    expect record.bends == bends and record.log == log
+  // Every run of five is tried, which is enough to see all four caves and then repeat one.
+  for run in 0..visits.size.pow(5) {
+    var record = Progress(), seen = Set<(u32, Int)>(), log = List<Outcome>(), bends = 2
+    for place in 0..5 {
+      (visit, outcome) = visits[run / visits.size.pow(place) % visits.size]
+      is_first = not seen.has((visit.seed, visit.bends))
+      if is_first {
+        seen.add((visit.seed, visit.bends))
+        log.push(outcome)
+        if visit.points_well and visit.bends == bends { bends += 1 }
+      }
+
+      expect record.record(outcome) == is_first
+      expect record.bends == bends and record.log == log
+    }
   }
 }

@@ -5,7 +5,14 @@ import ./score { Mark }
 import ./tendency { Tendency }
 import ./trip { Trip }
 
-pub data Outcome { bends: Bends, marks: List<Mark>, tendency: Tendency } where marks.size >= 1
+pub data Outcome {
+  // The cave's number. Trips that were saved by the page's first versions have none.
+  seed: u32?,
+  bends: Bends,
+  marks: List<Mark>,
+  tendency: Tendency,
+} where marks.size >= 1
+
 pub Outcome is Json
 
 // Returns none for a trip that isn't over.
@@ -15,12 +22,13 @@ pub fn outcome_of(trip: Trip) -> Outcome? {
     outcome.bends == trip.cave.bends and outcome.marks == trip.revealed().map(halt => halt.mark())
   }
 
+  claim if result is some(outcome) { outcome.seed == some(trip.cave.seed) }
   claim if result is some(outcome) { outcome.tendency == tendency.fit(trip.revealed()) }
 
   halts = trip.revealed()
   if halts.is_empty() { return none }
   marks = halts.map(halt => halt.mark())
-  Outcome { bends: trip.cave.bends, marks, tendency: tendency.fit(halts) }
+  Outcome { seed: trip.cave.seed, bends: trip.cave.bends, marks, tendency: tendency.fit(halts) }
 }
 
 pub fn Outcome.is_well_pointed(self) -> Bool { @marks.all(mark => mark.is_well_pointed()) }
@@ -103,28 +111,53 @@ pub type Progress { pub readonly bends: Bends, pub readonly log: List<Outcome> }
         and logged.is_well_pointed()
     }
   }
+  // No trip is taken out of the logbook, and none is added for a cave that's already in it.
+  claim every method {
+    @log.size >= old @log.size and @log[..old @log.size] == old @log
+  }
+  claim every method {
+    every added in old @log.size..@log.size {
+      every i in 0..added { not share_a_cave(@log[i], @log[added]) }
+    }
+  }
 
 pub Progress is Json
 
 pub fn Progress.new() -> Progress { Progress { bends: fewest_bends, log: [] } }
 
-pub fn Progress.record(edit self, outcome: Outcome) {
-  spec is_earned = outcome.bends == old @bends
+// A cave is its number together with its bends.
+spec fn share_a_cave(one: Outcome, other: Outcome) -> Bool {
+  one.seed is not none and one.seed == other.seed and one.bends == other.bends
+}
+
+pub fn Progress.has_seen(self, seed: u32, bends: Bends) -> Bool {
+  @log.any(logged => logged.seed == some(seed) and logged.bends == bends)
+}
+
+// Returns whether the trip counts, which it does unless its cave has been seen.
+pub fn Progress.record(edit self, outcome: Outcome) -> ignorable Bool {
+  spec is_first = every logged in old @log { not share_a_cave(logged, outcome) }
+  spec is_earned = is_first
+    and outcome.bends == old @bends
     and every mark in outcome.marks { mark.degrees_off <= 30 }
   claim @bends == (if is_earned { min(old @bends + 1, 12) } else { old @bends })
-  claim @log == old @log + [outcome]
+  claim if is_first { @log == old @log + [outcome] } else { identical(self, old self) }
+  claim result == is_first
 
   // Nobody skips a length or loses one, and nobody who was lost at a halt is sent deeper.
   claim old @bends <= @bends <= old @bends + 1
   claim if any mark in outcome.marks { mark.direction_points() == 0 } { @bends == old @bends }
 
+  if outcome.seed is some(seed) and @has_seen(seed, outcome.bends) { return false }
+
   // A trip that began before another tab moved on may be of some other length.
   if outcome.bends == @bends and outcome.is_well_pointed() and @bends < most_bends { @bends += 1 }
   @log.push(outcome)
+  true
 }
 
-// Whichever caves are dug, the next is further to crawl just when this one was well pointed, and
-// it's never shorter.
+// Whichever caves are dug, the next is further to crawl just when this one was new and well
+// pointed, and it's never shorter.
 pub proof fn only_good_pointing_lengthens_the_crawl(
   earlier: Progress,
   played: Cave,
@@ -133,8 +166,11 @@ pub proof fn only_good_pointing_lengthens_the_crawl(
 ) {
   require played.bends == earlier.bends and outcome.bends == played.bends
   require bends_after(earlier, outcome) == some(next.bends)
+
+  spec is_new = every logged in earlier.log { not share_a_cave(logged, outcome) }
   claim next.strides() >= played.strides()
-  claim (next.strides() > played.strides()) == (outcome.is_well_pointed() and played.bends < 12)
+  claim (next.strides() > played.strides())
+    == (is_new and outcome.is_well_pointed() and played.bends < 12)
 }
 
 // This is only for that proof, where its `some` says that the call returned.
@@ -160,10 +196,17 @@ pub proof fn a_shown_answer_gains_nothing(
 
 // This is only for that proof. It returns none if the trip isn't over.
 fn logbook_after(earlier: Progress, trip: Trip, since: [Outcome]) -> Progress? {
+  claim if result is some(later) { later.has_seen(trip.cave.seed, trip.cave.bends) }
+
   first = try outcome_of(trip)
   var later = copy earlier
   later.record(first)
-  for outcome in since { later.record(outcome) }
+  for outcome in since {
+    invariant later.has_seen(trip.cave.seed, trip.cave.bends)
+
+    later.record(outcome)
+  }
+
   later
 }
 

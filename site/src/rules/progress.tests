@@ -1,5 +1,6 @@
 fn trip_with(bends: Bends, misses: [score.Miss], guessed_meters: score.Meters = 20) -> Outcome {
   Outcome {
+    seed: none,
     bends,
     marks: misses.map(degrees_off => Mark { degrees_off, guessed_meters, true_meters: 20 }),
     tendency: Tendency { percent: 80, explains_arrows: true },
