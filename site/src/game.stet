@@ -47,6 +47,9 @@ pub live halts = @current.trip.revealed()
 pub live felt_percent = F64(@outcome?.tendency.percent else 100)
 pub live bounds = Bounds(@halts, @felt_percent)
 
+// Whether the trip was logged. That's settled at its last guess, whatever other tabs do later.
+pub var did_count = false
+
 const degrees_a_pixel = 0.3
 
 // An address such as ?cave=7 chooses the first cave.
@@ -138,7 +141,7 @@ pub fn point() {
 
 fn save(take report: Report) {
   finished = report.hand_in()
-  _ = @saved.change(it => it.record(finished))
+  @did_count = @saved.change(it => it.record(finished))
 }
 
 fn frame_cave() {

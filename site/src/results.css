@@ -15,6 +15,7 @@ footer .primary { flex: 1 }
 
 h2 { font-size: 2.1rem; line-height: 1.1; outline: none; scroll-margin-top: 2rem }
 p { color: var(--muted-foreground) }
+.uncounted { color: var(--lamp) }
 strong { display: block; color: var(--foreground) }
 
 .scores { display: grid; grid-template-columns: 1fr 1fr; gap: 1.5rem; margin: 0 }

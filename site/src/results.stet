@@ -11,7 +11,11 @@ pub view ResultsPanel(outcome: Outcome) {
     <div class="report stack">
       <hgroup>
         <h2 tabindex="-1" autofocus>{words.verdict(outcome)}</h2>
-        <p class="next-route">{words.next_route(outcome, game.record.bends)}</p>
+        if game.did_count {
+          <p class="next-route">{words.next_route(outcome, game.record.bends)}</p>
+        } else {
+          <p class="next-route uncounted">{words.not_counted(game.record.bends)}</p>
+        }
       </hgroup>
       <dl class="scores">
         <Score name="Direction" points={outcome.direction_points()}/>
@@ -22,7 +26,11 @@ pub view ResultsPanel(outcome: Outcome) {
     </div>
     <footer class="row">
       <button class="primary" on.click={game.set_out_again()}>
-        if game.record.bends > outcome.bends { "Go deeper" } else { "Try a new cave" }
+        if game.did_count and game.record.bends > outcome.bends {
+          "Go deeper"
+        } else {
+          "Try a new cave"
+        }
       </button>
       <button on.click={game.start_replay()}>"Ride it again"</button>
     </footer>

@@ -13,6 +13,14 @@ fn climb_to_halt(tab: BrowserTab) {
   ride_to_halt(tab)
 }
 
+fn expect_uncounted(tab: BrowserTab, bends: Int) {
+  expect tab.texts(css(".next-route")) == [
+    "This trip didn’t count, because you’d already seen this cave. The next route has {bends} bends.",
+  ]
+
+  expect tab.texts(css(".results footer button")) == ["Try a new cave", "Ride it again"]
+}
+
 test "a cave whose answer was shown is scored and revealed again, but doesn't count" {
   set_time_limit(120s)
   tab = open_at_halt()
@@ -24,6 +32,11 @@ test "a cave whose answer was shown is scored and revealed again, but doesn't co
   climb_to_halt(tab)
   answer(tab)
   expect tab.texts(css(".scores > div")) == ["Direction 100 / 100", "Distance 100 / 100"]
+  expect tab.has_text(css(".findings"), "The cellar was 98° left and 19° up.")
+  expect_uncounted(tab, 2)
+  tab.click("Ride it again")
+  tab.click("Results")
+  expect_uncounted(tab, 2)
   expect tab.stored(:local, "progress") == saved
 }
 
@@ -68,7 +81,13 @@ test "a trip doesn't count if another tab showed the answer on the way" {
   if has_passed { answer(first) } else { miss(first) }
   answer(second)
   (bends, verdict) = if has_passed { (3, "Passed") } else { (2, "Missed") }
+  expect_uncounted(second, bends)
   expect_logbook(second, bends, [verdict])
+  expect not first.has_text(css(".next-route"), "didn’t count")
+
+  // What was settled at the last guess stays settled.
+  start_over(first)
+  expect_uncounted(second, 2)
 }
 
 test "a trip that was left before its last guess doesn't make its cave seen" {
@@ -97,6 +116,7 @@ test "a trip doesn't count if its tab slept while another showed the answer" {
   tab = open_at_halt()
   tab.store(:local, "progress", missed_cave_7, is_heard: false)
   answer(tab)
+  expect_uncounted(tab, 2)
   expect tab.stored(:local, "progress") == missed_cave_7
 }
 
@@ -118,6 +138,7 @@ test "a trip through a seen cave counts if another tab started over on the way" 
   second = open_at_halt()
   start_over(first)
   answer(second)
+  expect second.is_visible("Go deeper")
   expect_logbook(second, 3, ["Passed"])
 }
 

@@ -54,6 +54,10 @@ pub fn next_route(outcome: Outcome, bends: Bends) -> Text {
   }
 }
 
+pub fn not_counted(bends: Bends) -> Text {
+  "This trip didn’t count, because you’d already seen this cave. The next route has {bends} bends."
+}
+
 pub fn habit(felt: Tendency) -> Text {
   if not felt.explains_arrows { return "No steady habit explains your pointing." }
   if felt.is_unclear { return "This trip doesn’t show how you feel turns." }
