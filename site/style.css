@@ -50,6 +50,8 @@ button.primary { padding: 0.7rem 1.4rem; background: var(--lamp); color: #231503
   .row { gap: 1rem }
   h1 span { display: block; color: var(--lamp); font-style: italic }
   p { max-width: 27rem; font-size: 1.05rem }
+  .alert { padding-block: 0.5rem; font-size: 0.95rem }
+  #cellar-notices:empty { position: absolute }
 }
 
 @media (max-width: 640px) {

@@ -114,8 +114,17 @@ view Welcome() {
       "There’s a cave under this floor, and no map of it. Ride along by lamplight and feel each turn. "
       "When the cavers halt, point through solid rock to where you came in."
     </p>
+    <div id="cellar-notices" role="status">
+      if game.is_cave_below_seen {
+        <p class="alert warning">
+          "You’ve already seen this cave. You can play it again, but the trip won’t count."
+        </p>
+      }
+    </div>
     <div class="row">
-      <button class="primary" autofocus on.click={game.descend()}>"Climb down"</button>
+      <button class="primary" aria-describedby="cellar-notices" autofocus on.click={game.descend()}>
+        "Climb down"
+      </button>
       <span>"This route has {game.record.bends} bends."</span>
     </div>
   </section>

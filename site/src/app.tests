@@ -87,6 +87,39 @@ test "every control can be reached in a tiny window, as at 400% zoom" {
   expect is_on_screen(tab, "Results")
 }
 
+const small_windows = [(360, 640), (667, 375), (640, 260), (320, 256), (568, 232)]
+
+test "a notice on the first screen can be read in a small window, with the controls" {
+  set_time_limit(120s)
+  (width, height) = small_windows[each(0..small_windows.size)]
+  tab = test_tabs.open_blank_tab()
+  tab.resize(width, height)
+  tab.store(:local, "progress", playing.missed_cave_7)
+  tab.visit("/?cave=7")
+  notice = css(".welcome .alert")
+  expect is_on_screen(tab, notice) and not tab.overflows_horizontally(notice)
+  expect is_on_screen(tab, "Climb down") and is_on_screen(tab, "Logbook")
+  (box, button) = (tab.bounding_box(notice), tab.bounding_box("Logbook"))
+  expect box.y >= button.y + button.height or box.x + box.width <= button.x
+}
+
+test "the results of a trip that didn't count can be read in a tiny window" {
+  set_time_limit(120s)
+  (width, height) = each((320, 256), (568, 232))
+  tab = open_at_halt()
+  tab.resize(width, height)
+  tab.store(:local, "progress", playing.missed_cave_7)
+  playing.finish(tab, -98, 19, 18)
+  wait(2s)
+  for control in ["Logbook", "Try a new cave", "Ride it again"] {
+    expect is_on_screen(tab, control)
+  }
+
+  (why, report) = (tab.bounding_box(css(".uncounted")), tab.bounding_box(css(".report")))
+  expect report.y <= why.y <= report.y + report.height - why.height
+  expect not tab.overflows_horizontally(css(".uncounted"))
+}
+
 fn is_on_screen(tab: test_tabs.BrowserTab, target: Str) -> Bool {
   (box, screen) = (tab.bounding_box(target), tab.bounding_box(css(".game")))
   0.0 <= box.x <= screen.width - box.width and 0.0 <= box.y <= screen.height - box.height

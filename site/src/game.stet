@@ -1,6 +1,7 @@
 // The state of the game, and everything that the player can do to it.
 import router
 import storage
+import tab
 import extra/gestures { Motion }
 import ./rules/aim { Aim }
 import ./rules/cave
@@ -21,6 +22,9 @@ pub live record = @saved.value
 pub var current = Outing(first_seed(), @record)
 pub live phase = @current.phase
 pub var scenery = Scenery(@current.trip.cave)
+
+// Climbing down digs at the logbook's length, which another tab may have changed.
+pub live is_cave_below_seen = @record.has_seen(@current.trip.cave.seed, @record.bends)
 
 // How long this phase has lasted, not counting pauses.
 pub var seconds = 0.0
@@ -76,6 +80,13 @@ pub fn start_over() {
 fn newest_record() -> Progress {
   @saved.read_again()
   @record
+}
+
+// The first screen has to know what's been seen before the player climbs down.
+task catch_up_on_waking {
+  run while tab.visible
+
+  @saved.read_again()
 }
 
 fn wait_in_cellar(seed: u32) {

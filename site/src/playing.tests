@@ -9,6 +9,10 @@
 // away.
 import test_tabs { BrowserTab, becomes_true, css, open_blank_tab }
 
+// This is a miss in cave 7, as it was saved before trips named their caves.
+pub const old_logbook = `{"bends":2,"log":[{"bends":2,"marks":[{"degrees_off":82,"guessed_meters":10,"true_meters":18}],"tendency":{"percent":30,"explains_arrows":true,"is_unclear":false}}]}`
+pub const missed_cave_7 = old_logbook.replace(`"marks"`, `"seed":7,"marks"`)
+
 pub fn open_game(bends: Int = 2, cave: Int = 7) -> BrowserTab {
   tab = open_blank_tab()
   if bends > 2 {
@@ -62,5 +66,7 @@ pub fn play(bends: Int, guesses: [(Int, Int, Int)]) -> BrowserTab {
   expect becomes_true(5s, () => tab.is_visible(css(".results")))
   tab
 }
+
+pub fn notices(tab: BrowserTab) -> Text { tab.texts(css(".welcome .alert")).join(" ") }
 
 pub fn whereabouts(tab: BrowserTab) -> Text { tab.texts(css(".whereabouts")).join("") }

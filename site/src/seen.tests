@@ -1,6 +1,6 @@
 // Which trips count, and what the player is told about those that don't.
 import test_tabs { BrowserTab, css }
-import ./playing { finish, open_at_halt, open_game, ride_to_halt, set_guess }
+import ./playing { finish, missed_cave_7, open_at_halt, open_game, ride_to_halt, set_guess }
 
 with test_tabs
 
@@ -8,7 +8,12 @@ fn miss(tab: BrowserTab) { finish(tab, 180, 0, 10) }
 
 fn answer(tab: BrowserTab) { finish(tab, -98, 19, 18) }
 
-fn climb_to_halt(tab: BrowserTab) {
+const seen_notice =
+  "You’ve already seen this cave. You can play it again, but the trip won’t count."
+
+// Checks that the first screen gives a notice just if the cave has been seen, and then sets out.
+fn climb_to_halt(tab: BrowserTab, is_seen: Bool = false) {
+  expect playing.notices(tab) == (if is_seen { seen_notice } else { "" })
   tab.click("Climb down")
   ride_to_halt(tab)
 }
@@ -29,7 +34,7 @@ test "a cave whose answer was shown is scored and revealed again, but doesn't co
   expect tab.texts(css(".scores > div")) == ["Direction 8 / 100", "Distance 55 / 100"]
   saved = tab.stored(:local, "progress")
   tab.reload()
-  climb_to_halt(tab)
+  climb_to_halt(tab, is_seen: true)
   answer(tab)
   expect tab.texts(css(".scores > div")) == ["Direction 100 / 100", "Distance 100 / 100"]
   expect tab.has_text(css(".findings"), "The cellar was 98° left and 19° up.")
@@ -52,7 +57,7 @@ test "after a trip that didn't count, another cave does" {
   tab = open_at_halt()
   miss(tab)
   tab.reload()
-  climb_to_halt(tab)
+  climb_to_halt(tab, is_seen: true)
   answer(tab)
   tab.visit("/?cave=8")
   climb_to_halt(tab)
@@ -99,13 +104,9 @@ test "a trip that was left before its last guess doesn't make its cave seen" {
   expect_logbook(tab, 3, ["Passed"])
 }
 
-// This is the miss as it was saved before trips named their caves.
-const old_logbook = `{"bends":2,"log":[{"bends":2,"marks":[{"degrees_off":82,"guessed_meters":10,"true_meters":18}],"tendency":{"percent":30,"explains_arrows":true,"is_unclear":false}}]}`
-const missed_cave_7 = old_logbook.replace(`"marks"`, `"seed":7,"marks"`)
-
 test "an old logbook keeps its trips, which make no cave seen" {
   tab = open_game()
-  tab.store(:local, "progress", old_logbook)
+  tab.store(:local, "progress", playing.old_logbook)
   tab.reload()
   climb_to_halt(tab)
   answer(tab)
@@ -140,6 +141,25 @@ test "a trip through a seen cave counts if another tab started over on the way" 
   answer(second)
   expect second.is_visible("Go deeper")
   expect_logbook(second, 3, ["Passed"])
+}
+
+test "a waiting first screen follows what other tabs do" {
+  set_time_limit(120s)
+  (waiting, other) = (open_game(), open_at_halt())
+  miss(other)
+  expect playing.notices(waiting) == seen_notice
+
+  // Climbing down would now dig cave 7 with 3 bends.
+  finish(open_at_halt(cave: 8), 88, 24, 18)
+  expect playing.notices(waiting) == "" and waiting.is_visible("This route has 3 bends.")
+}
+
+test "a first screen that slept while its cave was seen says so when it wakes" {
+  tab = open_game()
+  tab.hide()
+  tab.store(:local, "progress", missed_cave_7, is_heard: false)
+  tab.show()
+  expect playing.notices(tab) == seen_notice
 }
 
 fn start_over(tab: BrowserTab) {
