@@ -69,7 +69,8 @@ fn restart_clock() { (@seconds, @is_paused) = (0.0, false) }
 // The cave is dug afresh, since another tab may have changed the length.
 pub fn descend() { set_out(@current.trip.cave.seed) }
 
-pub fn set_out_again() { set_out(random_seed()) }
+// This skips the first screen, so nothing could warn the player of a cave that's been seen.
+pub fn set_out_again() { set_out(newest_record().unseen_seed(random_seed())) }
 
 pub fn start_over() {
   @saved.set(Progress())

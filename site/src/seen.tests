@@ -162,6 +162,19 @@ test "a first screen that slept while its cave was seen says so when it wakes" {
   expect playing.notices(tab) == seen_notice
 }
 
+test "a new cave is new, even if the number that's drawn has been seen" {
+  set_time_limit(120s)
+
+  // A test's first draw is always 600600.
+  tab = open_at_halt()
+  tab.store(:local, "progress", missed_cave_7.replace(`"seed":7`, `"seed":600600`))
+  miss(tab)
+  tab.click("Try a new cave")
+  ride_to_halt(tab)
+  miss(tab)
+  expect tab.stored(:local, "progress")?.contains(`"seed":600601`) == true
+}
+
 fn start_over(tab: BrowserTab) {
   for button in ["Logbook", "Start over", "Erase", "Close"] { tab.click(button) }
 }

@@ -134,6 +134,15 @@ pub fn Progress.has_seen(self, seed: u32, bends: Bends) -> Bool {
   @log.any(logged => logged.seed == some(seed) and logged.bends == bends)
 }
 
+// The first number, from `drawn` on, whose cave hasn't been seen at the next route's length.
+pub fn Progress.unseen_seed(self, drawn: u32) -> u32 {
+  claim every logged in @log { logged.seed != some(result) or logged.bends != @bends }
+
+  var seed = drawn
+  while @has_seen(seed, @bends) { seed += 1 }
+  seed
+}
+
 // Returns whether the trip counts, which it does unless its cave has been seen.
 pub fn Progress.record(edit self, outcome: Outcome) -> ignorable Bool {
   spec is_first = every logged in old @log { not share_a_cave(logged, outcome) }

@@ -31,6 +31,16 @@ test "the longest route stays the longest" {
   expect progress.bends == 12 and progress.log.size == 20
 }
 
+test "a new cave's number passes over just those that were seen at this length" {
+  record = after([
+    Outcome { ..trip_with(2, [90]), seed: 8 },
+    Outcome { ..trip_with(2, [90]), seed: 7 },
+    Outcome { ..trip_with(3, [90]), seed: 9 },
+  ])
+
+  expect [u32(6), 7, 8, 9].map(drawn => record.unseen_seed(drawn)) == [6, 9, 9, 9]
+}
+
 test "a trip's points are the mean of its halts' points" {
   outcome = trip_with(3, [9, 45], guessed_meters: 25)
   expect (outcome.direction_points(), outcome.distance_points()) == (70, 80)
