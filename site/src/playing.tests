@@ -12,6 +12,7 @@ import test_tabs { BrowserTab, becomes_true, css, open_blank_tab }
 // This is a miss in cave 7, as it was saved before trips named their caves.
 pub const old_logbook = `{"bends":2,"log":[{"bends":2,"marks":[{"degrees_off":82,"guessed_meters":10,"true_meters":18}],"tendency":{"percent":30,"explains_arrows":true,"is_unclear":false}}]}`
 pub const missed_cave_7 = old_logbook.replace(`"marks"`, `"seed":7,"marks"`)
+pub const cut_off_logbook = `{"bends":9,"log":[{"bends":8`
 
 pub fn open_game(bends: Int = 2, cave: Int = 7) -> BrowserTab {
   tab = open_blank_tab()
