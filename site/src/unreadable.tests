@@ -23,3 +23,34 @@ test "the first screen says that the logbook couldn't be read, until a new one i
   expect notices(tab) == "" and tab.is_visible("This route has 3 bends.")
   expect tab.stored(:local, "progress.unread") == cut_off_logbook
 }
+
+fn open_with(saved: Str?) -> test_tabs.BrowserTab {
+  tab = test_tabs.open_blank_tab()
+  tab.store(:local, "progress", saved)
+  tab.visit("/")
+  tab
+}
+
+const at_nine_bends = playing.missed_cave_7.replace(`"bends":2,"log"`, `"bends":9,"log"`)
+
+test "however a logbook is damaged, the player is told that they've lost their length" {
+  set_time_limit(120s)
+  var damaged: List<Text> = ["null", "[]", `{}`, at_nine_bends + "x"]
+  for size in 0..at_nine_bends.size by 19 { damaged.push(at_nine_bends.first_bytes(size)) }
+  for field in ["bends", "log", "seed", "marks", "degrees_off", "true_meters", "percent"] {
+    damaged.push(at_nine_bends.replace("\"{field}\":", "\"{field}\":-1,\"was\":"))
+  }
+
+  tab = open_with(damaged[each(0..damaged.size)])
+  expect notices(tab) == notice and tab.is_visible("This route has 2 bends.")
+}
+
+test "a newcomer gets no notice" {
+  tab = open_with(none)
+  expect notices(tab) == "" and tab.is_visible("This route has 2 bends.")
+}
+
+test "a logbook that reads gets no notice, whichever version of the page saved it" {
+  tab = open_with(at_nine_bends.replace(`"seed":7,`, each("", `"seed":7,`, `"seed":7,"newer":1,`)))
+  expect notices(tab) == "" and tab.is_visible("This route has 9 bends.")
+}
