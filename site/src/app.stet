@@ -9,6 +9,7 @@ import ./paint/glass
 import ./paint/sketch { Sketch }
 import ./replay { ReplayPanel }
 import ./results { ResultsPanel }
+import ./rules/cave { fewest_bends }
 import ./rules/outing { Outing, Report }
 import ./rules/progress { Progress }
 import ./rules/survey
@@ -115,6 +116,11 @@ view Welcome() {
       "When the cavers halt, point through solid rock to where you came in."
     </p>
     <div id="cellar-notices" role="status">
+      if game.is_logbook_unreadable {
+        <p class="alert warning">
+          "Your saved logbook couldn’t be read, so the game is starting again at {fewest_bends} bends."
+        </p>
+      }
       if game.is_cave_below_seen {
         <p class="alert warning">
           "You’ve already seen this cave. You can play it again, but the trip won’t count."

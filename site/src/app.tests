@@ -89,12 +89,12 @@ test "every control can be reached in a tiny window, as at 400% zoom" {
 
 const small_windows = [(360, 640), (667, 375), (640, 260), (320, 256), (568, 232)]
 
-test "a notice on the first screen can be read in a small window, with the controls" {
+test "each notice on the first screen can be read in a small window, with the controls" {
   set_time_limit(120s)
   (width, height) = small_windows[each(0..small_windows.size)]
   tab = test_tabs.open_blank_tab()
   tab.resize(width, height)
-  tab.store(:local, "progress", playing.missed_cave_7)
+  tab.store(:local, "progress", each(playing.missed_cave_7, playing.cut_off_logbook))
   tab.visit("/?cave=7")
   notice = css(".welcome .alert")
   expect is_on_screen(tab, notice) and not tab.overflows_horizontally(notice)

@@ -18,6 +18,7 @@ const seconds_of_clearing = 2.8
 
 live saved = storage.slot("progress", Progress())
 pub live record = @saved.value
+pub live is_logbook_unreadable = @saved.is_unreadable
 
 pub var current = Outing(first_seed(), @record)
 pub live phase = @current.phase

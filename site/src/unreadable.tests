@@ -24,6 +24,16 @@ test "the first screen says that the logbook couldn't be read, until a new one i
   expect tab.stored(:local, "progress.unread") == cut_off_logbook
 }
 
+test "the notice stays while no new logbook can be saved" {
+  set_time_limit(120s)
+  tab = playing.open_at_halt()
+  tab.store(:local, "progress", cut_off_logbook)
+  tab.set_storage_full(true)
+  finish(tab, -98, 19, 18)
+  tab.reload()
+  expect notices(tab) == notice and tab.stored(:local, "progress") == cut_off_logbook
+}
+
 fn open_with(saved: Str?) -> test_tabs.BrowserTab {
   tab = test_tabs.open_blank_tab()
   tab.store(:local, "progress", saved)
