@@ -63,6 +63,10 @@ test "the game goes on when nothing can be saved" {
   tab = open_at_halt()
   tab.set_storage_full(true)
   finish(tab, -98, 19, 18)
+
+  // Reading the logbook again on waking mustn't lose the trip that wasn't saved.
+  tab.hide()
+  tab.show()
   tab.click("Go deeper")
   expect whereabouts(tab).starts_with("3 bends")
 }
