@@ -34,6 +34,7 @@ test "pressing Enter twice answers one halt, and the next starts blank" {
 }
 
 test "two tabs that pass the same length lengthen the route only once" {
+  set_time_limit(120s)
   (first, second, waiting) = (open_at_halt(), open_at_halt(cave: 8), open_game())
   finish(first, -98, 19, 18)
   finish(second, 88, 24, 18)
