@@ -13,8 +13,7 @@ test "the logbook lists each trip once, with the latest first" {
   finish(tab, 88, 24, 24)
   tab.click("Logbook")
   expect tab.texts(css("tbody tr")) == ["2 2 100 75 100 Passed", "1 2 0 50 Missed"]
-  expect tab.texts(css(".standing"))
-    == ["Your next route has 3 bends. On average, you feel a turn as 100% of its real size."]
+  expect tab.texts(css(".standing")) == ["Your next route has 3 bends."]
 }
 
 // A missed trip as it's saved.
@@ -35,10 +34,18 @@ test "an unclear habit isn't listed or averaged, and one that was saved without 
   tab = open_logbook([
     saved_trip(`{"percent":130,"explains_arrows":true}`),
     saved_trip(`{"percent":58,"explains_arrows":true,"is_unclear":true}`),
+    saved_trip(`{"percent":120,"explains_arrows":true}`),
+    saved_trip(`{"percent":110,"explains_arrows":true}`),
   ])
 
-  expect tab.texts(css("tbody tr")) == ["2 2 50 100 Missed", "1 2 50 100 130 Missed"]
-  expect tab.has_text(css(".standing"), "you feel a turn as 130%")
+  expect tab.texts(css("tbody tr"))[2..] == ["2 2 50 100 Missed", "1 2 50 100 130 Missed"]
+  expect tab.texts(css(".standing"))
+    == ["Your next route has 2 bends. On average, you feel a turn as 120% of its real size."]
+}
+
+test "no average is stated until three trips have a habit" {
+  trips: Size = each(1, 2, 3)
+  expect open_with_trips(trips).has_text(css(".standing"), "On average") == (trips == 3)
 }
 
 fn open_with_trips(count: Size) -> BrowserTab {

@@ -219,9 +219,14 @@ fn logbook_after(earlier: Progress, trip: Trip, since: [Outcome]) -> Progress? {
   later
 }
 
+// One wild arrow can look like a habit, so an average waits for this many trips that have one.
+const trips_for_an_average = 3
+
 // The player's usual feel for turns, over the trips that one habit explained.
 pub fn Progress.usual_percent(self) -> Int? {
+  claim (result is none) == (@log.count(outcome => outcome.tendency.is_known()) < 3)
+
   explained = @log.filter(outcome => outcome.tendency.is_known())
-  if explained.is_empty() { return none }
+  if explained.size < trips_for_an_average { return none }
   mean(explained.map(outcome => Int(outcome.tendency.percent)))
 }

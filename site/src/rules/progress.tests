@@ -51,10 +51,11 @@ test "a mean is rounded to the nearest point, and every halt counts the same" {
   expect misses.map(degrees => trip_with(7, degrees).direction_points()) == [67, 67, 33, 51]
 }
 
-test "the usual feel for turns leaves out the trips that no habit explained" {
+test "the usual feel for turns waits for three trips with a habit, and leaves out the others" {
   base = trip_with(2, [50])
   lost = Outcome { ..base, tendency: Tendency { percent: 170, explains_arrows: false } }
   steady = Outcome { ..base, tendency: Tendency { percent: 90, explains_arrows: true } }
   expect after([lost]).usual_percent() is none
-  expect after([base, lost, steady]).usual_percent() == 85
+  expect after([base, lost, steady]).usual_percent() is none
+  expect after([base, lost, steady, steady]).usual_percent() == 87
 }
