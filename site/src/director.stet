@@ -13,6 +13,7 @@ import ./scene/chart { Chart }
 import ./scene/faces { Face }
 import ./scene/leader
 import ./scene/ride
+import ./words
 
 // All that can differ between two frames, so one that equals the last needn't be painted. The three
 // shares go from 0 to 1 as the rock clears, the camera pulls back and the imagined route peels
@@ -115,6 +116,7 @@ fn paint_glass(sketch: Sketch, shot: Shot, route: [Vector]) {
 
   glass.paint_route(sketch, route, game.scenery.rings, shot.pulled_back)
   glass.paint_arrows(sketch, chart, shot.pulled_back)
-  glass.paint_names(sketch, chart, halts, shot.peeled > 0.5)
+  imagined_name = game.outcome.map(outcome => words.imagined_cellar(outcome.tendency))
+  glass.paint_names(sketch, chart, halts, if shot.peeled > 0.5 { imagined_name } else { none })
   sketch.pen.restore()
 }

@@ -181,3 +181,29 @@ test "when the rock clears, an exact arrow is pointing straight at the cellar" w
   expect is_blue(tab.color_at(css("canvas"), 450.0, 300.0))
   for y in [350.0, 380.0, 410.0] { expect tab.color_at(css("canvas"), 449.0, y).r > 110 }
 }
+
+// How many pixels wide the blue cellar's name is, after an arrow that's true from above. Both
+// cellars are then in one place, so that name is written over the amber one.
+fn width_of_blue_name(tilt: Int) -> Int {
+  tab = open_at_halt()
+  finish(tab, -98, tilt, 1)
+  tab.resize(1280, 600)
+  halt = halt_at(2, 120, -98.0, 1)
+  roof = overview(tab, [halt], Aim { turn: -148.91, tilt: -55.0 }).project(vec3(0.0, 0.0, 5.0))
+  var inked = List<Int>()
+  for x in -70..=70 {
+    if [32.0, 34.0].any(up => is_blue(tab.color_at(css("canvas"), roof.x + F64(x), roof.y - up))) {
+      inked.push(x)
+    }
+  }
+
+  inked[inked.size - 1] - inked[0]
+}
+
+test "the blue cellar gets the shorter name when the habit can't be told" with test_tabs {
+  set_time_limit(120s)
+
+  // The miss comes first, so that both trips have 2 bends.
+  (nearest_fit, as_you_felt_it) = (width_of_blue_name(90), width_of_blue_name(19))
+  expect 50 < nearest_fit < as_you_felt_it - 5
+}

@@ -79,3 +79,8 @@ pub fn habit_detail(felt: Tendency) -> Text {
 
   "You pointed as if a 90° bend were {felt.right_angle()}°. The blue route is the cave with every turn felt that way."
 }
+
+// The name of the blue route's cellar.
+pub fn imagined_cellar(felt: Tendency) -> Text {
+  if felt.is_known() { "As you felt it" } else { "Nearest fit" }
+}

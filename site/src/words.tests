@@ -19,6 +19,9 @@ expect next_route(missed_by(0, bends: 12), 12).ends_with("No cave is longer than
 expect habit(steady(94)) == "You underestimated the turns."
 expect habit(steady(106)) == "You exaggerated the turns."
 expect habit_detail(steady(80)).starts_with("You pointed as if a 90° bend were 72°.")
+expect imagined_cellar(steady(80)) == "As you felt it"
+expect imagined_cellar(Tendency { ..steady(80), is_unclear: true }) == "Nearest fit"
+expect imagined_cellar(Tendency { ..steady(80), explains_arrows: false }) == "Nearest fit"
 
 test "an unclear fit names no habit, and no felt angle" {
   unclear = Tendency { ..steady(80), is_unclear: true }

@@ -79,7 +79,7 @@ pub fn paint_arrows(sketch: Sketch, chart: Chart, opacity: F64) {
   sketch.dot(chart.arrow_tip, 7.0)
 }
 
-pub fn paint_names(sketch: Sketch, chart: Chart, halts: [Vector], names_imagined: Bool) {
+pub fn paint_names(sketch: Sketch, chart: Chart, halts: [Vector], imagined_name: Str?) {
   var labels: List<Label> = [cellar_label]
   sketch.dip(Ink { color: white })
   for i, place in halts {
@@ -94,8 +94,8 @@ pub fn paint_names(sketch: Sketch, chart: Chart, halts: [Vector], names_imagined
   // This label keeps clear of its arrow's shaft.
   is_below = (chart.arrow_tip - chart.caver).dot(sketch.camera.axes.up) < -0.5
   labels.push(Label { text: "Your guess", place: chart.arrow_tip, color: blue, is_below })
-  if names_imagined {
-    labels.push(Label { text: "As you felt it", place: chart.imagined[0] + rooftop, color: blue })
+  if imagined_name is some(text) {
+    labels.push(Label { text, place: chart.imagined[0] + rooftop, color: blue })
   }
 
   sketch.labels(labels)
