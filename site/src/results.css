@@ -27,7 +27,9 @@ dd small { color: var(--muted-foreground); font: 0.875rem var(--font-sans) }
 
 .findings { gap: 0.8rem; padding-top: 0.9rem }
 
-.bend { width: 6.5rem; fill: none; stroke-width: 3; stroke-linecap: round; stroke-linejoin: round }
+figure { gap: 0 1rem; margin: 0 }
+figcaption { display: grid; flex: 1 1 8rem; gap: 0.3rem; margin: 0; color: inherit; font-size: inherit }
+.bend { width: 4rem; fill: none; stroke-width: 3; stroke-linecap: round; stroke-linejoin: round }
 path.real { stroke: var(--lamp) }
 path.imagined { stroke: var(--belief); stroke-dasharray: 1 6 }
 

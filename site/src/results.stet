@@ -83,15 +83,18 @@ view HaltReport(halt: Halt) {
 view FeelForTurns(felt: Tendency) {
   <section class="stack">
     <p class="habit"><strong>"{words.habit(felt)} "</strong> {words.habit_detail(felt)}</p>
-    <div class="row">
-      <svg class="bend" viewBox="-32 -46 84 80" role="img" aria-label="A 90° bend, and how it felt">
+    <figure class="row">
+      <svg class="bend" viewBox="-4 -48 56 96" aria-hidden="true">
         <path class="real" d="M0 30 V0 H48"/>
         <path class="imagined" d="M0 0 V-48" transform="rotate({felt.right_angle()})"/>
       </svg>
-      <ul class="key">
-        <li class="real">"The real route"</li>
-        <li class="imagined">"With turns at {felt.percent}%"</li>
-      </ul>
-    </div>
+      <figcaption>
+        <strong>{words.bend_caption(felt)}</strong>
+        <ul class="key">
+          <li class="real">"The real route"</li>
+          <li class="imagined">"With turns at {felt.percent}%"</li>
+        </ul>
+      </figcaption>
+    </figure>
   </section>
 }

@@ -83,6 +83,20 @@ test "an exact arrow feels a bend as it is" {
   finish(tab, -98, 19, 18)
   expect tab.has_text(css(".habit"), "a 90° bend were 90°") and tab.is_visible("With turns at 100%")
   expect tab.attribute(css("path.imagined"), "transform") == "rotate(90)"
+  expect tab.texts(css("figcaption strong")) == ["A 90° bend, and how it felt"]
+}
+
+test "the drawing of a bend is whole, at the least habit and at the most" {
+  set_time_limit(120s)
+  (turn, percent) = each((180, 30), (30, 170))
+  tab = open_at_halt()
+  finish(tab, turn, 0, 10)
+  expect tab.is_visible("With turns at {percent}%")
+  frame = tab.bounding_box(css(".bend"))
+  for line in tab.bounding_boxes(css(".bend path")) {
+    expect frame.x <= line.x <= frame.x + frame.width - line.width
+    expect frame.y <= line.y <= frame.y + frame.height - line.height
+  }
 }
 
 test "an arrow that reads the same as the cellar's direction is exact" {
@@ -97,4 +111,5 @@ test "an arrow that points straight up shows no habit" {
   tab = open_at_halt()
   finish(tab, each(-130, -70), 90, 18)
   expect tab.texts(css(".habit strong")) == ["This trip doesn’t show how you feel turns."]
+  expect tab.texts(css("figcaption strong")) == ["A 90° bend, and the nearest fit"]
 }

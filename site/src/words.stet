@@ -84,3 +84,7 @@ pub fn habit_detail(felt: Tendency) -> Text {
 pub fn imagined_cellar(felt: Tendency) -> Text {
   if felt.is_known() { "As you felt it" } else { "Nearest fit" }
 }
+
+pub fn bend_caption(felt: Tendency) -> Text {
+  if felt.is_known() { "A 90° bend, and how it felt" } else { "A 90° bend, and the nearest fit" }
+}
