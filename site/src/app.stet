@@ -9,6 +9,7 @@ import ./paint/glass
 import ./paint/sketch { Sketch }
 import ./replay { ReplayPanel }
 import ./results { ResultsPanel }
+import ./rules/aim { Vector }
 import ./rules/cave { fewest_bends }
 import ./rules/outing { Outing, Report }
 import ./rules/progress { Progress }
@@ -38,7 +39,10 @@ spec fn is_revealed() -> Bool {
 }
 
 // The route that's painted is the one that the trip revealed.
-claim before glass.paint_route(_, route, _, _) {
+claim before glass.paint_route(_, route, _) { was_revealed(route) }
+claim before glass.paint_walls(_, route, _, _) { was_revealed(route) }
+
+spec fn was_revealed(route: [Vector]) -> Bool {
   any Trip.revealed_line returned some(line) { identical(route, line) }
 }
 

@@ -87,7 +87,7 @@ pub fn paint(pen: CanvasRenderingContext2D, shot: Shot) {
   }
 
   if shot.phase == :replay and revealed is some(route) {
-    glass.paint_over_rock(Sketch { pen, camera }, route, game.scenery.rings)
+    glass.paint_over_rock(Sketch { pen, camera }, route)
   }
 
   if shot.phase == :aiming { lamplight.paint(pen, camera, arrow.held(shot.pose)) }
@@ -114,7 +114,9 @@ fn paint_glass(sketch: Sketch, shot: Shot, route: [Vector]) {
     glass.paint_imagined(sketch, chart, min(shot.peeled * 5.0, 1.0))
   }
 
-  glass.paint_route(sketch, route, game.scenery.rings, shot.pulled_back)
+  glass.paint_walls(sketch, route, game.scenery.rings, shot.pulled_back)
+  glass.paint_route(sketch, route, max(shot.pulled_back, 0.5))
+  glass.paint_cellar(sketch)
   glass.paint_arrows(sketch, chart, shot.pulled_back)
   imagined_name = game.outcome.map(outcome => words.imagined_cellar(outcome.tendency))
   glass.paint_names(sketch, chart, halts, if shot.peeled > 0.5 { imagined_name } else { none })

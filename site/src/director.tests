@@ -6,6 +6,8 @@ import extra/gestures
 import ./playing { finish, open_at_halt, ride_to_halt, set_guess }
 import ./rules/aim { Aim }
 import ./rules/cave
+import ./rules/outing
+import ./rules/progress
 import ./rules/score { Fix }
 import ./rules/tendency
 import ./rules/trip { Halt }
@@ -206,4 +208,28 @@ test "the blue cellar gets the shorter name when the habit can't be told" with t
   // The miss comes first, so that both trips have 2 bends.
   (nearest_fit, as_you_felt_it) = (width_of_blue_name(90), width_of_blue_name(19))
   expect 50 < nearest_fit < as_you_felt_it - 5
+}
+
+test "the replay shows the route as one line along the floor, with no rings" with test_tabs {
+  set_time_limit(120s)
+  tab = open_at_halt()
+  finish(tab, 0, 0, 10)
+  tab.click("Ride it again")
+  tab.click("Pause")
+  tab.resize(480, 320)
+  wait(1s)
+
+  // The replay starts at the foot of the shaft, with the cellar behind.
+  var paused = outing.Outing(7, progress.Progress())
+  paused.climb_down()
+  paused.ride_to(F64(cave.foot_of_shaft))
+  viewer = Camera(ride.pose_of(paused), vec2(480.0, 320.0))
+  rope = cave.dig(7, 2).passage.stations[31..=120].map(at => at.in_meters() - vec3(0.0, 0.0, 0.8))
+  for place in rope[6..30] { expect is_amber(color_of(tab, viewer, place)) }
+
+  // The dimmed rock is never this bright, and even a faint ring would be.
+  line = rope.map(place => viewer.project(place))
+  for pixel in net_over(viewer.size) {
+    if tab.color_at(css("canvas"), pixel.x, pixel.y).r > 125 { expect gap_to(line, pixel) < 3.0 }
+  }
 }

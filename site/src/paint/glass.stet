@@ -3,6 +3,7 @@
 import browser
 import vectors { vec3 }
 import ../rules/aim { Vector }
+import ../scene/camera { Camera }
 import ../scene/chart { Bounds, Chart, house_height }
 import ../scene/walls { Ring }
 import ./sketch { Ink, Label, Sketch, night }
@@ -14,6 +15,7 @@ const slate: Literal = "#8fa6c4"
 
 const grid_meters = 5.0
 const tube_radius = 1.3
+const rope_drop = 0.8
 const cellar = vec3(0.0, 0.0, 0.0)
 const rooftop = vec3(0.0, 0.0, house_height)
 const cellar_label = Label { text: "Cellar", place: rooftop, color: amber }
@@ -37,7 +39,7 @@ pub fn paint_ground(sketch: Sketch, bounds: Bounds, route: [Vector], opacity: F6
 }
 
 // `body` is how much the passage is filled in, which only suits a view from outside.
-pub fn paint_route(sketch: Sketch, route: [Vector], rings: [Ring], body: F64) {
+pub fn paint_walls(sketch: Sketch, route: [Vector], rings: [Ring], body: F64) {
   if body > 0.0 {
     sketch.dip(Ink { color: amber, opacity: 0.17 * body })
     sketch.tube(route, tube_radius)
@@ -45,17 +47,28 @@ pub fn paint_route(sketch: Sketch, route: [Vector], rings: [Ring], body: F64) {
 
   sketch.dip(Ink { color: amber, opacity: 0.55 - 0.2 * body })
   for i in 0..route.size by 3 { sketch.outline(rings[i].corners) }
-  sketch.dip(Ink { color: amber, width: 3.0, opacity: max(body, 0.5) })
+}
+
+pub fn paint_route(sketch: Sketch, route: [Vector], opacity: F64) {
+  sketch.dip(Ink { color: amber, width: 3.0, opacity })
   sketch.line(route)
+}
+
+pub fn paint_cellar(sketch: Sketch) {
   paint_house(sketch, cellar, Ink { color: amber, width: 1.5 })
 }
 
 // Dims the rock that's been painted, so that the route and the cellar show through it.
-pub fn paint_over_rock(sketch: Sketch, route: [Vector], rings: [Ring]) {
+pub fn paint_over_rock(sketch: Sketch, route: [Vector]) {
   sketch.pen.save()
   sketch.dip(Ink { color: night, opacity: 0.62 })
   sketch.pen.fill_rect(0, 0, sketch.camera.size.x, sketch.camera.size.y)
-  paint_route(sketch, route, rings, 0.0)
+
+  // The eye rides on the route, and would see it end on. Seen from a little higher, it lies along
+  // the floor like a rope.
+  raised = Camera { ..sketch.camera, eye: sketch.camera.eye + vec3(0.0, 0.0, rope_drop) }
+  paint_route(Sketch { ..sketch, camera: raised }, route, 1.0)
+  paint_cellar(sketch)
   sketch.labels([cellar_label])
   sketch.pen.restore()
 }
