@@ -32,6 +32,8 @@ pub type Cave {
   pub readonly passage: Passage,
   // The stations at which the cavers stop to point. The last is the end of the route.
   pub readonly halts: List<Int>,
+  // The station at which each bend's leg ends, five strides before the next bend begins.
+  pub readonly leg_ends: List<Int>,
 }
   claim @halts.size >= 1
   // Each halt has a station of its own, past the shaft and short of the passage's end.
@@ -41,6 +43,10 @@ pub type Cave {
   // The route really has the length that it's said to have.
   claim winding.count_bends(@passage.stations[..@halts[@halts.size - 1] + 1]) == @bends
   claim @halts[@halts.size - 1] == route_strides(@bends)
+  // There's a leg for each bend, in order, and the last ends with the route.
+  claim @leg_ends.size == @bends and @leg_ends[@bends - 1] == @halts[@halts.size - 1]
+  claim every end in @leg_ends { foot_of_shaft < end < @passage.stations.size - 1 }
+  claim every i in 1..@leg_ends.size { @leg_ends[i - 1] < @leg_ends[i] }
 
 // How far it is along the passage from the cellar to the last halt.
 pub spec fn Cave.strides(self) -> Int { @halts[@halts.size - 1] }
@@ -60,6 +66,33 @@ pub fn dig(seed: u32, bends: Bends) -> Cave {
   }
 }
 
+// The same cave as it's practiced, with a halt after every bend that ends in range of the cellar.
+pub fn Cave.with_every_halt(self) -> Cave {
+  claim result.seed == @seed and result.bends == @bends and result.passage == @passage
+  claim result.leg_ends == @leg_ends
+  claim result.halts == @leg_ends.filter(end => can_point_from(@passage.stations[end]))
+
+  Cave { ..self, halts: @leg_ends.filter(end => is_in_range(@passage.stations[end])) }
+}
+
+// Bends are numbered from 1, and their whole `degrees` are to the right.
+pub data Bend { number: Int, degrees: Int }
+
+// The bends that are traveled between two halts, or from the cellar to a halt.
+pub fn Cave.bends_between(self, from: Int, to: Int) -> List<Bend> {
+  var found = List<Bend>(), start = 0
+  for i, end in @leg_ends {
+    if from < end <= to {
+      degrees = survey.degrees_turned(@passage.stations[..=end], start)
+      found.push(Bend { number: i + 1, degrees: degrees.round().to_int_clamped() })
+    }
+
+    start = end
+  }
+
+  found
+}
+
 table halt_count(bends: Bends) -> Int {
   2     => 1
   3..=6 => 2
@@ -75,7 +108,7 @@ fn has_halt_after(bend: Int, bends: Bends) -> Bool {
 fn try_digging(edit rng: Rng, seed: u32, bends: Bends) -> Cave? {
   claim if result is some(cave) { cave.seed == seed and cave.bends == bends }
 
-  var dug = try shaft(), halts = List<Int>()
+  var dug = try shaft(), halts = List<Int>(), leg_ends = List<Int>()
   hairpin = if bends > fewest_bends { rng.between(1, bends) } else { 0 }
   climb = rng.between(1, bends)
   for bend in 1..=bends {
@@ -89,6 +122,7 @@ fn try_digging(edit rng: Rng, seed: u32, bends: Bends) -> Cave? {
     }
 
     dug = try with_some_leg(edit rng, dug, wish)
+    leg_ends.push(dug.stations.size - 1)
     if wish.ends_at_halt { halts.push(dug.stations.size - 1) }
   }
 
@@ -102,7 +136,7 @@ fn try_digging(edit rng: Rng, seed: u32, bends: Bends) -> Cave? {
     return none
   }
 
-  Cave { seed, bends, passage: dug, halts }
+  Cave { seed, bends, passage: dug, halts, leg_ends }
 }
 
 // The station at which the shaft has leveled out.

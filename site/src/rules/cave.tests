@@ -69,3 +69,81 @@ test "a seed always gives the same cave, and another seed gives another" {
   expect dig(7, 4) == dig(7, 4)
   expect dig(7, 4).passage != dig(8, 4).passage
 }
+
+// Finds practice's halts from the stations alone, as the places that are five strides before each
+// bend from the second on, and in range.
+fn measured_halts(stations: [Station], bends: Bends) -> List<Int> {
+  var straights = List<Int>(), was_turning = false
+  for i in 1..stations.size {
+    turn = aim.wrapped(survey.facing(stations[..=i]) - survey.facing(stations[..i]))
+    if turn.abs() > 2.0 and not was_turning { straights.push(i - 1) }
+    was_turning = turn.abs() > 2.0
+  }
+
+  straights[1..=bends].map(end => end - 5).filter(halt => {
+    place = stations[halt].in_meters()
+    place.xy().length() >= 6.0 and place.length().round() <= 60.0
+  })
+}
+
+test "practice halts five strides before each next bend, unless that's out of range" (
+  seed: u32,
+  bends: Bends,
+) {
+  ordinary = dig(seed, bends)
+  practiced = ordinary.with_every_halt()
+  expect practiced.passage == ordinary.passage
+  expect practiced.halts == measured_halts(ordinary.passage.stations, bends)
+  expect ordinary.halts.all(halt => practiced.halts.has(halt))
+}
+
+// Each halt's meters crawled, with the numbers and whole degrees of the bends that led to it.
+fn itinerary(cave: Cave) -> List<(Int, List<(Int, Int)>)> {
+  var halts = List<(Int, List<(Int, Int)>)>(), from = 0
+  for halt in cave.halts {
+    bends = cave.bends_between(from, halt)
+    halts.push(
+      (
+        survey.meters_traveled(cave.passage.stations[..=halt]),
+        bends.map(bend => (bend.number, bend.degrees)),
+      )
+    )
+
+    from = halt
+  }
+
+  halts
+}
+
+test "every bend is named at just one halt, in order, with its size and its side" (
+  seed: u32,
+  bends: Bends,
+) {
+  cave = dig(seed, bends).with_every_halt()
+  named = itinerary(cave).flat_map(halt => halt.1)
+  expect named.size == bends
+  for i, turn in measured_bends(route_of(cave)) {
+    expect named[i].0 == i + 1 and (F64(named[i].1) - turn).abs() < 0.5
+  }
+}
+
+test "cave 7 with 4 bends has a halt after each" {
+  expect itinerary(dig(7, 4).with_every_halt())
+    == [(25, [(1, 160)]), (33, [(2, -43)]), (43, [(3, -67)]), (60, [(4, 120)])]
+}
+
+test "a halt that's too near the shaft is skipped, and the next one names both bends" {
+  halts = itinerary(dig(143, 4).with_every_halt())
+  expect halts.map(halt => halt.0) == [34, 42, 60] and halts[2].1 == [(3, 61), (4, 52)]
+}
+
+test "a halt that's too far from the cellar is skipped too" {
+  // Bend 11 ends 63 m away.
+  halts = itinerary(dig(14, 12).with_every_halt())
+  expect halts.size == 11 and halts[10] == (156, [(11, -98), (12, -65)])
+}
+
+test "a bend of 180° keeps its side" {
+  expect dig(58, 3).bends_between(0, 160).map(bend => bend.degrees) == [113, -180, 42]
+  expect dig(81, 3).bends_between(0, 160).map(bend => bend.degrees) == [180, -41, -88]
+}

@@ -9,6 +9,17 @@ pub fn facing(route: [Station]) -> F64 {
   Aim.along(last.in_meters() - before.in_meters()).turn
 }
 
+// How far the route has turned to the right since one of its stations. It's added up stride by
+// stride, so that a bend of 180° keeps its side.
+pub fn degrees_turned(route: [Station], since: Int) -> F64 {
+  var turned = 0.0
+  for i in since + 1..route.size {
+    turned += aim.wrapped(facing(route[..=i]) - facing(route[..i]))
+  }
+
+  turned
+}
+
 // The straight line back to the cellar, through the rock.
 pub fn way_home(route: [Station]) -> Vector {
   passage.entrance.in_meters() - route[route.size - 1].in_meters()
