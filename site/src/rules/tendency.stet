@@ -43,13 +43,14 @@ pub fn Tendency.right_angle(self) -> Int { (90 * @percent + 50) / 100 }
 
 // The route as it would be if each turn were `percent` of its size, with the same strides and
 // slopes. It ends where the caver really is, facing the same way, so it's the cellar that moves.
-pub fn imagined(route: [Station], percent: F64) -> List<Vector> {
+// Turns before the station `known_at` keep their real size.
+pub fn imagined(route: [Station], percent: F64, known_at: Int = 0) -> List<Vector> {
   var place = route[route.size - 1].in_meters(), heading = survey.facing(route), turned = 0.0
   var places: List<Vector> = [place]
   for i in reverse 1..route.size {
     stride = route[i].in_meters() - route[i - 1].in_meters()
     course = Aim.along(stride)
-    turned += aim.wrapped(course.turn - heading)
+    if i >= known_at { turned += aim.wrapped(course.turn - heading) }
     heading = course.turn
     place = place - course.turned(turned * (percent / 100.0 - 1.0)).vector() * stride.length()
     places.push(place)
@@ -95,7 +96,7 @@ fn misfit(halts: [Halt], percent: Percent) -> F64 {
 
 // How many degrees the arrow lay to the side of the imagined cellar.
 fn unexplained(halt: Halt, percent: Percent) -> F64 {
-  places = imagined(halt.route, F64(percent))
+  places = imagined(halt.route, F64(percent), known_at: halt.known_at)
   expected = Aim.along(places[0] - places[places.size - 1]).turn - survey.facing(halt.route)
   aim.wrapped(halt.guess.aim.turn - expected)
 }

@@ -47,13 +47,15 @@ test "an imagined route keeps every stride's length and depth" (seed: u32, perce
 
 // A model of a caver who feels each turn as `percent` of its size, and keeps a running reckoning on
 // the way in. It returns how many degrees to the right they'd point. It shares no code with
-// `imagined`, which works back from the halt.
-fn reckoned_turn(route: [Station], percent: Int) -> F64 {
+// `imagined`, which works back from the halt. If they were told the answer at a station, their
+// reckoning is right as far as there.
+fn reckoned_turn(route: [Station], percent: Int, told_at: Int = 0) -> F64 {
   var heading = 0.0, east = 0.0, north = 0.0, last_x = 0.0, last_y = 1.0
   for i in 1..route.size {
     (x, y) = (F64(route[i].x - route[i - 1].x), F64(route[i].y - route[i - 1].y))
     if x == 0.0 and y == 0.0 { continue }
-    heading += (last_y * x - last_x * y).atan2(last_x * x + last_y * y) * F64(percent) / 100.0
+    felt = if i <= told_at { 1.0 } else { F64(percent) / 100.0 }
+    heading += (last_y * x - last_x * y).atan2(last_x * x + last_y * y) * felt
     east += x.hypot(y) * heading.sin()
     north += x.hypot(y) * heading.cos()
     (last_x, last_y) = (x, y)
@@ -181,5 +183,52 @@ test "the imagined cellar lies the way that a caver with that habit points" (
     places = imagined(halt.route, F64(percent))
     home = Aim.along(places[0] - places[places.size - 1]).turned(-survey.facing(halt.route))
     expect aim.wrapped(home.turn - halt.guess.aim.turn).abs() < 1e-6
+  }
+}
+
+// Practices a cave, with the arrow that `turn_at` gives for each halt's number and route.
+fn practiced(dug: cave.Cave, turn_at: fn(Int, [Station]) -> F64) -> List<Halt> {
+  var played = trip.Trip(dug, is_practice: true)
+  while not played.is_over() {
+    while not played.is_halted() { played.stride() }
+    turn = turn_at(played.guesses.size, dug.passage.stations[..=played.station()])
+    played.guess(Fix { aim: Aim { turn, tilt: 15.0 }, meters: 20 })
+  }
+
+  played.revealed()
+}
+
+fn practiced_with_habit(dug: cave.Cave, percent: Int) -> List<Halt> {
+  told = [0] + dug.with_every_halt().halts
+  practiced(dug, (halt, route) => reckoned_turn(route, percent, told_at: told[halt]))
+}
+
+test "in practice, only the turns since the previous halt are taken to be misjudged" {
+  turns = [-161.0, 158.0, -108.0, -150.0, -145.0, -88.0, 17.0]
+  halts = practiced(cave.dig(7, 7), (halt, _) => turns[halt])
+  expect fit(halts) == Tendency { percent: 70, explains_arrows: true }
+  expect not fit(halts.map(halt => Halt { ..halt, known_at: 0 })).explains_arrows
+}
+
+test "a steady habit is recovered from practice, even across a halt that's skipped" {
+  (seed, bends) = each((7, 7), (143, 4), (14, 12))
+  percent: Percent = each(50, 85, 150)
+  found = fit(practiced_with_habit(cave.dig(u32(seed), bends), percent))
+  expect found.is_known() and (found.percent - percent).abs() <= 1
+}
+
+test "in practice, an arrow that's too steep to fit still had its answer" {
+  var halts = practiced_with_habit(cave.dig(7, 7), 70)
+  halts[2].guess.aim = Aim { turn: 0.0, tilt: 90.0 }
+  expect fit(halts) == Tendency { percent: 70, explains_arrows: true }
+}
+
+test "on any cave, a habit explains the arrows of a caver who practices with it" (
+  seed: u32,
+  bends: cave.Bends,
+  percent: Percent,
+) {
+  for halt in practiced_with_habit(cave.dig(seed, bends), percent) {
+    expect unexplained(halt, percent).abs() < 1e-6
   }
 }

@@ -1,6 +1,6 @@
 // One crawl through one cave: how far the cavers have come, and what the player guessed on the way.
 import ./aim { Vector }
-import ./cave { Cave }
+import ./cave { Bend, Cave }
 import ./passage { Station }
 import ./score { Fix, Mark }
 import ./survey
@@ -10,6 +10,7 @@ pub type Trip {
   // Each station is added as it's reached. It's private, since there's no map until the end.
   trail: List<Station>,
   pub readonly guesses: List<Fix>,
+  pub readonly is_practice: Bool,
 }
   // The trail follows the passage from the cellar, with nothing skipped, repeated or out of order.
   claim 1 <= @trail.size <= @cave.passage.stations.size
@@ -22,7 +23,14 @@ pub type Trip {
     @trail.size - 1 == @cave.halts[@guesses.size - 1]
   }
 
-pub fn Trip.new(take cave: Cave) -> Trip { Trip { cave, trail: [passage.entrance], guesses: [] } }
+pub fn Trip.new(take cave: Cave, is_practice: Bool = false) -> Trip {
+  Trip {
+    cave: if is_practice { cave.with_every_halt() } else { cave },
+    trail: [passage.entrance],
+    guesses: [],
+    is_practice,
+  }
+}
 
 // The number of the station that the cavers have reached.
 pub fn Trip.station(self) -> Int { @trail.size - 1 }
@@ -59,7 +67,8 @@ pub fn Trip.guess(edit self, fix: Fix) {
 }
 
 // A halt as it's revealed: the route that led there, and the guess that was made there.
-pub data Halt { route: List<Station>, guess: Fix }
+// `known_at` is the last station at which the player knew just where the cellar was.
+pub data Halt { route: List<Station>, guess: Fix, known_at: Int = 0 }
 
 pub fn Halt.truth(self) -> Fix { survey.true_fix(@route) }
 
@@ -70,6 +79,9 @@ pub fn Trip.revealed(self) -> List<Halt> {
   claim result.size == (if @is_over() { @cave.halts.size } else { 0 })
   claim every i in 0..result.size { result[i].route == @trail[..@cave.halts[i] + 1] }
   claim every i in 0..result.size { identical(result[i].guess, @guesses[i]) }
+  claim every i in 0..result.size {
+    result[i].known_at == (if @is_practice and i > 0 { @cave.halts[i - 1] } else { 0 })
+  }
 
   // The whole route is exactly what was traveled, in order.
   claim if @is_over() { result[result.size - 1].route == @trail }
@@ -78,6 +90,34 @@ pub fn Trip.revealed(self) -> List<Halt> {
   List.filled_by(@guesses.size, i => Halt {
     route: @trail[..@cave.halts[i] + 1],
     guess: @guesses[i],
+    known_at: @known_before(i),
+  })
+}
+
+// Practice gave the answer at the previous halt. An ordinary trip has had none since the cellar.
+fn Trip.known_before(self, halt: Int) -> Int {
+  if @is_practice and halt > 0 { @cave.halts[halt - 1] } else { 0 }
+}
+
+// What practice says after a guess, which includes no route. Its bends are those since the previous
+// halt.
+pub data Answer { guess: Fix, truth: Fix, bends: List<Bend> }
+
+pub fn Answer.mark(self) -> Mark { score.mark(@guess, @truth) }
+
+// Only practice has answers, and only for the halts that have their guesses.
+pub fn Trip.answers(self) -> List<Answer> {
+  claim result.size == (if @is_practice { @guesses.size } else { 0 })
+  claim every i in 0..result.size {
+    identical(result[i].guess, @guesses[i])
+      and identical(result[i].truth, survey.true_fix(@cave.passage.stations[..@cave.halts[i] + 1]))
+  }
+
+  if not @is_practice { return [] }
+  List.filled_by(@guesses.size, i => Answer {
+    guess: @guesses[i],
+    truth: survey.true_fix(@cave.passage.stations[..@cave.halts[i] + 1]),
+    bends: @cave.bends_between(@known_before(i), @cave.halts[i]),
   })
 }
 

@@ -27,3 +27,24 @@ test "a halt waits for its guess, and takes only one" {
 
   expect trip.revealed().map(halt => halt.guess.meters) == [1, 2]
 }
+
+test "practice has an answer for each guess so far, and no route until the last" {
+  var trip = Trip(cave.dig(7, 4), is_practice: true)
+  for halt, (turn, tilt, meters) in [(64, 26, 10), (144, 27, 13), (-154, 21, 22), (106, 18, 31)] {
+    while not trip.is_halted() { trip.stride() }
+    expect trip.answers().size == halt and trip.revealed_line() is none
+    trip.guess(guess_of(5))
+    answer = trip.answers()[halt]
+    expect answer.truth.aim.rounded() == Aim { turn: F64(turn), tilt: F64(tilt) }
+    expect answer.truth.meters == meters and answer.bends.map(bend => bend.number) == [halt + 1]
+  }
+
+  expect trip.answers().map(answer => answer.mark()) == trip.revealed().map(halt => halt.mark())
+}
+
+test "an ordinary trip gives no answer along the way" {
+  var trip = Trip(cave.dig(7, 4))
+  while not trip.is_halted() { trip.stride() }
+  trip.guess(guess_of(5))
+  expect trip.answers().is_empty()
+}
