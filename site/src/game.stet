@@ -64,6 +64,11 @@ fn first_seed() -> u32 {
 
 fn random_seed() -> u32 { u32(Random.below(1_000_000)) }
 
+fn new_seed() -> u32 {
+  newest = newest_record()
+  newest.unseen_seed(random_seed(), newest.bends)
+}
+
 // Each phase has a clock of its own.
 fn restart_clock() { (@seconds, @is_paused) = (0.0, false) }
 
@@ -71,7 +76,7 @@ fn restart_clock() { (@seconds, @is_paused) = (0.0, false) }
 pub fn descend() { set_out(@current.trip.cave.seed) }
 
 // This skips the first screen, so nothing could warn the player of a cave that's been seen.
-pub fn set_out_again() { set_out(newest_record().unseen_seed(random_seed())) }
+pub fn set_out_again() { set_out(new_seed()) }
 
 pub fn start_over() {
   @saved.set(Progress())

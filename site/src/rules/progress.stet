@@ -101,8 +101,17 @@ proof fn means_follow_marks(first: Outcome, second: Outcome) {
   }
 }
 
-// `bends` is the length of the next route.
-pub type Progress { pub readonly bends: Bends, pub readonly log: List<Outcome> }
+// A cave is its number together with its bends.
+pub data CaveName { seed: u32, bends: Bends }
+pub CaveName is Json
+
+pub type Progress {
+  // The length of the next route.
+  pub readonly bends: Bends,
+  pub readonly log: List<Outcome>,
+  // The caves that were first seen in practice.
+  pub readonly practiced: List<CaveName> = [],
+}
   // The length changes only as a trip is logged that had that length, and was well pointed.
   claim every method {
     if @bends != old @bends {
@@ -120,38 +129,67 @@ pub type Progress { pub readonly bends: Bends, pub readonly log: List<Outcome> }
       every i in 0..added { not share_a_cave(@log[i], @log[added]) }
     }
   }
+  // No practiced cave is forgotten, and no trip through one is added.
+  claim every method {
+    every name in old @practiced { @practiced.has(name) }
+  }
+  claim every method {
+    every added in old @log.size..@log.size {
+      every name in old @practiced { not goes_through(@log[added], name) }
+    }
+  }
 
 pub Progress is Json
 
 pub fn Progress.new() -> Progress { Progress { bends: fewest_bends, log: [] } }
 
-// A cave is its number together with its bends.
 spec fn share_a_cave(one: Outcome, other: Outcome) -> Bool {
   one.seed is not none and one.seed == other.seed and one.bends == other.bends
 }
 
-pub fn Progress.has_seen(self, seed: u32, bends: Bends) -> Bool {
-  @log.any(logged => logged.seed == some(seed) and logged.bends == bends)
+spec fn goes_through(outcome: Outcome, name: CaveName) -> Bool {
+  outcome.seed == some(name.seed) and outcome.bends == name.bends
 }
 
-// The first number, from `drawn` on, whose cave hasn't been seen at the next route's length.
-pub fn Progress.unseen_seed(self, drawn: u32) -> u32 {
-  claim every logged in @log { logged.seed != some(result) or logged.bends != @bends }
+// Neither a trip nor practice has shown this trip's cave.
+spec fn is_new_to(record: Progress, outcome: Outcome) -> Bool {
+  (every logged in record.log { not share_a_cave(logged, outcome) })
+    and every name in record.practiced { not goes_through(outcome, name) }
+}
+
+pub fn Progress.has_seen(self, seed: u32, bends: Bends) -> Bool {
+  @log.any(logged => logged.seed == some(seed) and logged.bends == bends)
+    or @practiced.has(CaveName { seed, bends })
+}
+
+// The first number, from `drawn` on, whose cave hasn't been seen at this length.
+pub fn Progress.unseen_seed(self, drawn: u32, bends: Bends) -> u32 {
+  claim every logged in @log { logged.seed != some(result) or logged.bends != bends }
+  claim every name in @practiced { name.seed != result or name.bends != bends }
 
   var seed = drawn
-  while @has_seen(seed, @bends) { seed += 1 }
+  while @has_seen(seed, bends) { seed += 1 }
   seed
+}
+
+// Practice has shown an answer in this cave, which is now seen. Nothing else changes.
+pub fn Progress.note_practice(edit self, name: CaveName) {
+  claim @bends == old @bends and @log == old @log
+  claim @has_seen(name.seed, name.bends)
+  claim every other in @practiced { other == name or (old @practiced).has(other) }
+
+  if not @has_seen(name.seed, name.bends) { @practiced.push(name) }
 }
 
 // Returns whether the trip counts, which it does unless its cave has been seen.
 pub fn Progress.record(edit self, outcome: Outcome) -> ignorable Bool {
-  spec is_first = every logged in old @log { not share_a_cave(logged, outcome) }
+  spec is_first = is_new_to(old self, outcome)
   spec is_earned = is_first
     and outcome.bends == old @bends
     and every mark in outcome.marks { mark.degrees_off <= 30 }
   claim @bends == (if is_earned { min(old @bends + 1, 12) } else { old @bends })
   claim if is_first { @log == old @log + [outcome] } else { identical(self, old self) }
-  claim result == is_first
+  claim result == is_first and @practiced == old @practiced
 
   // Nobody skips a length or loses one, and nobody who was lost at a halt is sent deeper.
   claim old @bends <= @bends <= old @bends + 1
@@ -176,7 +214,7 @@ pub proof fn only_good_pointing_lengthens_the_crawl(
   require played.bends == earlier.bends and outcome.bends == played.bends
   require bends_after(earlier, outcome) == some(next.bends)
 
-  spec is_new = every logged in earlier.log { not share_a_cave(logged, outcome) }
+  spec is_new = is_new_to(earlier, outcome)
   claim next.strides() >= played.strides()
   claim (next.strides() > played.strides())
     == (is_new and outcome.is_well_pointed() and played.bends < 12)
