@@ -67,7 +67,7 @@ view Page() {
     match game.phase {
       :cellar => <Welcome/>
       :riding => <Hint/>
-      :aiming => <AimingPanel/>
+      :aiming | :answer => <AimingPanel/>
       :clearing => <p class="hint" role="status">"The rock clears…"</p>
       :replay => <ReplayPanel/>
       :overview => if game.outcome is some(outcome) { <ResultsPanel outcome={outcome}/> }

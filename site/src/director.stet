@@ -32,7 +32,7 @@ pub fn next_shot(size: Pixel) -> Shot {
   phase = game.phase
   match phase {
     :cellar | :riding => Shot { phase, size, pose: riding_pose() }
-    :aiming => Shot { phase, size, pose: aiming_pose() }
+    :aiming | :answer => Shot { phase, size, pose: aiming_pose() }
     :clearing => Shot {
       phase,
       size,

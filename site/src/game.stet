@@ -158,8 +158,8 @@ pub fn point() {
 }
 
 fn save(take report: Report) {
-  finished = report.hand_in()
-  @did_count = @saved.change(it => it.record(finished))
+  entry = report.hand_in()
+  @did_count = @saved.change(it => it.enter(entry))
 }
 
 fn frame_cave() {

@@ -1,11 +1,12 @@
 // A trip as the player goes through it: which part of the game is on, and where the view is. The
 // page keeps one Outing in a var, so no handler can get these out of step with the trip.
-import ./cave
-import ./progress { Outcome, Progress }
+import ./cave { Bends }
+import ./progress { CaveName, Entry, Outcome, Progress }
 import ./score { Fix }
-import ./trip { Trip }
+import ./survey
+import ./trip { Answer, Trip }
 
-pub type Phase = cellar | riding | aiming | clearing | overview | replay
+pub type Phase = cellar | riding | aiming | answer | clearing | overview | replay
 
 pub fn Phase.is_transparent(self) -> Bool { self is :clearing | :overview | :replay }
 
@@ -38,6 +39,13 @@ pub type Outing {
   // The player aims just when a guess is owed.
   claim (@phase == :aiming) == @trip.is_halted()
   claim if @phase == :cellar { @trip.station() == 0 }
+  // Only practice stops for an answer, and only at the halt that has just had its guess.
+  claim if @phase == :answer {
+    @trip.is_practice
+      and @trip.guesses.size >= 1
+      and @trip.station() == @trip.cave.halts[@trip.guesses.size - 1]
+      and @viewpoint.past == 0.0
+  }
   // The view is on the stride after the trail's last station, and a replay keeps to the trail.
   claim @viewpoint.station == @trip.station() or @phase == :replay
   claim 0 <= @viewpoint.station <= @trip.station()
@@ -50,14 +58,30 @@ pub type Outing {
   claim every method {
     @trip.cave == old @trip.cave and @trip.station() >= old @trip.station()
   }
+  // Practice never becomes an ordinary trip, nor the other way round.
+  claim every method { @trip.is_practice == old @trip.is_practice }
   // Only pointing changes the guesses, so nothing else ends a trip or reopens one.
   claim every method except [point] { identical(@trip.guesses, old @trip.guesses) }
 
 pub fn Outing.new(seed: u32, record: Progress) -> Outing {
   claim result.trip.cave.seed == seed and result.trip.cave.bends == record.bends
-  claim result.phase == :cellar
+  claim result.phase == :cellar and not result.trip.is_practice
 
-  trip = Trip(cave.dig(seed, record.bends))
+  waiting_for(Trip(cave.dig(seed, record.bends)))
+}
+
+// Another tab may have started over since `bends` was chosen, so it's cut to the length that's been
+// earned.
+pub fn Outing.practice(seed: u32, bends: Bends, record: Progress) -> Outing {
+  claim result.trip.cave.seed == seed and result.trip.cave.bends == min(bends, record.bends)
+  claim result.phase == :cellar and result.trip.is_practice
+
+  waiting_for(Trip(cave.dig(seed, min(bends, record.bends)), is_practice: true))
+}
+
+fn waiting_for(take trip: Trip) -> Outing {
+  proved require trip.station() == 0 and trip.guesses.is_empty()
+
   Outing { phase: :cellar, trip, viewpoint: in_cellar, outcome: none }
 }
 
@@ -81,21 +105,34 @@ pub fn Outing.ride_to(edit self, along: F64) {
   if @trip.is_halted() { @phase = :aiming }
 }
 
-// A finished trip on its way to the logbook. It can't be copied or dropped, so code that would save
-// it twice, or forget to, doesn't compile.
-pub unique type Report { outcome: Outcome } must finish
+// An entry on its way to the logbook. It can't be copied or dropped, so code that would save it
+// twice, or forget to, doesn't compile.
+pub unique type Report { entry: Entry } must finish
 
-pub fn Report.hand_in(take self) -> Outcome {
-  claim result == @outcome
+pub fn Report.hand_in(take self) -> Entry {
+  claim result == @entry
 
-  Report { outcome } = take self
-  outcome
+  Report { entry } = take self
+  entry
 }
 
-// Returns a report if this guess ended the trip, which happens only once.
+// An ordinary trip gives a report at the guess that ends it, which happens only once. Practice
+// gives one at every guess, which names the cave and has no marks.
 pub fn Outing.point(edit self, guess: Fix) -> Report? {
-  claim (result is not none) == (@trip.is_over() and not old @trip.is_over())
-  claim if result is some(report) { progress.outcome_of(@trip) == some(report.outcome) }
+  claim if @trip.is_practice {
+    (result is not none) == (old @phase == :aiming)
+  } else {
+    (result is not none) == (@trip.is_over() and not old @trip.is_over())
+  }
+
+  claim if result is some(report) {
+    match report.entry {
+      :trip(outcome) => not @trip.is_practice and progress.outcome_of(@trip) == some(outcome)
+      :practice(name) =>
+        @trip.is_practice and name.seed == @trip.cave.seed and name.bends == @trip.cave.bends
+    }
+  }
+
   claim if old @phase == :aiming {
     identical(@trip.guesses, old @trip.guesses + [guess])
   } else {
@@ -105,8 +142,32 @@ pub fn Outing.point(edit self, guess: Fix) -> Report? {
   if @phase != :aiming { return none }
   @trip.guess(guess)
   @outcome = progress.outcome_of(@trip)
-  @phase = if @trip.is_over() { :clearing } else { :riding }
-  Report { outcome: try @outcome }
+  @phase = if @trip.is_over() { :clearing } else if @trip.is_practice { :answer } else { :riding }
+  if @trip.is_practice {
+    return Report { entry: :practice(CaveName { seed: @trip.cave.seed, bends: @trip.cave.bends }) }
+  }
+
+  Report { entry: :trip(try @outcome) }
+}
+
+// The answer that's on show, between a guess in practice and riding on.
+pub fn Outing.answer(self) -> Answer? {
+  claim (result is not none) == (@phase == :answer)
+  claim if result is some(answer) {
+    identical(answer.guess, @trip.guesses[@trip.guesses.size - 1])
+      and identical(
+        answer.truth,
+        survey.true_fix(@trip.cave.passage.stations[..@trip.station() + 1]),
+      )
+  }
+
+  if @phase == :answer { @trip.answers().last() } else { none }
+}
+
+pub fn Outing.ride_on(edit self) {
+  claim @phase == (if old @phase == :answer { Phase.riding } else { old @phase })
+
+  if @phase == :answer { @phase = :riding }
 }
 
 // The view pulls back from the last halt.

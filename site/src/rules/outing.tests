@@ -1,15 +1,14 @@
 import ./aim { Aim }
-import ./survey
 
 // Makes a guess, and returns whether that gave a report.
 fn ends_trip(edit outing: Outing) -> Bool {
   report = outing.point(Fix { aim: Aim {}, meters: 10 }) else return false
-  outcome = report.hand_in()
-  expect outing.outcome == outcome
+  entry = report.hand_in()
+  expect entry is :trip(outcome) and outing.outcome == outcome
   true
 }
 
-type Step = climb_down | ride(F64) | ride_to_halt | point | show_overview | replay(F64)
+type Step = climb_down | ride(F64) | ride_to_halt | point | ride_on | show_overview | replay(F64)
 
 test "whatever the player does, a trip hands in one outcome, at its last guess" (
   steps: List<Step>,
@@ -22,6 +21,7 @@ test "whatever the player does, a trip hands in one outcome, at its last guess" 
       :ride(along) => outing.ride_to(along)
       :ride_to_halt => outing.ride_to(F64.infinity())
       :point => if ends_trip(edit outing) { outcomes += 1 }
+      :ride_on => outing.ride_on()
       :show_overview => outing.show_overview()
       :replay(along) => outing.replay_at(along)
     }
@@ -30,6 +30,42 @@ test "whatever the player does, a trip hands in one outcome, at its last guess" 
   }
 
   expect outcomes == 1
+}
+
+test "whatever the player does, practice shows an answer only once it has made its cave seen" (
+  steps: List<Step>,
+) {
+  one_halt: List<Step> = [:climb_down, :ride_on, :ride_to_halt, :point]
+  var record = Progress(), outing = Outing.practice(7, 2, Progress()), reports = 0
+  for step in steps + one_halt + steps + one_halt + steps {
+    match step {
+      :climb_down => outing.climb_down()
+      :ride(along) => outing.ride_to(along)
+      :ride_to_halt => outing.ride_to(F64.infinity())
+      :point => if outing.point(exact_guess(outing.trip)) is some(report) {
+        expect not record.enter(report.hand_in())
+        reports += 1
+      }
+      :ride_on => outing.ride_on()
+      :show_overview => outing.show_overview()
+      :replay(along) => outing.replay_at(along)
+    }
+
+    expect reports == outing.trip.guesses.size and record.has_seen(7, 2) == (reports > 0)
+    expect outing.answer() is none or (reports == 1 and outing.trip.station() == 78)
+    expect outing.phase.is_transparent() == (reports == 2)
+    expect record.bends == 2 and record.log.is_empty()
+  }
+
+  expect reports == 2
+}
+
+fn exact_guess(played: Trip) -> Fix {
+  survey.true_fix(played.cave.passage.stations[..=played.station()])
+}
+
+test "practice is never longer than the length that's been earned" {
+  expect Outing.practice(7, each(2, 3, 12), Progress()).trip.cave.bends == 2
 }
 
 test "the view goes where it's sent, between stations too, as far as the halt" {

@@ -173,7 +173,7 @@ pub fn Progress.unseen_seed(self, drawn: u32, bends: Bends) -> u32 {
 }
 
 // Practice has shown an answer in this cave, which is now seen. Nothing else changes.
-pub fn Progress.note_practice(edit self, name: CaveName) {
+fn Progress.note_practice(edit self, name: CaveName) {
   claim @bends == old @bends and @log == old @log
   claim @has_seen(name.seed, name.bends)
   claim every other in @practiced { other == name or (old @practiced).has(other) }
@@ -201,6 +201,26 @@ pub fn Progress.record(edit self, outcome: Outcome) -> ignorable Bool {
   if outcome.bends == @bends and outcome.is_well_pointed() and @bends < most_bends { @bends += 1 }
   @log.push(outcome)
   true
+}
+
+// What a guess can give the logbook: a finished trip, or a cave in which practice showed an answer.
+pub type Entry = trip(Outcome) | practice(CaveName)
+
+// Returns whether it's a trip that counts.
+pub fn Progress.enter(edit self, entry: Entry) -> ignorable Bool {
+  claim if entry is :practice(name) {
+    @bends == old @bends and @log == old @log and @has_seen(name.seed, name.bends)
+  }
+
+  claim if entry is :trip(outcome) { result == is_new_to(old self, outcome) }
+
+  match entry {
+    :trip(outcome) => @record(outcome)
+    :practice(name) => {
+      @note_practice(name)
+      false
+    }
+  }
 }
 
 // Whichever caves are dug, the next is further to crawl just when this one was new and well
