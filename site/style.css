@@ -37,6 +37,7 @@ button.primary { padding: 0.7rem 1.4rem; background: var(--lamp); color: #231503
 .top-bar > * { background: var(--panel); pointer-events: auto }
 
 .whereabouts { padding: 0.45rem 1rem; border-radius: 1.2rem; font-variant-numeric: tabular-nums }
+.whereabouts strong { color: var(--belief) }
 
 .welcome {
   position: absolute;

@@ -3,10 +3,12 @@ import icons { Icon }
 import widgets/dialog
 import widgets/shortcuts { Command }
 import ./aiming { AimingPanel }
+import ./answer { AnswerPanel }
 import ./game
 import ./logbook { Logbook }
 import ./paint/glass
 import ./paint/sketch { Sketch }
+import ./practice { PracticeOffer }
 import ./replay { ReplayPanel }
 import ./results { ResultsPanel }
 import ./rules/aim { Vector }
@@ -17,16 +19,21 @@ import ./rules/survey
 import ./rules/trip { Trip }
 import ./stage { Stage }
 
-// A trip sets out in a cave that has just been dug, at the length that's saved.
+// A trip sets out in a cave that has just been dug, at the length that's saved. Practice may be
+// shorter, but never longer.
 claim before Outing.climb_down(dug) {
-  any game.newest_record returned record { dug.trip.cave.bends == record.bends }
+  any game.newest_record returned record {
+    dug.trip.cave.bends == record.bends
+      or (dug.trip.is_practice and dug.trip.cave.bends < record.bends)
+  }
 }
 
-// A finished trip's one Report has to be handed in, and only saving does that.
+// Each Report has to be handed in, and only saving does that.
 claim never uses Report.hand_in except [game.save]
 
 // Nothing else changes what's saved, unless the player agrees to start over.
 claim never uses Progress.record except [game.save]
+claim never uses Progress.enter except [game.save]
 claim never uses Storage.set except [game.save, game.start_over]
 claim before game.start_over() { dialog.confirm returned true }
 
@@ -53,6 +60,7 @@ view Page() {
 
   <main
     class="dark game phase-{game.phase.name}"
+    class.practice={game.is_practice}
     on.keydown={
       if @keys.press(event, commands) is not none and not event.repeat { game.toggle_pause() }
     }
@@ -67,7 +75,8 @@ view Page() {
     match game.phase {
       :cellar => <Welcome/>
       :riding => <Hint/>
-      :aiming | :answer => <AimingPanel/>
+      :aiming => <AimingPanel/>
+      :answer => if game.answer is some(answer) { <AnswerPanel answer={answer}/> }
       :clearing => <p class="hint" role="status">"The rock clears…"</p>
       :replay => <ReplayPanel/>
       :overview => if game.outcome is some(outcome) { <ResultsPanel outcome={outcome}/> }
@@ -81,6 +90,7 @@ view TopBar() {
 
   <header class="top-bar row">
     if game.phase != :cellar { <Whereabouts/> }
+    if game.is_practice { <button on.click={game.leave_practice()}>"Leave practice"</button> }
     if game.is_moving {
       <button class="end" aria-keyshortcuts="p" title="Press P" on.click={game.toggle_pause()}>
         if game.is_paused {
@@ -102,12 +112,12 @@ view TopBar() {
 view Whereabouts() {
   cave = game.current.trip.cave
   meters = survey.meters_traveled(cave.passage.stations[..=game.station_in_view])
+  halt = game.current.trip.guesses.size + (if game.phase == :answer { 0 } else { 1 })
 
   <p class="whereabouts">
+    if game.is_practice { <strong>"Practice"</strong> " · " }
     "{cave.bends} bends · "
-    if not game.current.trip.is_over() {
-      "halt {game.current.trip.guesses.size + 1} of {cave.halts.size} · "
-    }
+    if not game.current.trip.is_over() { "halt {halt} of {cave.halts.size} · " }
     "{meters} m crawled"
   </p>
 }
@@ -137,6 +147,7 @@ view Welcome() {
       </button>
       <span>"This route has {game.record.bends} bends."</span>
     </div>
+    <PracticeOffer/>
   </section>
 }
 

@@ -2,8 +2,9 @@ import vectors { vec3 }
 import ./rules/aim { Aim }
 import ./words { whole }
 
-// The caver from above. The top of the dial is the way that the passage goes on.
-pub view Dial(turn: F64, label: Str, on.turn: F64) {
+// The caver from above. The top of the dial is the way that the passage goes on. A second arrow
+// can show the `true_turn` beside a guess.
+pub view Dial(turn: F64, label: Str, true_turn: F64? = none, on.turn: F64) {
   var is_held = false
 
   fn follow(event: PointerEvent) {
@@ -30,6 +31,13 @@ pub view Dial(turn: F64, label: Str, on.turn: F64) {
     }
     <text y="-45">"ahead"</text>
     <text y="52">"behind"</text>
+    if true_turn is some(truth) {
+      <path
+        class="true-needle"
+        d="M0 -54 L12 -28 L4.5 -31 V0 H-4.5 V-31 L-12 -28 Z"
+        transform="rotate({whole(truth)})"
+      />
+    }
     <path
       class="needle"
       d="M0 -42 L9 -22 L2.5 -25 V0 H-2.5 V-25 L-9 -22 Z"

@@ -4,7 +4,7 @@ import storage
 import tab
 import extra/gestures { Motion }
 import ./rules/aim { Aim }
-import ./rules/cave
+import ./rules/cave { Bends }
 import ./rules/outing { Outing, Report }
 import ./rules/progress { Progress }
 import ./rules/score { Fix }
@@ -22,6 +22,8 @@ pub live is_logbook_unreadable = @saved.is_unreadable
 
 pub var current = Outing(first_seed(), @record)
 pub live phase = @current.phase
+pub live is_practice = @current.trip.is_practice
+pub live answer = @current.answer()
 pub var scenery = Scenery(@current.trip.cave)
 
 // Climbing down digs at the logbook's length, which another tab may have changed.
@@ -78,6 +80,11 @@ pub fn descend() { set_out(@current.trip.cave.seed) }
 // This skips the first screen, so nothing could warn the player of a cave that's been seen.
 pub fn set_out_again() { set_out(new_seed()) }
 
+// This is the cave under the first screen, or the one that has just been traveled.
+pub fn practice(bends: Bends) { set_out_to_practice(@current.trip.cave.seed, bends) }
+
+pub fn leave_practice() { wait_in_cellar(new_seed()) }
+
 pub fn start_over() {
   @saved.set(Progress())
   wait_in_cellar(random_seed())
@@ -96,14 +103,21 @@ task catch_up_on_waking {
   @saved.read_again()
 }
 
-fn wait_in_cellar(seed: u32) {
-  @current = Outing(seed, newest_record())
+fn wait_in_cellar(seed: u32) { begin(Outing(seed, newest_record())) }
+
+fn begin(take next: Outing) {
+  @current = next
   @scenery = Scenery(@current.trip.cave)
   restart_clock()
 }
 
 fn set_out(seed: u32) {
   wait_in_cellar(seed)
+  @current.climb_down()
+}
+
+fn set_out_to_practice(seed: u32, bends: Bends) {
+  begin(Outing.practice(seed, bends, newest_record()))
   @current.climb_down()
 }
 
@@ -114,14 +128,14 @@ pub fn advance(elapsed: F64) {
   @seconds += elapsed
   @gaze = @gaze.mix(@draft.aim, 1.0 - (-elapsed / seconds_of_lag).exp())
   match @phase {
-    :riding => ride_on()
+    :riding => ride_toward_halt()
     :clearing if @seconds >= seconds_of_clearing => show_overview()
     :replay => @current.replay_at(ride.replayed(@current.trip, @seconds))
     else => return
   }
 }
 
-fn ride_on() {
+fn ride_toward_halt() {
   @current.ride_to(ride.toward_halt(@current.trip, @seconds))
   if @phase == :aiming {
     (@draft, @gaze) = (blank_guess, blank_guess.aim)
@@ -149,11 +163,14 @@ pub fn drag(motion: Motion) {
 
 pub fn point() {
   if @phase != :aiming { return }
-  if @current.point(@draft) is some(report) {
-    save(take report)
-    frame_cave()
-  }
+  if @current.point(@draft) is some(report) { save(take report) }
+  if @current.trip.is_over() { frame_cave() }
+  restart_clock()
+}
 
+pub fn ride_on() {
+  if @phase != :answer { return }
+  @current.ride_on()
   restart_clock()
 }
 

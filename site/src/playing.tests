@@ -68,6 +68,23 @@ pub fn play(bends: Int, guesses: [(Int, Int, Int)]) -> BrowserTab {
   tab
 }
 
+pub fn practice_to_halt(bends: Int = 2, cave: Int = 7) -> BrowserTab {
+  tab = open_game(bends: bends, cave: cave)
+  tab.click("Practice")
+  ride_to_halt(tab)
+  tab
+}
+
+pub fn point(tab: BrowserTab, turn: Int, tilt: Int, meters: Int) {
+  set_guess(tab, turn, tilt, meters)
+  tab.click("Point")
+}
+
+pub fn ride_on(tab: BrowserTab) {
+  tab.click("Ride on")
+  ride_to_halt(tab)
+}
+
 pub fn notices(tab: BrowserTab) -> Text { tab.texts(css(".welcome .alert")).join(" ") }
 
 pub fn whereabouts(tab: BrowserTab) -> Text { tab.texts(css(".whereabouts")).join("") }

@@ -2,8 +2,8 @@
 import widgets/tabs
 import ./game
 import ./rules/progress { Outcome }
+import ./rules/score { Fix }
 import ./rules/tendency { Tendency }
-import ./rules/trip { Halt }
 import ./words
 
 pub view ResultsPanel(outcome: Outcome) {
@@ -63,16 +63,18 @@ view HaltTabs(outcome: Outcome) {
     }
   </tabs.Tabs>
   <tabs.Panel id="halts" class="findings stack">
-    if game.halts.get(game.chosen_halt) is some(halt) { <HaltReport halt={halt}/> }
+    if game.halts.get(game.chosen_halt) is some(halt) {
+      <HaltReport guess={halt.guess} truth={halt.truth()}/>
+    }
   </tabs.Panel>
 }
 
-view HaltReport(halt: Halt) {
-  (mark, truth) = (halt.mark(), halt.truth())
+pub view HaltReport(guess: Fix, truth: Fix) {
+  mark = score.mark(guess, truth)
 
   <p class="finding">
     <strong>"Your arrow was {mark.degrees_off}° off. "</strong>
-    "You pointed {words.direction(halt.guess.aim)}. The cellar was {words.direction(truth.aim)}."
+    "You pointed {words.direction(guess.aim)}. The cellar was {words.direction(truth.aim)}."
   </p>
   <p class="finding">
     <strong>"Your distance was {words.distance_miss(mark)}. "</strong>

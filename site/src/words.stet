@@ -1,6 +1,6 @@
 // How the page puts its numbers into words.
 import ./rules/aim { Aim }
-import ./rules/cave { Bends }
+import ./rules/cave { Bend, Bends }
 import ./rules/progress { Outcome }
 import ./rules/score { Mark, good_degrees }
 import ./rules/tendency { Tendency }
@@ -25,6 +25,13 @@ pub fn tilt(degrees: F64) -> Text {
 pub fn whole(degrees: F64) -> Int { degrees.round().to_int_clamped() }
 
 pub fn direction(pointed: Aim) -> Text { "{turn(pointed.turn)} and {tilt(pointed.tilt)}" }
+
+pub fn bends(traveled: [Bend]) -> Text {
+  traveled.map(bend => {
+    side = if bend.degrees < 0 { "left" } else { "right" }
+    "Bend {bend.number} was {bend.degrees.abs()}° {side}."
+  }).join(" ")
+}
 
 pub fn distance_miss(mark: Mark) -> Text {
   match mark.guessed_meters - mark.true_meters {

@@ -3,6 +3,9 @@ expect [-0.4, -179.6, -20.5, 90.0].map(turn)
 
 expect [0.4, -10.0, 33.3].map(tilt) == ["level", "10° down", "33° up"]
 
+expect bends([Bend { number: 2, degrees: -180 }, Bend { number: 3, degrees: 42 }])
+  == "Bend 2 was 180° left. Bend 3 was 42° right."
+
 fn missed_by(degrees_off: score.Miss, bends: Bends = 3) -> Outcome {
   exact = Mark { degrees_off: 0, guessed_meters: 9, true_meters: 9 }
   Outcome { seed: 7, bends, marks: [Mark { ..exact, degrees_off }, exact], tendency: steady(100) }
