@@ -4,6 +4,7 @@ import widgets/dialog
 import widgets/shortcuts { Command }
 import ./aiming { AimingPanel }
 import ./answer { AnswerPanel }
+import ./director
 import ./game
 import ./logbook { Logbook }
 import ./paint/glass
@@ -37,9 +38,19 @@ claim never uses Progress.enter except [game.save]
 claim never uses Storage.set except [game.save, game.start_over]
 claim before game.start_over() { dialog.confirm returned true }
 
-// The transparent cave is a Sketch, which takes no ink and draws no line before the last guess.
-claim before Sketch.dip(_, _) { is_revealed() }
-claim before Sketch.line(_, _) { is_revealed() }
+// What shows through the rock is a Sketch, which takes no ink and draws no line before the last
+// guess, unless practice is giving an answer.
+claim before Sketch.dip(_, _) { is_revealed() or is_answered() }
+claim before Sketch.line(_, _) { is_revealed() or is_answered() }
+
+// Even then, the only lines are the cellar's.
+claim never uses Sketch.line except [glass.paint_cellar, glass.paint_route, director.paint_glass]
+claim before glass.paint_route(_, _, _) { is_revealed() }
+claim before director.paint_glass(_, _, _) { is_revealed() }
+
+spec fn is_answered() -> Bool {
+  any Outing.answer(outing) returned _ { outing.phase == :answer }
+}
 
 spec fn is_revealed() -> Bool {
   any Trip.revealed_line(trip) returned _ { trip.is_over() }

@@ -90,6 +90,7 @@ pub fn paint(pen: CanvasRenderingContext2D, shot: Shot) {
     glass.paint_over_rock(Sketch { pen, camera }, route)
   }
 
+  if game.current.answer() is not none { glass.paint_over_rock(Sketch { pen, camera }, none) }
   if shot.phase == :aiming { lamplight.paint(pen, camera, arrow.held(shot.pose)) }
 }
 

@@ -9,6 +9,7 @@ import ./rules/outing { Outing, Report }
 import ./rules/progress { Progress }
 import ./rules/score { Fix }
 import ./rules/survey
+import ./scene/camera { ease }
 import ./scene/chart { Bounds, Orbit }
 import ./scene/ride
 import ./scene/scenery { Scenery }
@@ -45,6 +46,9 @@ pub var draft = blank_guess
 // The view trails a little behind the arrow, since a sudden jump would lose the player's bearings.
 pub var gaze = Aim {}
 const seconds_of_lag = 0.1
+
+// After a guess in practice, the arrow takes this long to swing to the cellar, and the view follows.
+const seconds_to_face_cellar = 1.5
 
 // These are for the transparent cave, once the trip is over.
 pub live outcome = @current.outcome
@@ -129,6 +133,7 @@ pub fn advance(elapsed: F64) {
   @gaze = @gaze.mix(@draft.aim, 1.0 - (-elapsed / seconds_of_lag).exp())
   match @phase {
     :riding => ride_toward_halt()
+    :answer => turn_to_cellar()
     :clearing if @seconds >= seconds_of_clearing => show_overview()
     :replay => @current.replay_at(ride.replayed(@current.trip, @seconds))
     else => return
@@ -141,6 +146,11 @@ fn ride_toward_halt() {
     (@draft, @gaze) = (blank_guess, blank_guess.aim)
     restart_clock()
   }
+}
+
+fn turn_to_cellar() {
+  shown = @answer else return
+  @draft.aim = shown.guess.aim.mix(shown.truth.aim, ease(0.0, seconds_to_face_cellar, @seconds))
 }
 
 pub fn aim_at(direction: Aim) {

@@ -58,8 +58,8 @@ pub fn paint_cellar(sketch: Sketch) {
   paint_house(sketch, cellar, Ink { color: amber, width: 1.5 })
 }
 
-// Dims the rock that's been painted, so that the route and the cellar show through it.
-pub fn paint_over_rock(sketch: Sketch, route: [Vector]) {
+// Dims the rock that's been painted, so that the cellar shows through it, with any route.
+pub fn paint_over_rock(sketch: Sketch, route: [Vector]?) {
   sketch.pen.save()
   sketch.dip(Ink { color: night, opacity: 0.62 })
   sketch.pen.fill_rect(0, 0, sketch.camera.size.x, sketch.camera.size.y)
@@ -67,7 +67,7 @@ pub fn paint_over_rock(sketch: Sketch, route: [Vector]) {
   // The eye rides on the route, and would see it end on. Seen from a little higher, it lies along
   // the floor like a rope.
   raised = Camera { ..sketch.camera, eye: sketch.camera.eye + vec3(0.0, 0.0, rope_drop) }
-  paint_route(Sketch { ..sketch, camera: raised }, route, 1.0)
+  if route is some(line) { paint_route(Sketch { ..sketch, camera: raised }, line, 1.0) }
   paint_cellar(sketch)
   sketch.labels([cellar_label])
   sketch.pen.restore()
