@@ -37,7 +37,7 @@ pub fn next_shot(size: Pixel) -> Shot {
       phase,
       size,
       pose: aiming_pose(),
-      halt: game.chosen_halt,
+      halt: game.halts.size - 1,
       cleared: ease(0.0, 1.6, game.seconds),
     }
     :overview => overview_shot(size)

@@ -6,7 +6,7 @@ import extra/gestures { Motion }
 import ./rules/aim { Aim }
 import ./rules/cave { Bends }
 import ./rules/outing { Outing, Report }
-import ./rules/progress { Progress }
+import ./rules/progress { Outcome, Progress }
 import ./rules/score { Fix }
 import ./rules/survey
 import ./scene/camera { ease }
@@ -55,6 +55,7 @@ pub live outcome = @current.outcome
 pub var chosen_halt = 0
 pub var orbit = Orbit { aim: Aim {} }
 pub live halts = @current.trip.revealed()
+pub live answers = @current.trip.answers()
 pub live felt_percent = F64(@outcome?.tendency.percent else 100)
 pub live bounds = Bounds(@halts, @felt_percent)
 
@@ -86,6 +87,12 @@ pub fn set_out_again() { set_out(new_seed()) }
 
 // This is the cave under the first screen, or the one that has just been traveled.
 pub fn practice(bends: Bends) { set_out_to_practice(@current.trip.cave.seed, bends) }
+
+pub fn practice_again() {
+  newest = newest_record()
+  bends = min(@current.trip.cave.bends, newest.bends)
+  set_out_to_practice(newest.unseen_seed(random_seed(), bends), bends)
+}
 
 pub fn leave_practice() { wait_in_cellar(new_seed()) }
 
@@ -174,7 +181,7 @@ pub fn drag(motion: Motion) {
 pub fn point() {
   if @phase != :aiming { return }
   if @current.point(@draft) is some(report) { save(take report) }
-  if @current.trip.is_over() { frame_cave() }
+  if @outcome is some(outcome) { frame_cave(outcome) }
   restart_clock()
 }
 
@@ -189,11 +196,12 @@ fn save(take report: Report) {
   @did_count = @saved.change(it => it.enter(entry))
 }
 
-fn frame_cave() {
-  @chosen_halt = @halts.size - 1
+fn frame_cave(finished: Outcome) {
+  last = @halts.size - 1
+  @chosen_halt = if @is_practice { finished.widest_miss() } else { last }
 
   // The overview starts with "ahead" at the top, as it was on the dial.
-  @orbit = Orbit { aim: Aim { turn: survey.facing(@halts[@chosen_halt].route), tilt: -55.0 } }
+  @orbit = Orbit { aim: Aim { turn: survey.facing(@halts[last].route), tilt: -55.0 } }
 }
 
 fn show_overview() {

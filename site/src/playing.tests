@@ -85,6 +85,23 @@ pub fn ride_on(tab: BrowserTab) {
   ride_to_halt(tab)
 }
 
+// Practices from the first halt to the results, and returns the meters crawled at each halt.
+pub fn practice_to_end(tab: BrowserTab, guesses: [(Int, Int, Int)]) -> List<Int> {
+  var crawled = List<Int>()
+  for i, (turn, tilt, meters) in guesses {
+    if i > 0 { ride_on(tab) }
+    [kind, _, halt, distance] = whereabouts(tab).split_text(" · ").list() else panic("no halt")
+    expect kind == "Practice" and halt == "halt {i + 1} of {guesses.size}"
+    crawled.push(distance.cut(' ').0.to_int() else panic("no distance"))
+    point(tab, turn, tilt, meters)
+  }
+
+  expect becomes_true(5s, () => tab.is_visible(css(".results")))
+  crawled
+}
+
+pub fn scores(tab: BrowserTab) -> List<Text> { tab.texts(css(".scores > div")) }
+
 pub fn notices(tab: BrowserTab) -> Text { tab.texts(css(".welcome .alert")).join(" ") }
 
 pub fn whereabouts(tab: BrowserTab) -> Text { tab.texts(css(".whereabouts")).join("") }

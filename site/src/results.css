@@ -25,6 +25,23 @@ dd small { color: var(--muted-foreground); font: 0.875rem var(--font-sans) }
 .bar { height: 4px; overflow: hidden; border-radius: 2px; background: rgb(255 255 255 / 0.12) }
 .bar div { height: 100%; background: var(--lamp) }
 
+/* Practice lists its halts one under another. */
+.report :global([aria-orientation=vertical]) { gap: 0; border: none }
+.report :global([aria-orientation=vertical] [role=tab]) {
+  display: flex;
+  flex-wrap: wrap;
+  gap: 0 0.5rem;
+  justify-content: start;
+  height: auto;
+  min-height: 0;
+  padding: 0.3rem 0.5rem;
+  text-align: start;
+  white-space: normal;
+}
+.report :global([aria-orientation=vertical] [aria-selected=true]) { background: rgb(255 255 255 / 0.1) }
+.miss { color: var(--belief) }
+.bends { margin-left: auto; font-weight: 400 }
+
 .findings { gap: 0.8rem; padding-top: 0.9rem }
 
 figure { gap: 0 1rem; margin: 0 }

@@ -9,14 +9,11 @@ import ./words
 pub view ResultsPanel(outcome: Outcome) {
   <aside class="results" aria-label="Results">
     <div class="report stack">
-      <hgroup>
-        <h2 tabindex="-1" autofocus>{words.verdict(outcome)}</h2>
-        if game.did_count {
-          <p class="next-route">{words.next_route(outcome, game.record.bends)}</p>
-        } else {
-          <p class="next-route uncounted">{words.not_counted(game.record.bends)}</p>
-        }
-      </hgroup>
+      if game.is_practice {
+        <PracticeHeading outcome={outcome}/>
+      } else {
+        <Verdict outcome={outcome}/>
+      }
       <dl class="scores">
         <Score name="Direction" points={outcome.direction_points()}/>
         <Score name="Distance" points={outcome.distance_points()}/>
@@ -25,16 +22,46 @@ pub view ResultsPanel(outcome: Outcome) {
       <FeelForTurns felt={outcome.tendency}/>
     </div>
     <footer class="row">
-      <button class="primary" on.click={game.set_out_again()}>
-        if game.did_count and game.record.bends > outcome.bends {
-          "Go deeper"
-        } else {
-          "Try a new cave"
-        }
-      </button>
+      if game.is_practice {
+        <button class="primary" on.click={game.practice_again()}>"Practice a new cave"</button>
+      } else {
+        <button class="primary" on.click={game.set_out_again()}>
+          if game.did_count and game.record.bends > outcome.bends {
+            "Go deeper"
+          } else {
+            "Try a new cave"
+          }
+        </button>
+      }
       <button on.click={game.start_replay()}>"Ride it again"</button>
+      if game.is_practice {
+        <button on.click={game.set_out_again()}>"Take an ordinary trip"</button>
+      }
     </footer>
   </aside>
+}
+
+view Verdict(outcome: Outcome) {
+  <hgroup>
+    <h2 tabindex="-1" autofocus>{words.verdict(outcome)}</h2>
+    if game.did_count {
+      <p class="next-route">{words.next_route(outcome, game.record.bends)}</p>
+    } else {
+      <p class="next-route uncounted">{words.not_counted(game.record.bends)}</p>
+    }
+  </hgroup>
+
+  // This cave may be too long, if another tab has started over.
+  if outcome.bends <= game.record.bends {
+    <div><button on.click={game.practice(outcome.bends)}>"Practice this cave"</button></div>
+  }
+}
+
+view PracticeHeading(outcome: Outcome) {
+  <hgroup>
+    <h2 tabindex="-1" autofocus>"Practice results"</h2>
+    <p class="widest-miss">{words.widest_miss(outcome)}</p>
+  </hgroup>
 }
 
 view Score(name: Str, points: Int) {
@@ -52,14 +79,20 @@ view HaltTabs(outcome: Outcome) {
     aria-label="Halts"
     items={List.filled_by(outcome.marks.size, i => Int(i))}
     selected={game.chosen_halt}
+    is_vertical={game.is_practice}
     on.select={game.choose_halt(value)}
   >
     view label(halt) {
       mark = outcome.marks[halt]
       "Halt {halt + 1} "
-      <span class={if mark.is_well_pointed() { "success" } else { "danger" }}>
-        "{mark.degrees_off}°"
-      </span>
+      if game.answers.get(halt) is some(answer) {
+        <span class="miss">"{mark.degrees_off}° off "</span>
+        <span class="bends">{words.bends(answer.bends)}</span>
+      } else {
+        <span class={if mark.is_well_pointed() { "success" } else { "danger" }}>
+          "{mark.degrees_off}°"
+        </span>
+      }
     }
   </tabs.Tabs>
   <tabs.Panel id="halts" class="findings stack">

@@ -1,9 +1,7 @@
-import test_tabs { BrowserTab, css }
-import ./playing { finish, open_at_halt, play, ride_to_halt, set_guess, whereabouts }
+import test_tabs { css }
+import ./playing { finish, open_at_halt, play, ride_to_halt, scores, set_guess, whereabouts }
 
 with test_tabs
-
-fn scores(tab: BrowserTab) -> List<Text> { tab.texts(css(".scores > div")) }
 
 test "the results give the figures that were worked out by hand" {
   tab = open_at_halt()

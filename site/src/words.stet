@@ -65,6 +65,14 @@ pub fn not_counted(bends: Bends) -> Text {
   "This trip didn’t count, because you’d already seen this cave. The next route has {bends} bends."
 }
 
+pub fn widest_miss(outcome: Outcome) -> Text {
+  halt = outcome.widest_miss()
+  match outcome.marks[halt].degrees_off {
+    0 => "Every arrow was exact."
+    degrees => "Your widest miss was {degrees}°, at halt {halt + 1}."
+  }
+}
+
 pub fn habit(felt: Tendency) -> Text {
   if not felt.explains_arrows { return "No steady habit explains your pointing." }
   if felt.is_unclear { return "This trip doesn’t show how you feel turns." }

@@ -47,6 +47,22 @@ pub fn Outcome.distance_points(self) -> Int {
   mean(@marks.map(mark => Int(mark.distance_points())))
 }
 
+// The halt whose arrow was furthest off, or the earliest of those that tie.
+pub fn Outcome.widest_miss(self) -> Int {
+  claim 0 <= result < @marks.size
+  claim every i, mark in @marks {
+    mark.degrees_off < @marks[result].degrees_off
+      or (mark.degrees_off == @marks[result].degrees_off and i >= result)
+  }
+
+  var widest = 0
+  for i, mark in @marks {
+    if mark.degrees_off > @marks[widest].degrees_off { widest = i }
+  }
+
+  widest
+}
+
 fn mean(numbers: [Int]) -> Int { (numbers.sum() + numbers.size / 2) / numbers.size }
 
 // It's within half a point of the exact mean, and a half goes up.

@@ -76,3 +76,5 @@ test "the usual feel for turns waits for three trips with a habit, and leaves ou
   expect after([base, lost, steady]).usual_percent() is none
   expect after([base, lost, steady, steady]).usual_percent() == 87
 }
+
+expect trip_with(4, [10, 45, 44, 45]).widest_miss() == 1 and trip_with(2, [0, 0]).widest_miss() == 0
