@@ -49,7 +49,7 @@ pub view Logbook(on.close) {
       />
       if not @lines.is_empty() { <data_table.Footer table={@table}/> }
       <footer class="row">
-        <button class="ghost" disabled={@lines.is_empty()} on.click={ask_to_erase()}>
+        <button class="ghost" disabled={@lines.is_empty() and game.record.practiced.is_empty()} on.click={ask_to_erase()}>
           "Start over"
         </button>
         <button class="end" autofocus on.click={on.close()}>"Close"</button>
@@ -61,7 +61,7 @@ pub view Logbook(on.close) {
 action ask_to_erase() {
   skip if running
 
-  detail = "Your trips will be forgotten, and you’ll go back to the shortest route."
+  detail = "Your trips and the caves you’ve seen will be forgotten, and you’ll go back to the shortest route."
   if await dialog.confirm(
     "Erase the logbook?",
     detail: detail,

@@ -175,6 +175,89 @@ test "a new cave is new, even if the number that's drawn has been seen" {
   expect tab.stored(:local, "progress")?.contains(`"seed":600601`) == true
 }
 
+test "one answer in practice makes its cave seen, even after a reload" {
+  set_time_limit(120s)
+  tab = playing.practice_to_halt()
+  playing.point(tab, 180, 0, 10)
+  tab.reload()
+  climb_to_halt(tab, is_seen: true)
+  expect playing.whereabouts(tab) == "2 bends · halt 1 of 1 · 36 m crawled"
+  answer(tab)
+  expect playing.scores(tab) == ["Direction 100 / 100", "Distance 100 / 100"]
+  expect_uncounted(tab, 2)
+  expect_no_trips(tab, 2)
+}
+
+fn expect_no_trips(tab: BrowserTab, bends: Int) {
+  tab.click("Logbook")
+  expect tab.texts(css(".standing")) == ["Your next route has {bends} bends."]
+  expect tab.is_visible("No trips yet.")
+  tab.click("Close")
+}
+
+test "practice that's left before its first guess makes nothing seen" {
+  set_time_limit(120s)
+  tab = playing.practice_to_halt()
+  tab.click("Leave practice")
+  expect playing.notices(tab) == "" and tab.is_visible("Climb down")
+  tab.visit("/?cave=7")
+  climb_to_halt(tab)
+  answer(tab)
+  expect_logbook(tab, 3, ["Passed"])
+}
+
+test "a trip doesn't count if another tab practiced its cave on the way, until starting over" {
+  set_time_limit(120s)
+  (first, second) = (open_at_halt(), playing.practice_to_halt())
+  playing.point(second, 180, 0, 10)
+  answer(first)
+  expect_uncounted(first, 2)
+  start_over(first)
+  first.visit("/?cave=7")
+  climb_to_halt(first)
+  answer(first)
+  expect_logbook(first, 3, ["Passed"])
+}
+
+test "practice at one length doesn't spoil the same number at another" {
+  set_time_limit(120s)
+  tab = open_game(bends: 3)
+  tab.type("Length of practice", "2 bends")
+  tab.click("Practice")
+  ride_to_halt(tab)
+  _ = playing.practice_to_end(tab, [(-138, 17, 15), (-98, 19, 18)])
+  tab.visit("/?cave=7")
+  climb_to_halt(tab)
+  expect playing.whereabouts(tab) == "3 bends · halt 1 of 2 · 34 m crawled"
+  playing.point(tab, -99, 16, 15)
+  expect tab.count(css(".answer, .finding")) == 0
+  ride_to_halt(tab)
+  finish(tab, 91, 12, 21)
+  expect_logbook(tab, 4, ["Passed"])
+}
+
+test "each later answer makes the cave seen again, if the first was forgotten or couldn't be saved" {
+  set_time_limit(120s)
+  tab = playing.practice_to_halt()
+  is_full = each(false, true)
+  tab.set_storage_full(is_full)
+  playing.point(tab, 180, 0, 10)
+  if is_full { tab.set_storage_full(false) } else { start_over(open_game()) }
+  playing.ride_on(tab)
+  miss(tab)
+  tab.reload()
+  expect playing.notices(tab) == seen_notice
+}
+
+test "practice keeps a trip that another tab saved while it slept" {
+  tab = playing.practice_to_halt(cave: 8)
+  tab.store(:local, "progress", missed_cave_7, is_heard: false)
+  playing.point(tab, 180, 0, 10)
+  tab.reload()
+  expect playing.notices(tab) == seen_notice
+  expect_logbook(tab, 2, ["Missed"])
+}
+
 fn start_over(tab: BrowserTab) {
   for button in ["Logbook", "Start over", "Erase", "Close"] { tab.click(button) }
 }

@@ -34,6 +34,17 @@ test "the notice stays while no new logbook can be saved" {
   expect notices(tab) == notice and tab.stored(:local, "progress") == cut_off_logbook
 }
 
+test "an answer in practice starts a new logbook too, and keeps the text that couldn't be read" {
+  tab = open_game()
+  tab.store(:local, "progress", cut_off_logbook)
+  tab.click("Practice")
+  ride_to_halt(tab)
+  playing.point(tab, 180, 0, 10)
+  tab.reload()
+  expect notices(tab).starts_with("You’ve already seen this cave.")
+  expect tab.stored(:local, "progress.unread") == cut_off_logbook
+}
+
 fn open_with(saved: Str?) -> test_tabs.BrowserTab {
   tab = test_tabs.open_blank_tab()
   tab.store(:local, "progress", saved)
