@@ -107,7 +107,8 @@ fn solids(camera: Camera) -> List<Face> {
 
 fn paint_glass(sketch: Sketch, shot: Shot, route: [Vector]) {
   halts = game.current.trip.cave.halts.map(halt => route[halt])
-  chart = Chart(game.halts[shot.halt], mix(100.0, game.felt_percent, shot.peeled))
+  chosen = game.halts[shot.halt]
+  chart = Chart(chosen, mix(100.0, game.felt_percent, shot.peeled))
 
   sketch.pen.save()
   glass.paint_ground(sketch, game.bounds, route, shot.pulled_back)
@@ -117,9 +118,20 @@ fn paint_glass(sketch: Sketch, shot: Shot, route: [Vector]) {
 
   glass.paint_walls(sketch, route, game.scenery.rings, shot.pulled_back)
   glass.paint_route(sketch, route, max(shot.pulled_back, 0.5))
+  if game.is_practice {
+    glass.paint_stretch(sketch, route[chosen.known_at..chosen.route.size], shot.pulled_back)
+  }
+
   glass.paint_cellar(sketch)
   glass.paint_arrows(sketch, chart, shot.pulled_back)
+  only_halt = if game.is_practice { some(shot.halt) } else { none }
   imagined_name = game.outcome.map(outcome => words.imagined_cellar(outcome.tendency))
-  glass.paint_names(sketch, chart, halts, if shot.peeled > 0.5 { imagined_name } else { none })
+  glass.paint_names(
+    sketch,
+    chart,
+    halts,
+    only_halt,
+    if shot.peeled > 0.5 { imagined_name } else { none },
+  )
   sketch.pen.restore()
 }

@@ -291,3 +291,43 @@ test "in practice, the view turns to the cellar by degrees" with test_tabs {
   wait(2s)
   expect shows_hole(tab, at_first_halt(-138.0, 17.0, size))
 }
+
+test "after practice, the stretch that led to the chosen halt stands out" with test_tabs {
+  set_time_limit(120s)
+  tab = playing.practice_to_halt(bends: 4)
+  _ = playing.practice_to_end(tab, [(64, 0, 1), (144, 0, 1), (-124, 0, 1), (106, 0, 1)])
+  tab.resize(1600, 1200)
+  ends = cave.dig(7, 4).leg_ends
+  starts = [0] + ends
+  halts = List.filled_by(4, i => Halt {
+    ..halt_at(4, ends[i], [64.0, 144.0, -124.0, 106.0][i], 1),
+    known_at: starts[i],
+  })
+
+  // The results open at halt 3. A few strides are under dots, names and arrows.
+  route = halts[3].route
+  for chosen in [2, 0, 3] {
+    if chosen != 2 { tab.click(css("[role=tab]:nth-child({chosen + 1})")) }
+    viewer = overview(tab, halts, Aim { turn: survey.facing(route), tilt: -55.0 })
+    for leg in 0..4 {
+      colors = route[starts[leg]..ends[leg]].map(at => color_of(tab, viewer, at.in_meters()))
+      lit = colors.count(color => if leg == chosen {
+        color.b > 220 and color.r > 220
+      } else {
+        is_amber(color)
+      })
+
+      expect lit * 10 >= colors.size * 7
+    }
+  }
+}
+
+test "at the last guess of practice, the rock clears on that halt's arrow" with test_tabs {
+  set_time_limit(120s)
+  tab = playing.practice_to_halt()
+  playing.point(tab, 0, 0, 10)
+  playing.ride_on(tab)
+  playing.point(tab, -98, 19, 18)
+  wait(2s)
+  expect is_blue(tab.color_at(css("canvas"), 450.0, 300.0))
+}

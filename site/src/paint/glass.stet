@@ -54,6 +54,14 @@ pub fn paint_route(sketch: Sketch, route: [Vector], opacity: F64) {
   sketch.line(route)
 }
 
+// Makes one stretch of the route stand out from the rest.
+pub fn paint_stretch(sketch: Sketch, stretch: [Vector], opacity: F64) {
+  sketch.dip(Ink { color: white, opacity: 0.3 * opacity })
+  sketch.tube(stretch, tube_radius)
+  sketch.dip(Ink { color: white, width: 6.0, opacity })
+  sketch.line(stretch)
+}
+
 pub fn paint_cellar(sketch: Sketch) {
   paint_house(sketch, cellar, Ink { color: amber, width: 1.5 })
 }
@@ -92,11 +100,20 @@ pub fn paint_arrows(sketch: Sketch, chart: Chart, opacity: F64) {
   sketch.dot(chart.arrow_tip, 7.0)
 }
 
-pub fn paint_names(sketch: Sketch, chart: Chart, halts: [Vector], imagined_name: Str?) {
+// A dozen names would hide the route, so practice names `only_halt`, and marks the rest faintly.
+pub fn paint_names(
+  sketch: Sketch,
+  chart: Chart,
+  halts: [Vector],
+  only_halt: Int?,
+  imagined_name: Str?,
+) {
   var labels: List<Label> = [cellar_label]
   sketch.dip(Ink { color: white })
   for i, place in halts {
-    sketch.dot(place, 5.5)
+    is_named = (only_halt else i) == i
+    sketch.dot(place, if is_named { 5.5 } else { 2.5 })
+    if not is_named { continue }
     labels.push(Label {
       text: if halts.size == 1 { "You" } else { "Halt {i + 1}" },
       place,
