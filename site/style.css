@@ -61,6 +61,9 @@ button.primary { padding: 0.7rem 1.4rem; background: var(--lamp); color: #231503
 
 @media (max-height: 400px) {
   .welcome { height: 100%; padding-block: 1.25rem }
+
+  /* Focusing Climb down scrolls it to the middle, which would put a notice under the top bar. */
+  .welcome .primary { scroll-margin-top: 8rem }
 }
 
 dialog.logbook { width: min(44rem, 100vw - 2rem); max-width: none }
@@ -79,5 +82,21 @@ dialog.logbook h2 { font-size: 1.6rem }
 }
 
 .hint.quiet { bottom: 0.25rem; background: none; color: var(--muted-foreground) }
+
+/* Practice has more in its top bar, which mustn't cover the controls or the map. */
+@media (max-width: 640px), (max-height: 400px) {
+  .practice .top-bar { gap: 0.25rem; padding: 0.35rem }
+  .practice .top-bar > *, .practice .hint.quiet { font-size: 0.75rem; line-height: 1.25 }
+  .practice .top-bar button { height: auto; min-height: 1.75rem; padding: 0 0.5rem }
+  .practice .whereabouts { flex: 1 1 8rem; max-width: fit-content; padding: 0.3rem 0.6rem }
+  .practice .hint.quiet { inset-inline: 0; padding: 0 }
+  .roomy-only { display: none }
+}
+
+/* In a short window, an answer goes beside the view, where it leaves the cellar in sight. */
+@media (max-height: 400px) and (orientation: landscape) {
+  .phase-answer { grid-template: 100% / minmax(0, 1fr) var(--results-width) }
+  .practice:is(.phase-answer, .phase-overview) canvas { top: 3.5rem; height: calc(100% - 4.5rem) }
+}
 
 @keyframes appear { from { opacity: 0 } }

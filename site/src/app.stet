@@ -101,7 +101,11 @@ view TopBar() {
 
   <header class="top-bar row">
     if game.phase != :cellar { <Whereabouts/> }
-    if game.is_practice { <button on.click={game.leave_practice()}>"Leave practice"</button> }
+    if game.is_practice {
+      <button aria-label="Leave practice" on.click={game.leave_practice()}>
+        <span>"Leave" <span class="roomy-only">" practice"</span></span>
+      </button>
+    }
     if game.is_moving {
       <button class="end" aria-keyshortcuts="p" title="Press P" on.click={game.toggle_pause()}>
         if game.is_paused {

@@ -120,6 +120,125 @@ test "the results of a trip that didn't count can be read in a tiny window" {
   expect not tab.overflows_horizontally(css(".uncounted"))
 }
 
+fn in_each_small_window(tab: test_tabs.BrowserTab, check: fn()) {
+  for (width, height) in small_windows {
+    tab.resize(width, height)
+    wait(1s)
+    check()
+  }
+}
+
+// Each is on the screen, and none lies over another.
+fn expect_apart(tab: test_tabs.BrowserTab, targets: [Text]) {
+  boxes = targets.map(target => tab.bounding_box(target))
+  for i, target in targets {
+    expect is_on_screen(tab, target) and not boxes[..i].any(box => box.overlaps(boxes[i]))
+  }
+}
+
+// The keys scroll a panel from its first words to its last, and none are cut off at the side.
+fn expect_readable(tab: test_tabs.BrowserTab, panel: Str, first: Str, last: Str) {
+  expect not tab.overflows_horizontally(panel)
+  for (key, words) in [("end", last), ("home", first)] {
+    tab.press(key)
+    expect test_tabs.becomes_true(3s, () => {
+      (box, frame) = (tab.bounding_box(words), tab.bounding_box(panel))
+      frame.y - 1.0 <= box.y <= frame.y + frame.height - box.height + 1.0
+    })
+  }
+}
+
+test "practice can be chosen by keyboard in a small window" {
+  set_time_limit(120s)
+  tab = playing.open_game(bends: 12)
+  in_each_small_window(tab, () => {
+    tab.focus("Climb down")
+    for control in ["Length of practice", "Practice"] {
+      tab.press("tab")
+      expect tab.is_focused(control) and is_on_screen(tab, control)
+    }
+
+    expect not tab.overflows_horizontally(css(".welcome"))
+  })
+
+  tab.press("enter")
+  expect playing.whereabouts(tab).starts_with("Practice · 12 bends")
+}
+
+test "with 12 halts, all of practice can be read and reached in a small window" {
+  set_time_limit(240s)
+  tab = playing.practice_to_halt(bends: 12)
+  for _ in 0..10 {
+    tab.click("Point")
+    playing.ride_on(tab)
+  }
+
+  bar: List<Text> = [css(".whereabouts"), "Leave practice"]
+  in_each_small_window(tab, () => {
+    expect_apart(tab, bar + [css(".aiming")])
+    expect_apart(tab, ["Turn", "Tilt", "Distance", "Point"])
+  })
+
+  tab.click("Point")
+  in_each_small_window(tab, () => {
+    expect_apart(tab, bar + [css(".reading"), "Ride on"])
+    expect_readable(tab, css(".reading"), css(".dial"), css(".bends"))
+
+    // The cellar is in the middle of the canvas.
+    view = tab.bounding_box(css("canvas"))
+    cellar = test_tabs.BoundingBox {
+      x: view.x + view.width / 2.0 - 10.0,
+      y: view.y + view.height / 2.0 - 20.0,
+      width: 20.0,
+      height: 25.0,
+    }
+
+    expect (bar + [css(".answer")]).all(target => not tab.bounding_box(target).overlaps(cellar))
+  })
+
+  tab.click("Ride on")
+  tab.click("Pause")
+  in_each_small_window(tab, () => expect_apart(tab, bar + ["Resume"]))
+  tab.click("Resume")
+  playing.ride_to_halt(tab)
+  playing.finish(tab, 0, 0, 10)
+  in_each_small_window(tab, () => {
+    expect_apart(tab, bar + ["Logbook", css(".results")])
+    tab.focus(css(".results h2"))
+    expect_readable(tab, css(".results"), css(".results h2"), "Take an ordinary trip")
+    expect_each_choice_in_reach(tab)
+  })
+
+  tab.click("Ride it again")
+  in_each_small_window(tab, () => expect_apart(tab, bar + ["Pause", css(".replay")]))
+}
+
+fn expect_each_choice_in_reach(tab: test_tabs.BrowserTab) {
+  chosen = css("[role=tab][aria-selected=true]")
+  tab.press_in(chosen, "home")
+  for halt in 1..=12 {
+    expect tab.texts(chosen)[0].starts_with("Halt {halt} ") and is_on_screen(tab, chosen)
+    expect not tab.overflows_horizontally(chosen)
+    tab.press("down")
+  }
+
+  tab.press("tab")
+  for control in ["Practice a new cave", "Ride it again", "Take an ordinary trip"] {
+    tab.press("tab")
+    expect tab.is_focused(control) and is_on_screen(tab, control)
+  }
+}
+
+test "an ordinary trip's offer of practice can be reached in a small window" {
+  set_time_limit(120s)
+  tab = open_at_halt()
+  playing.finish(tab, 180, 0, 10)
+  in_each_small_window(tab, () => {
+    tab.press_in(css(".results h2"), "tab")
+    expect tab.is_focused("Practice this cave") and is_on_screen(tab, "Practice this cave")
+  })
+}
+
 fn is_on_screen(tab: test_tabs.BrowserTab, target: Str) -> Bool {
   (box, screen) = (tab.bounding_box(target), tab.bounding_box(css(".game")))
   0.0 <= box.x <= screen.width - box.width and 0.0 <= box.y <= screen.height - box.height

@@ -47,7 +47,8 @@ pub var draft = blank_guess
 pub var gaze = Aim {}
 const seconds_of_lag = 0.1
 
-// After a guess in practice, the arrow takes this long to swing to the cellar, and the view follows.
+// After a guess in practice, the arrow takes this long to swing to the cellar, and the view
+// follows.
 const seconds_to_face_cellar = 1.5
 
 // These are for the transparent cave, once the trip is over.

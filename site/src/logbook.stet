@@ -49,7 +49,11 @@ pub view Logbook(on.close) {
       />
       if not @lines.is_empty() { <data_table.Footer table={@table}/> }
       <footer class="row">
-        <button class="ghost" disabled={@lines.is_empty() and game.record.practiced.is_empty()} on.click={ask_to_erase()}>
+        <button
+          class="ghost"
+          disabled={@lines.is_empty() and game.record.practiced.is_empty()}
+          on.click={ask_to_erase()}
+        >
           "Start over"
         </button>
         <button class="end" autofocus on.click={on.close()}>"Close"</button>

@@ -41,6 +41,7 @@ dd small { color: var(--muted-foreground); font: 0.875rem var(--font-sans) }
 .report :global([aria-orientation=vertical] [aria-selected=true]) { background: rgb(255 255 255 / 0.1) }
 .miss { color: var(--belief) }
 .bends { margin-left: auto; font-weight: 400 }
+.report > div > button { max-width: 100%; white-space: normal }
 
 .findings { gap: 0.8rem; padding-top: 0.9rem }
 
@@ -65,4 +66,12 @@ path.imagined { stroke: var(--belief); stroke-dasharray: 1 6 }
   footer { padding: 0.6rem 1rem }
   h2 { font-size: 1.6rem }
   dd { font-size: 1.9rem }
+}
+
+/* Three buttons would leave no room for a list of halts, so there they scroll with it. */
+@media (max-width: 640px), (max-height: 500px) {
+  :global(.practice) .results { display: block; overflow-y: auto; scroll-padding-block: 0.5rem }
+  :global(.practice) .report { overflow: visible }
+  :global(.practice) .scores { grid-template-columns: repeat(auto-fit, minmax(6rem, 1fr)); row-gap: 0.5rem }
+  :global(.practice) footer button { flex: auto; height: auto; padding: 0.5rem; white-space: normal }
 }

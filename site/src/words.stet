@@ -27,10 +27,12 @@ pub fn whole(degrees: F64) -> Int { degrees.round().to_int_clamped() }
 pub fn direction(pointed: Aim) -> Text { "{turn(pointed.turn)} and {tilt(pointed.tilt)}" }
 
 pub fn bends(traveled: [Bend]) -> Text {
-  traveled.map(bend => {
-    side = if bend.degrees < 0 { "left" } else { "right" }
-    "Bend {bend.number} was {bend.degrees.abs()}° {side}."
-  }).join(" ")
+  traveled
+    .map(bend => {
+      side = if bend.degrees < 0 { "left" } else { "right" }
+      "Bend {bend.number} was {bend.degrees.abs()}° {side}."
+    })
+    .join(" ")
 }
 
 pub fn distance_miss(mark: Mark) -> Text {

@@ -98,6 +98,10 @@ pub fn Sketch.labels(self, labels: [Label]) {
   for label in labels {
     if @depth(label.place) < cutoff { continue }
     var at = @camera.project(label.place)
+
+    // A place that's in view keeps its whole label in view.
+    (half, width) = (pen.measure_text(label.text).width / 2.0, @camera.size.x)
+    if 0.0 <= at.x <= width { at.x = max(min(at.x, width - half), half) }
     at.y += if label.is_below { 22.0 } else { -14.0 }
     while taken.any(other => (other.x - at.x).abs() < 90.0 and (other.y - at.y).abs() < 16.0) {
       at.y -= 2.0
