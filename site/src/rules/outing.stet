@@ -62,6 +62,8 @@ pub type Outing {
   claim every method { @trip.is_practice == old @trip.is_practice }
   // Only pointing changes the guesses, so nothing else ends a trip or reopens one.
   claim every method except [point] { identical(@trip.guesses, old @trip.guesses) }
+  // Nothing else brings up an answer either, so none shows without its report.
+  claim every method except [point] { @phase != :answer or old @phase == :answer }
 
 pub fn Outing.new(seed: u32, record: Progress) -> Outing {
   claim result.trip.cave.seed == seed and result.trip.cave.bends == record.bends

@@ -259,7 +259,7 @@ pub proof fn only_good_pointing_lengthens_the_crawl(
 // This is only for that proof, where its `some` says that the call returned.
 fn bends_after(earlier: Progress, outcome: Outcome) -> Bends? {
   var later = copy earlier
-  later.record(outcome)
+  later.enter(:trip(outcome))
   later.bends
 }
 
@@ -268,7 +268,7 @@ fn bends_after(earlier: Progress, outcome: Outcome) -> Bends? {
 pub proof fn a_shown_answer_gains_nothing(
   earlier: Progress,
   one: Trip,
-  since: [Outcome],
+  since: [Entry],
   again: Trip,
   later: Progress,
 ) {
@@ -277,17 +277,44 @@ pub proof fn a_shown_answer_gains_nothing(
   claim if logbook_after(later, again, []) is some(last) { last == later }
 }
 
-// This is only for that proof. It returns none if the trip isn't over.
-fn logbook_after(earlier: Progress, trip: Trip, since: [Outcome]) -> Progress? {
+// The same goes for a cave in which practice has shown an answer.
+pub proof fn a_practiced_cave_gains_nothing(
+  earlier: Progress,
+  name: CaveName,
+  since: [Entry],
+  again: Trip,
+  later: Progress,
+) {
+  require name.seed == again.cave.seed and name.bends == again.cave.bends
+  require logbook_after_practice(earlier, name, since) == some(later)
+  claim if logbook_after(later, again, []) is some(last) { last == later }
+}
+
+// These are only for those two proofs. This one returns none if the trip isn't over.
+fn logbook_after(earlier: Progress, trip: Trip, since: [Entry]) -> Progress? {
   claim if result is some(later) { later.has_seen(trip.cave.seed, trip.cave.bends) }
 
   first = try outcome_of(trip)
   var later = copy earlier
-  later.record(first)
-  for outcome in since {
+  later.enter(:trip(first))
+  for entry in since {
     invariant later.has_seen(trip.cave.seed, trip.cave.bends)
 
-    later.record(outcome)
+    later.enter(entry)
+  }
+
+  later
+}
+
+fn logbook_after_practice(earlier: Progress, name: CaveName, since: [Entry]) -> Progress? {
+  claim if result is some(later) { later.has_seen(name.seed, name.bends) }
+
+  var later = copy earlier
+  later.enter(:practice(name))
+  for entry in since {
+    invariant later.has_seen(name.seed, name.bends)
+
+    later.enter(entry)
   }
 
   later

@@ -24,6 +24,9 @@ pub type Trip {
   }
 
 pub fn Trip.new(take cave: Cave, is_practice: Bool = false) -> Trip {
+  claim result.cave.passage == cave.passage and result.is_practice == is_practice
+  claim is_practice or result.cave == cave
+
   Trip {
     cave: if is_practice { cave.with_every_halt() } else { cave },
     trail: [passage.entrance],
