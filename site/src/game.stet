@@ -124,13 +124,15 @@ fn begin(take next: Outing) {
 }
 
 fn set_out(seed: u32) {
-  wait_in_cellar(seed)
-  @current.climb_down()
+  var next = Outing(seed, newest_record())
+  next.climb_down()
+  begin(next)
 }
 
 fn set_out_to_practice(seed: u32, bends: Bends) {
-  begin(Outing.practice(seed, bends, newest_record()))
-  @current.climb_down()
+  var next = Outing.practice(seed, bends, newest_record())
+  next.climb_down()
+  begin(next)
 }
 
 pub fn toggle_pause() { @is_paused = @is_moving and not @is_paused }
