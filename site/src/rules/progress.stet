@@ -312,6 +312,7 @@ fn logbook_after_practice(earlier: Progress, name: CaveName, since: [Entry]) -> 
   var later = copy earlier
   later.enter(:practice(name))
   for entry in since {
+    // No entry makes a cave unseen.
     invariant later.has_seen(name.seed, name.bends)
 
     later.enter(entry)
