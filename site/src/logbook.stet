@@ -51,7 +51,7 @@ pub view Logbook(on.close) {
       <footer class="row">
         <button
           class="ghost"
-          disabled={@lines.is_empty() and game.record.practiced.is_empty()}
+          disabled={@lines.is_empty() and game.record.unlogged.is_empty()}
           on.click={ask_to_erase()}
         >
           "Start over"

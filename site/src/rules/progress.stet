@@ -125,8 +125,8 @@ pub type Progress {
   // The length of the next route.
   pub readonly bends: Bends,
   pub readonly log: List<Outcome>,
-  // The caves that were first seen in practice.
-  pub readonly practiced: List<CaveName> = [],
+  // The caves that have been seen, but have no trip in the log.
+  pub readonly unlogged: List<CaveName> = [],
 }
   // The length changes only as a trip is logged that had that length, and was well pointed.
   claim every method {
@@ -145,17 +145,18 @@ pub type Progress {
       every i in 0..added { not share_a_cave(@log[i], @log[added]) }
     }
   }
-  // No practiced cave is forgotten, and no trip through one is added.
+  // No unlogged cave is forgotten, and no trip through one is added.
   claim every method {
-    every name in old @practiced { @practiced.has(name) }
+    every name in old @unlogged { @unlogged.has(name) }
   }
   claim every method {
     every added in old @log.size..@log.size {
-      every name in old @practiced { not goes_through(@log[added], name) }
+      every name in old @unlogged { not goes_through(@log[added], name) }
     }
   }
 
-pub Progress is Json
+// Older versions of the page know the unlogged caves by this name.
+pub Progress is Json { unlogged as "practiced" }
 
 pub fn Progress.new() -> Progress { Progress { bends: fewest_bends, log: [] } }
 
@@ -170,31 +171,31 @@ spec fn goes_through(outcome: Outcome, name: CaveName) -> Bool {
 // Neither a trip nor practice has shown this trip's cave.
 spec fn is_new_to(record: Progress, outcome: Outcome) -> Bool {
   (every logged in record.log { not share_a_cave(logged, outcome) })
-    and every name in record.practiced { not goes_through(outcome, name) }
+    and every name in record.unlogged { not goes_through(outcome, name) }
 }
 
 pub fn Progress.has_seen(self, seed: u32, bends: Bends) -> Bool {
   @log.any(logged => logged.seed == some(seed) and logged.bends == bends)
-    or @practiced.has(CaveName { seed, bends })
+    or @unlogged.has(CaveName { seed, bends })
 }
 
 // The first number, from `drawn` on, whose cave hasn't been seen at this length.
 pub fn Progress.unseen_seed(self, drawn: u32, bends: Bends) -> u32 {
   claim every logged in @log { logged.seed != some(result) or logged.bends != bends }
-  claim every name in @practiced { name.seed != result or name.bends != bends }
+  claim every name in @unlogged { name.seed != result or name.bends != bends }
 
   var seed = drawn
   while @has_seen(seed, bends) { seed += 1 }
   seed
 }
 
-// Practice has shown an answer in this cave, which is now seen. Nothing else changes.
-fn Progress.note_practice(edit self, name: CaveName) {
+// This cave's answer has been shown. Nothing else changes.
+fn Progress.note_seen(edit self, name: CaveName) {
   claim @bends == old @bends and @log == old @log
   claim @has_seen(name.seed, name.bends)
-  claim every other in @practiced { other == name or (old @practiced).has(other) }
+  claim every other in @unlogged { other == name or (old @unlogged).has(other) }
 
-  if not @has_seen(name.seed, name.bends) { @practiced.push(name) }
+  if not @has_seen(name.seed, name.bends) { @unlogged.push(name) }
 }
 
 // Returns whether the trip counts, which it does unless its cave has been seen.
@@ -205,7 +206,7 @@ pub fn Progress.record(edit self, outcome: Outcome) -> ignorable Bool {
     and every mark in outcome.marks { mark.degrees_off <= 30 }
   claim @bends == (if is_earned { min(old @bends + 1, 12) } else { old @bends })
   claim if is_first { @log == old @log + [outcome] } else { identical(self, old self) }
-  claim result == is_first and @practiced == old @practiced
+  claim result == is_first and @unlogged == old @unlogged
 
   // Nobody skips a length or loses one, and nobody who was lost at a halt is sent deeper.
   claim old @bends <= @bends <= old @bends + 1
@@ -233,7 +234,7 @@ pub fn Progress.enter(edit self, entry: Entry) -> ignorable Bool {
   match entry {
     :trip(outcome) => @record(outcome)
     :practice(name) => {
-      @note_practice(name)
+      @note_seen(name)
       false
     }
   }

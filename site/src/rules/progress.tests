@@ -44,8 +44,8 @@ test "a new cave's number passes over just those that were seen at this length" 
 
 test "a practiced cave is seen at just that length, and is noted once" {
   var record = Progress()
-  for _ in 0..3 { record.note_practice(CaveName { seed: 7, bends: 2 }) }
-  expect record.practiced.size == 1 and record.log.is_empty() and record.bends == 2
+  for _ in 0..3 { record.note_seen(CaveName { seed: 7, bends: 2 }) }
+  expect record.unlogged.size == 1 and record.log.is_empty() and record.bends == 2
   expect record.unseen_seed(7, 2) == 8 and record.unseen_seed(7, 3) == 7
   expect not record.record(Outcome { ..trip_with(2, [0]), seed: 7 }) and record.bends == 2
   expect record.record(Outcome { ..trip_with(3, [0]), seed: 7 })
@@ -54,7 +54,7 @@ test "a practiced cave is seen at just that length, and is noted once" {
 test "a logbook from before practice keeps everything when a practiced cave is added" {
   trips = `"bends":5,"log":[{"seed":7,"bends":2,"marks":[{"degrees_off":82,"guessed_meters":10,"true_meters":18}],"tendency":{"percent":30,"explains_arrows":true,"is_unclear":false}}]`
   var record = json.decode<Progress>("\{{trips}}")
-  record.note_practice(CaveName { seed: 9, bends: 4 })
+  record.note_seen(CaveName { seed: 9, bends: 4 })
   expect json.encode(record) == "\{{trips}," + `"practiced":[{"seed":9,"bends":4}]}`
 }
 
