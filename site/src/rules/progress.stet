@@ -127,6 +127,10 @@ pub type Progress {
   pub readonly log: List<Outcome>,
   // The caves that have been seen, but have no trip in the log.
   pub readonly unlogged: List<CaveName> = [],
+  // How many trips had ever been logged when the player last started over.
+  erased: Int = 0,
+  // For each trip that's been removed since, how many of those in the log came before it.
+  gaps: List<Int> = [],
 }
   // The length changes only as a trip is logged that had that length, and was well pointed.
   claim every method {
@@ -136,8 +140,9 @@ pub type Progress {
         and logged.is_well_pointed()
     }
   }
-  // No trip is taken out of the logbook, and none is added for a cave that's already in it.
-  claim every method {
+  // Only `remove` takes a trip out of the logbook, and none is added for a cave that's already in
+  // it.
+  claim every method except [remove] {
     @log.size >= old @log.size and @log[..old @log.size] == old @log
   }
   claim every method {
@@ -156,7 +161,10 @@ pub type Progress {
   }
 
 // Older versions of the page know the unlogged caves by this name.
-pub Progress is Json { unlogged as "practiced" }
+pub Progress is Json {
+  unlogged as "practiced"
+  omits_defaults = true
+}
 
 pub fn Progress.new() -> Progress { Progress { bends: fewest_bends, log: [] } }
 
@@ -238,6 +246,42 @@ pub fn Progress.enter(edit self, entry: Entry) -> ignorable Bool {
       false
     }
   }
+}
+
+// How many trips were ever logged before the one at this position. Positions shift, and two trips
+// may have the same figures, but a trip keeps its serial and no other gets it.
+fn Progress.serial(self, position: Int) -> Int {
+  @erased + position + @gaps.count(gap => gap <= position)
+}
+
+// A trip that the player has picked out, which can be found again after the logbook has changed.
+// An older version of the page loses the serials when it saves, so the outcome has to match too.
+pub type Choice { serial: Int, pub readonly outcome: Outcome }
+
+pub fn Progress.choose(self, position: Int) -> Choice {
+  Choice { serial: @serial(position), outcome: @log[position] }
+}
+
+// Returns none if the trip has gone.
+pub fn Progress.position_of(self, chosen: Choice) -> Int? {
+  for position, outcome in @log {
+    if outcome == chosen.outcome and @serial(position) == chosen.serial { return position }
+  }
+
+  none
+}
+
+// The trip's cave stays seen, or a miss could be removed and its cave passed from memory.
+pub fn Progress.remove(edit self, chosen: Choice) {
+  position = @position_of(chosen) else return
+  removed = @log.remove(position)
+  @gaps = @gaps.map(gap => if gap > position { gap - 1 } else { gap }) + [position]
+  if removed.seed is some(seed) { @note_seen(CaveName { seed, bends: removed.bends }) }
+}
+
+// A new logbook. Its serials carry on from this one's, since another tab may still hold a Choice.
+pub fn Progress.started_over(self) -> Progress {
+  Progress { ..Progress(), erased: @serial(@log.size) }
 }
 
 // Whichever caves are dug, the next is further to crawl just when this one was new and well

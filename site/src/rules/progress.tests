@@ -78,3 +78,51 @@ test "the usual feel for turns waits for three trips with a habit, and leaves ou
 }
 
 expect trip_with(4, [10, 45, 44, 45]).widest_miss() == 1 and trip_with(2, [0, 0]).widest_miss() == 0
+
+test "a removed trip's cave stays seen, and the length that it earned stays too" {
+  passed = Outcome { ..trip_with(2, [0]), seed: 7 }
+  var record = after([passed])
+  record.remove(record.choose(0))
+  expect record.log.is_empty() and record.bends == 3
+  expect not record.record(passed) and record.unseen_seed(7, 2) == 8
+  expect json.encode(record) == `{"bends":3,"log":[],"practiced":[{"seed":7,"bends":2}],"gaps":[0]}`
+}
+
+test "once an older page has dropped the serials, a choice takes no trip with other figures" {
+  var record = after([trip_with(2, [40]), trip_with(2, [50]), trip_with(2, [60])])
+  record.remove(record.choose(0))
+  chosen = record.choose(0)
+  var resaved = after(record.log)
+  resaved.remove(chosen)
+  expect resaved.log == record.log
+}
+
+type Step = finish_trip | ask(u8) | say_yes(u8) | erase
+
+// Every trip here has the same figures. The model tells them apart by giving each a tag.
+test "any number of waiting questions each remove just their own trip" (steps: List<Step>) {
+  twin = trip_with(2, [90])
+  var record = after([twin; 4]), tags: List<Int> = [-4, -3, -2, -1]
+  var waiting = List<(Choice, Int)>()
+  for now, step in steps {
+    match step {
+      :finish_trip => {
+        record.record(twin)
+        tags.push(now)
+      }
+      :ask(row) => if not tags.is_empty() {
+        waiting.push((record.choose(row % tags.size), tags[row % tags.size]))
+      }
+      :say_yes(tab) => if not waiting.is_empty() {
+        (chosen, tag) = waiting[tab % waiting.size]
+        record.remove(chosen)
+        tags.retain(other => other != tag)
+      }
+      :erase => (record, tags) = (record.started_over(), [])
+    }
+
+    record = json.decode<Progress>(json.encode(record))
+    expect record.log.size == tags.size
+    for (chosen, tag) in waiting { expect record.position_of(chosen) == tags.find(tag) }
+  }
+}
