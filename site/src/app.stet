@@ -32,10 +32,10 @@ claim before Outing.climb_down(dug) {
 // Each Report has to be handed in, and only saving does that.
 claim never uses Report.hand_in except [game.save]
 
-// Nothing else changes what's saved, unless the player agrees to start over.
+// Nothing else changes what's saved, unless the player agrees to start over or to remove a trip.
 claim never uses Progress.record except [game.save]
 claim never uses Progress.enter except [game.save]
-claim never uses Storage.set except [game.save, game.start_over]
+claim never uses Storage.set except [game.save, game.start_over, game.remove_trip]
 claim before game.start_over() { dialog.confirm returned true }
 
 // What shows through the rock is a Sketch, which takes no ink and draws no line before the last

@@ -6,7 +6,7 @@ import extra/gestures { Motion }
 import ./rules/aim { Aim }
 import ./rules/cave { Bends }
 import ./rules/outing { Outing, Report }
-import ./rules/progress { Outcome, Progress }
+import ./rules/progress { Choice, Outcome, Progress }
 import ./rules/score { Fix }
 import ./rules/survey
 import ./scene/camera { ease }
@@ -98,9 +98,11 @@ pub fn practice_again() {
 pub fn leave_practice() { wait_in_cellar(new_seed()) }
 
 pub fn start_over() {
-  @saved.set(Progress())
+  @saved.set(newest_record().started_over())
   wait_in_cellar(random_seed())
 }
+
+pub fn remove_trip(chosen: Choice) { @saved.change(it => it.remove(chosen)) }
 
 // A tab that was asleep may not have heard of another's save.
 fn newest_record() -> Progress {

@@ -3,7 +3,9 @@ import fields { Fields }
 import extra/data_table { column }
 import widgets/dialog
 import ./game
+import ./rules/cave { fewest_bends }
 import ./rules/progress { Outcome }
+import ./words
 
 pub data Line { trip: Int, bends: Int, direction: Int, distance: Int, turns: Int?, result: Text }
 pub Line is Fields
@@ -29,6 +31,7 @@ pub view Logbook(on.close) {
     column("distance", "Distance"),
     column("turns", "Turns felt (%)"),
     column("result", "Result"),
+    data_table.actions_column("Remove", width: 96),
   ]
   live table = data_table.table(@lines, line => "{line.trip}", @columns, default_sort: "-trip")
 
@@ -46,12 +49,30 @@ pub view Logbook(on.close) {
         label="Past trips"
         empty="No trips yet."
         style.max-height="45vh"
-      />
+      >
+        view cell(line, field) {
+          if field == "actions" {
+            <button
+              class="small"
+              aria-label="Remove trip {line.trip}"
+              on.click={ask_to_remove(line.trip)}
+            >
+              "Remove"
+            </button>
+          } else {
+            "{@table.cell_text(line, field)}"
+          }
+        }
+      </data_table.Table>
       if not @lines.is_empty() { <data_table.Footer table={@table}/> }
       <footer class="row">
         <button
           class="ghost"
-          disabled={@lines.is_empty() and game.record.unlogged.is_empty()}
+          disabled={
+            @lines.is_empty()
+              and game.record.unlogged.is_empty()
+              and game.record.bends == fewest_bends
+          }
           on.click={ask_to_erase()}
         >
           "Start over"
@@ -60,6 +81,20 @@ pub view Logbook(on.close) {
       </footer>
     </div>
   </dialog.Dialog>
+}
+
+action ask_to_remove(number: Int) {
+  skip if running
+
+  chosen = game.record.choose(number - 1)
+  if await dialog.confirm(
+    "Remove trip {number}?",
+    detail: words.removal(chosen.outcome),
+    accept: "Remove",
+    is_destructive: true,
+  ) {
+    game.remove_trip(chosen)
+  }
 }
 
 action ask_to_erase() {

@@ -12,7 +12,7 @@ test "the logbook lists each trip once, with the latest first" {
   ride_to_halt(tab)
   finish(tab, 88, 24, 24)
   tab.click("Logbook")
-  expect tab.texts(css("tbody tr")) == ["2 2 100 75 100 Passed", "1 2 0 50 Missed"]
+  expect tab.texts(css("tbody tr")) == ["2 2 100 75 100 Passed Remove", "1 2 0 50 Missed Remove"]
   expect tab.texts(css(".standing")) == ["Your next route has 3 bends."]
 }
 
@@ -38,7 +38,8 @@ test "an unclear habit isn't listed or averaged, and one that was saved without 
     saved_trip(`{"percent":110,"explains_arrows":true}`),
   ])
 
-  expect tab.texts(css("tbody tr"))[2..] == ["2 2 50 100 Missed", "1 2 50 100 130 Missed"]
+  expect tab.texts(css("tbody tr"))[2..]
+    == ["2 2 50 100 Missed Remove", "1 2 50 100 130 Missed Remove"]
   expect tab.texts(css(".standing"))
     == ["Your next route has 2 bends. On average, you feel a turn as 120% of its real size."]
 }

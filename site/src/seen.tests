@@ -48,7 +48,7 @@ test "a cave whose answer was shown is scored and revealed again, but doesn't co
 fn expect_logbook(tab: BrowserTab, bends: Int, latest_first: [Text]) {
   tab.click("Logbook")
   expect tab.has_text(css(".standing"), "Your next route has {bends} bends.")
-  expect tab.texts(css("tbody td:last-child")) == latest_first
+  expect tab.texts(css("tbody td:nth-last-child(2)")) == latest_first
   tab.click("Close")
 }
 

@@ -67,6 +67,12 @@ pub fn not_counted(bends: Bends) -> Text {
   "This trip didn’t count, because you’d already seen this cave. The next route has {bends} bends."
 }
 
+pub fn removal(outcome: Outcome) -> Text {
+  scores = "Direction {outcome.direction_points()} and Distance {outcome.distance_points()}"
+  cave_note = if outcome.seed is none { "" } else { ", and this cave won’t count again" }
+  "It had {outcome.bends} bends, with {scores}. Your next route keeps its length{cave_note}."
+}
+
 pub fn widest_miss(outcome: Outcome) -> Text {
   halt = outcome.widest_miss()
   match outcome.marks[halt].degrees_off {
