@@ -69,6 +69,9 @@ button.primary { padding: 0.7rem 1.4rem; background: var(--lamp); color: #231503
 dialog.logbook { width: min(44rem, 100vw - 2rem); max-width: none }
 dialog.logbook h2 { font-size: 1.6rem }
 
+/* The table's edge would cut off a ring outside the button. */
+dialog.logbook td button { outline-offset: -2px }
+
 .hint {
   position: absolute;
   inset: auto 1rem 2rem;

@@ -239,6 +239,31 @@ test "an ordinary trip's offer of practice can be reached in a small window" {
   })
 }
 
+test "a trip can be removed by keyboard in a small window" {
+  set_time_limit(120s)
+  tab = playing.open_game()
+  trip = playing.missed_cave_7.cut('[').1?.strip_suffix("]}") else panic("no trip")
+  tab.store(:local, "progress", `{"bends":2,"log":[` + List.filled(6, trip).join(",") + "]}")
+  tab.click("Logbook")
+  in_each_small_window(tab, () => {
+    trips = tab.count(css("tbody tr"))
+    tab.press_in("Remove trip 2", "tab")
+    expect tab.is_focused("Remove trip 1") and is_on_screen(tab, "Remove trip 1")
+    expect not tab.overflows_horizontally(css(".logbook"))
+    tab.press("enter")
+    wait(1s)
+    expect_apart(tab, [
+      css("[role=alertdialog] h2"),
+      css("[role=alertdialog] p"),
+      "Cancel",
+      "Remove",
+    ])
+    for key in ["tab", "enter"] { tab.press(key) }
+    expect tab.count(css("tbody tr")) == trips - 1
+    expect tab.name_of(css(".logbook :focus")) == "Past trips"
+  })
+}
+
 fn is_on_screen(tab: test_tabs.BrowserTab, target: Str) -> Bool {
   (box, screen) = (tab.bounding_box(target), tab.bounding_box(css(".game")))
   0.0 <= box.x <= screen.width - box.width and 0.0 <= box.y <= screen.height - box.height

@@ -4,16 +4,27 @@ import extra/data_table { column }
 import widgets/dialog
 import ./game
 import ./rules/cave { fewest_bends }
-import ./rules/progress { Outcome }
+import ./rules/progress { Progress }
 import ./words
 
-pub data Line { trip: Int, bends: Int, direction: Int, distance: Int, turns: Int?, result: Text }
+pub data Line {
+  serial: Int,
+  trip: Int,
+  bends: Int,
+  direction: Int,
+  distance: Int,
+  turns: Int?,
+  result: Text,
+}
+
 pub Line is Fields
 
-fn Line.new(trip: Int, outcome: Outcome) -> Line {
+fn Line.new(record: Progress, position: Int) -> Line {
+  outcome = record.log[position]
   felt = outcome.tendency
   Line {
-    trip,
+    serial: record.serial(position),
+    trip: position + 1,
     bends: outcome.bends,
     direction: outcome.direction_points(),
     distance: outcome.distance_points(),
@@ -23,7 +34,7 @@ fn Line.new(trip: Int, outcome: Outcome) -> Line {
 }
 
 pub view Logbook(on.close) {
-  live lines = List.filled_by(game.record.log.size, i => Line(i + 1, game.record.log[i]))
+  live lines = List.filled_by(game.record.log.size, i => Line(game.record, i))
   live columns = [
     column("trip", "Trip"),
     column("bends", "Bends"),
@@ -33,7 +44,9 @@ pub view Logbook(on.close) {
     column("result", "Result"),
     data_table.actions_column("Remove", width: 96),
   ]
-  live table = data_table.table(@lines, line => "{line.trip}", @columns, default_sort: "-trip")
+
+  // A row goes by its serial, so that the focus doesn't follow a number to some other trip.
+  live table = data_table.table(@lines, line => "{line.serial}", @columns, default_sort: "-trip")
 
   <dialog.Dialog class="logbook" aria-label="Logbook" on.close={on.close()}>
     <div class="stack">

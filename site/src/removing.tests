@@ -172,3 +172,129 @@ test "a miss can't be removed so as to pass its cave from memory" {
   expect tab.is_visible("No trips yet.")
   expect_standing(tab, 2, none)
 }
+
+test "a yes removes the trip that was chosen, though another tab has renumbered it" {
+  (first, second) = (open_logbook(saved: four_trips), open_logbook())
+  chosen = each(3, 4)
+  first.click("Remove trip {chosen}")
+  remove(second, 1)
+  first.click("Remove")
+  kept = if chosen == 3 { "2 2 88 100 82 Passed" } else { "2 2 62 100 62 Missed" }
+  for tab in [first, second] { expect rows(tab) == [kept, "1 2 53 100 52 Missed"] }
+}
+
+test "a yes removes nothing if another tab has removed that trip" {
+  (first, second) = (open_logbook(saved: four_trips), open_logbook())
+  first.click("Remove trip 3")
+  remove(second, 3)
+  first.click("Remove")
+  for tab in [first, second] {
+    expect rows(tab) == ["3 2 88 100 82 Passed"] + as_played[2..]
+  }
+}
+
+test "old trips with the same figures are told apart" {
+  first = open_logbook(saved: saved_logbook(2, List.filled(4, first_version_trip(9))))
+  first.click("Remove trip 2")
+  other = each(1, 2, 3)
+  remove(open_logbook(), other)
+  first.click("Remove")
+  expect rows(first).size == (if other == 2 { 3 } else { 2 })
+}
+
+test "a yes leaves alone the same trip played again, after another tab has started over" {
+  set_time_limit(120s)
+  (first, second) = (open_logbook(saved: playing.missed_cave_7), open_logbook())
+  first.click("Remove trip 1")
+  for button in ["Start over", "Erase"] { second.click(button) }
+  climb_into(second, 7)
+  finish(second, 180, 0, 10)
+  first.click("Remove")
+  expect rows(first) == ["1 2 8 55 30 Missed"]
+}
+
+test "a yes keeps a trip that was saved while this tab slept" {
+  tab = open_logbook(saved: playing.missed_cave_7)
+  tab.click("Remove trip 1")
+  tab.store(:local, "progress", four_trips, is_heard: false)
+  tab.click("Remove")
+  expect rows(tab) == ["3 2 88 100 82 Passed", "2 2 62 100 62 Missed", "1 2 53 100 52 Missed"]
+  expect_standing(tab, 3, 65)
+}
+
+test "if the saved text is damaged while the question waits, a yes keeps it and the other trips" {
+  tab = open_logbook(saved: four_trips)
+  tab.click("Remove trip 1")
+  tab.store(:local, "progress", playing.cut_off_logbook, is_heard: each(false, true))
+  tab.click("Remove")
+  tab.reload()
+  tab.click("Logbook")
+  expect rows(tab).size == 3 and tab.stored(:local, "progress.unread") == playing.cut_off_logbook
+}
+
+// The removed row takes its button with it, and the table gets the focus.
+fn has_focus(tab: BrowserTab) -> Bool { tab.name_of(css(".logbook :focus")) == "Past trips" }
+
+fn tab_to(tab: BrowserTab, target: Str) {
+  for _ in 0..30 {
+    if tab.is_focused(target) { return }
+    tab.press("tab")
+  }
+
+  panic("Tab never reached {target}")
+}
+
+fn remove_by_keys(tab: BrowserTab, trip: Int) {
+  tab_to(tab, "Remove trip {trip}")
+  tab.press("enter")
+  expect tab.is_focused("Cancel")
+  tab_to(tab, "Remove")
+  tab.press("enter")
+}
+
+test "trips can be removed by keyboard alone, and the focus stays in the logbook" {
+  set_time_limit(120s)
+  tab = open_game()
+  tab.store(:local, "progress", four_trips)
+  tab_to(tab, "Logbook")
+  tab.press("enter")
+  tab_to(tab, "Remove trip 1")
+  for key in ["enter", "escape"] { tab.press(key) }
+  expect rows(tab) == as_played and tab.is_focused("Remove trip 1")
+  for _ in 0..2 {
+    remove_by_keys(tab, 1)
+    expect has_focus(tab)
+  }
+
+  expect rows(tab) == ["2 2 88 100 82 Passed", "1 2 62 100 62 Missed"]
+  expect_standing(tab, 3, none)
+  for trip in [2, 1] {
+    remove_by_keys(tab, trip)
+    expect has_focus(tab)
+  }
+
+  expect tab.is_visible("No trips yet.")
+}
+
+test "the focus comes back to the logbook if another tab took the row while the question waited" {
+  first = open_logbook(saved: each(four_trips, playing.missed_cave_7))
+  top = rows(first).size
+  first.press_in("Remove trip {top}", "enter")
+  remove(open_logbook(), top)
+  first.press_in(each("Cancel", "Remove"), "enter")
+  expect has_focus(first) and rows(first).size == top - 1
+}
+
+test "a long, sorted list stays scrolled to where the removed trip was" {
+  set_time_limit(120s)
+  trips = List.filled_by(25, i => first_version_trip(i * 37 % 100 + 1))
+  tab = open_logbook(saved: saved_logbook(2, trips))
+  tab.click("Distance")
+  tab.press_in("Remove trip 10", "enter")
+  place = tab.bounding_box("Remove trip 10").y
+  tab.press_in("Remove", "enter")
+  test_tabs.wait(1s)
+
+  // Trip 2 has the next higher Distance.
+  expect (tab.bounding_box("Remove trip 2").y - place).abs() < 1.0
+}

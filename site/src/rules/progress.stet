@@ -250,7 +250,7 @@ pub fn Progress.enter(edit self, entry: Entry) -> ignorable Bool {
 
 // How many trips were ever logged before the one at this position. Positions shift, and two trips
 // may have the same figures, but a trip keeps its serial and no other gets it.
-fn Progress.serial(self, position: Int) -> Int {
+pub fn Progress.serial(self, position: Int) -> Int {
   @erased + position + @gaps.count(gap => gap <= position)
 }
 
