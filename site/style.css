@@ -86,20 +86,27 @@ dialog.logbook td button { outline-offset: -2px }
 
 .hint.quiet { bottom: 0.25rem; background: none; color: var(--muted-foreground) }
 
-/* Practice has more in its top bar, which mustn't cover the controls or the map. */
+/* Once a trip has set out, the top bar mustn't cover the controls or the map. */
 @media (max-width: 640px), (max-height: 400px) {
-  .practice .top-bar { gap: 0.25rem; padding: 0.35rem }
-  .practice .top-bar > *, .practice .hint.quiet { font-size: 0.75rem; line-height: 1.25 }
-  .practice .top-bar button { height: auto; min-height: 1.75rem; padding: 0 0.5rem }
-  .practice .whereabouts { flex: 1 1 8rem; max-width: fit-content; padding: 0.3rem 0.6rem }
-  .practice .hint.quiet { inset-inline: 0; padding: 0 }
+  .game:not(.phase-cellar) {
+    .top-bar { gap: 0.25rem; padding: 0.35rem }
+    .top-bar > *, .hint.quiet { font-size: 0.75rem; line-height: 1.25 }
+    .top-bar button { height: auto; min-height: 1.75rem; padding: 0 0.5rem }
+  }
+  .whereabouts { flex: 1 1 8rem; max-width: fit-content; padding: 0.3rem 0.6rem }
+  .hint.quiet { inset-inline: 0; padding: 0 }
   .roomy-only { display: none }
 }
 
 /* In a short window, an answer goes beside the view, where it leaves the cellar in sight. */
 @media (max-height: 400px) and (orientation: landscape) {
   .phase-answer { grid-template: 100% / minmax(0, 1fr) var(--results-width) }
-  .practice:is(.phase-answer, .phase-overview) canvas { top: 3.5rem; height: calc(100% - 4.5rem) }
+  :is(.phase-answer, .phase-overview) canvas { top: 3.5rem; height: calc(100% - 4.5rem) }
+}
+
+/* Over a map this narrow, the top bar takes two rows. */
+@media (max-width: 540px) and (max-height: 400px) and (orientation: landscape) {
+  .phase-overview canvas { top: 5rem; height: calc(100% - 6rem) }
 }
 
 @keyframes appear { from { opacity: 0 } }

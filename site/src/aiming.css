@@ -44,11 +44,11 @@ input { width: 100%; accent-color: var(--lamp) }
   h2 { font-size: 1.25rem }
 }
 
-/* This leaves room for practice's top bar. */
+/* This leaves room for the top bar. */
 @media (max-width: 640px) and (max-height: 320px) {
-  :global(.practice) .aiming { inset: auto 0.35rem 0.35rem; row-gap: 0.2rem; padding-block: 0.4rem }
-  :global(.practice) h2 { margin: 0; font-size: 1.1rem; line-height: 1.1 }
-  :global(.practice) :is(.sliders, label) { gap: 0 }
-  :global(.practice) input { height: 1.5rem; min-height: 0 }
-  :global(.practice) .dial-place { width: 5.5rem }
+  .aiming { inset: auto 0.35rem 0.35rem; row-gap: 0.2rem; padding-block: 0.4rem }
+  h2 { margin: 0; font-size: 1.1rem; line-height: 1.1 }
+  .sliders, label { gap: 0 }
+  input { height: 1.5rem; min-height: 0 }
+  .dial-place { width: 5.5rem }
 }

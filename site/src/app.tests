@@ -239,6 +239,25 @@ test "an ordinary trip's offer of practice can be reached in a small window" {
   })
 }
 
+test "an ordinary trip's top bar keeps off its controls and its map in a small window" {
+  set_time_limit(240s)
+  tab = open_at_halt(bends: 12)
+  in_each_small_window(tab, () => expect_apart(tab, [css(".whereabouts"), css(".aiming")]))
+  for _ in 0..2 {
+    tab.click("Point")
+    playing.ride_to_halt(tab)
+  }
+
+  tab.resize(320, 256)
+  playing.finish(tab, 0, 0, 10)
+  for (width, height) in [(320, 256), (568, 232), (640, 260), (667, 375)] {
+    tab.resize(width, height)
+    wait(2s)
+    expect_apart(tab, [css(".whereabouts"), "Logbook", css("canvas"), css(".results")])
+    expect not tab.overflows_horizontally(css(".results"))
+  }
+}
+
 test "a trip can be removed by keyboard in a small window" {
   set_time_limit(120s)
   tab = playing.open_game()

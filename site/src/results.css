@@ -1,6 +1,6 @@
 .results {
   display: grid;
-  grid-template-rows: minmax(0, 1fr) auto;
+  grid-template: minmax(0, 1fr) auto / minmax(0, 1fr);
   width: var(--results-width);
   min-height: 0;
   border-left: var(--edge);
@@ -66,12 +66,15 @@ path.imagined { stroke: var(--belief); stroke-dasharray: 1 6 }
   footer { padding: 0.6rem 1rem }
   h2 { font-size: 1.6rem }
   dd { font-size: 1.9rem }
+
+  /* If the panel were too wide, the focus would scroll the top bar and the map off to the left. */
+  .scores { grid-template-columns: repeat(auto-fit, minmax(6rem, 1fr)); row-gap: 0.5rem }
+  footer button.primary { padding-inline: 0.5rem }
 }
 
 /* Three buttons would leave no room for a list of halts, so there they scroll with it. */
 @media (max-width: 640px), (max-height: 500px) {
   :global(.practice) .results { display: block; overflow-y: auto; scroll-padding-block: 0.5rem }
   :global(.practice) .report { overflow: visible }
-  :global(.practice) .scores { grid-template-columns: repeat(auto-fit, minmax(6rem, 1fr)); row-gap: 0.5rem }
   :global(.practice) footer button { flex: auto; height: auto; padding: 0.5rem; white-space: normal }
 }
