@@ -104,9 +104,9 @@ dialog.logbook td button { outline-offset: -2px }
   :is(.phase-answer, .phase-overview) canvas { top: 3.5rem; height: calc(100% - 4.5rem) }
 }
 
-/* Over a map this narrow, the top bar takes two rows. */
+/* Over a map this narrow, the top bar and the hint each take two rows. */
 @media (max-width: 540px) and (max-height: 400px) and (orientation: landscape) {
-  .phase-overview canvas { top: 5rem; height: calc(100% - 6rem) }
+  .phase-overview canvas { top: 5rem; height: calc(100% - 7rem) }
 }
 
 @keyframes appear { from { opacity: 0 } }

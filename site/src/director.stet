@@ -118,10 +118,9 @@ fn paint_glass(sketch: Sketch, shot: Shot, route: [Vector]) {
 
   glass.paint_walls(sketch, route, game.scenery.rings, shot.pulled_back)
   glass.paint_route(sketch, route, max(shot.pulled_back, 0.5))
-  if game.is_practice {
-    glass.paint_stretch(sketch, route[chosen.known_at..chosen.route.size], shot.pulled_back)
-  }
-
+  has_stretch = game.is_practice and shot.pulled_back > 0.0
+  stretch = if has_stretch { route[chosen.known_at..chosen.route.size] } else { route[..0] }
+  glass.paint_stretch(sketch, stretch, shot.pulled_back)
   glass.paint_cellar(sketch)
   glass.paint_arrows(sketch, chart, shot.pulled_back)
   only_halt = if game.is_practice { some(shot.halt) } else { none }
@@ -131,6 +130,7 @@ fn paint_glass(sketch: Sketch, shot: Shot, route: [Vector]) {
     chart,
     halts,
     only_halt,
+    stretch,
     if shot.peeled > 0.5 { imagined_name } else { none },
   )
   sketch.pen.restore()

@@ -322,6 +322,28 @@ test "after practice, the stretch that led to the chosen halt stands out" with t
   }
 }
 
+test "no name covers the stretch that stands out, at any of 12 halts" with test_tabs {
+  set_time_limit(240s)
+  tab = playing.practice_to_halt(bends: 12)
+  _ = playing.practice_to_end(tab, [(0, 0, 10); 12])
+  ends = cave.dig(7, 12).leg_ends
+  starts = [0] + ends
+  halts = List.filled_by(12, i => Halt { ..halt_at(12, ends[i], 0.0, 10), known_at: starts[i] })
+  route = halts[11].route
+  for (width, height) in [(1280, 800), (320, 256)] {
+    tab.resize(width, height)
+    viewer = overview(tab, halts, Aim { turn: survey.facing(route), tilt: -55.0 })
+    for chosen in 0..12 {
+      tab.click(css("[role=tab]:nth-child({chosen + 1})"))
+      wait(500ms)
+
+      // A name's letters have a dark edge. The arrow and the cellar's house are bright.
+      colors = route[starts[chosen]..=ends[chosen]].map(at => color_of(tab, viewer, at.in_meters()))
+      expect colors.all(color => color.g > 180)
+    }
+  }
+}
+
 test "at the last guess of practice, the rock clears on that halt's arrow" with test_tabs {
   set_time_limit(120s)
   tab = playing.practice_to_halt()

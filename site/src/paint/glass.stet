@@ -77,7 +77,7 @@ pub fn paint_over_rock(sketch: Sketch, route: [Vector]?) {
   raised = Camera { ..sketch.camera, eye: sketch.camera.eye + vec3(0.0, 0.0, rope_drop) }
   if route is some(line) { paint_route(Sketch { ..sketch, camera: raised }, line, 1.0) }
   paint_cellar(sketch)
-  sketch.labels([cellar_label])
+  sketch.labels([cellar_label], [])
   sketch.pen.restore()
 }
 
@@ -101,11 +101,13 @@ pub fn paint_arrows(sketch: Sketch, chart: Chart, opacity: F64) {
 }
 
 // A dozen names would hide the route, so practice names `only_halt`, and marks the rest faintly.
+// The names keep clear of the `stretch` that stands out.
 pub fn paint_names(
   sketch: Sketch,
   chart: Chart,
   halts: [Vector],
   only_halt: Int?,
+  stretch: [Vector],
   imagined_name: Str?,
 ) {
   var labels: List<Label> = [cellar_label]
@@ -128,7 +130,7 @@ pub fn paint_names(
     labels.push(Label { text, place: chart.imagined[0] + rooftop, color: blue })
   }
 
-  sketch.labels(labels)
+  sketch.labels(labels, stretch)
 }
 
 fn paint_house(sketch: Sketch, hole: Vector, ink: Ink) {

@@ -3,6 +3,7 @@ import browser
 import math { tau }
 import ../rules/aim { Vector }
 import ../scene/camera { Camera, Pixel }
+import ../scene/lettering { Name, Sheet }
 import ../scene/tracing { cutoff }
 
 pub const night: Literal = "#05080d"
@@ -89,25 +90,20 @@ pub fn Sketch.arrow(self, from: Vector, to: Vector) {
 
 pub data Label { text: Text, place: Vector, color: Literal, is_below: Bool = false }
 
-// Writes each label by its place, or higher if an earlier one is in the way.
-pub fn Sketch.labels(self, labels: [Label]) {
+// Writes each label by its place, off the earlier ones and off the line `kept_clear`.
+pub fn Sketch.labels(self, labels: [Label], kept_clear: [Vector]) {
   pen = @pen
   pen.font = "600 13px system-ui, sans-serif"
   pen.text_align = :center
-  var taken = List<Pixel>()
+  line = tracing.pen_moves(@camera, kept_clear).map(move => move.to)
+  var sheet = Sheet { size: @camera.size, kept_clear: line }
   for label in labels {
     if @depth(label.place) < cutoff { continue }
-    var at = @camera.project(label.place)
-
-    // A place that's in view keeps its whole label in view.
-    (half, width) = (pen.measure_text(label.text).width / 2.0, @camera.size.x)
-    if 0.0 <= at.x <= width { at.x = max(min(at.x, width - half), half) }
-    at.y += if label.is_below { 22.0 } else { -14.0 }
-    while taken.any(other => (other.x - at.x).abs() < 90.0 and (other.y - at.y).abs() < 16.0) {
-      at.y -= 2.0
-    }
-
-    taken.push(at)
+    at = sheet.add(Name {
+      place: @camera.project(label.place),
+      half_width: pen.measure_text(label.text).width / 2.0,
+      is_below: label.is_below,
+    }) else continue
 
     @dip(Ink { color: night, width: 5.0 })
     pen.stroke_text(label.text, at.x, at.y)

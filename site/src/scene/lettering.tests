@@ -1,0 +1,70 @@
+import ../rules/aim { Aim }
+import ../rules/cave
+import ../rules/score { Fix }
+import ../rules/trip { Halt }
+import ./camera { Camera }
+import ./chart { Bounds, Orbit }
+
+const halt = Name { place: vec2(100.0, 100.0), half_width: 20.0 }
+
+fn sheet_with(line: List<Pixel>) -> Sheet { Sheet { size: vec2(200.0, 200.0), kept_clear: line } }
+
+test "a name goes over its place, and the next one over that" {
+  var sheet = sheet_with([vec2(100.0, 150.0), halt.place])
+  expect [sheet.add(halt), sheet.add(halt)] == [some(vec2(100.0, 86.0)), some(vec2(100.0, 70.0))]
+}
+
+test "a name goes under its place if the line comes from above, however long its strides" {
+  var sheet = sheet_with([vec2(100.0, 0.0), halt.place])
+  expect sheet.add(halt) == vec2(100.0, 120.0)
+}
+
+test "a name that would be pushed off the top goes elsewhere" {
+  var sheet = sheet_with([])
+  high = Name { ..halt, place: vec2(100.0, 20.0) }
+  expect [sheet.add(high), sheet.add(high)] == [some(vec2(100.0, 11.0)), some(vec2(100.0, 40.0))]
+}
+
+test "a name is left out of a map that has no room for it" {
+  var sheet = Sheet { size: vec2(160.0, 160.0), kept_clear: [vec2(41.0, 121.0), vec2(80.0, 61.0)] }
+  places = [vec2(41.0, 121.0), vec2(0.0, 0.0), vec2(0.0, 30.0), vec2(0.0, 17.0), vec2(0.0, 17.0)]
+  spots = places.map(place => sheet.add(Name { place, half_width: 45.0 }))
+  expect spots[..3].all(spot => spot is not none) and spots[4] is none
+}
+
+test "the smallest map has room to name the cellar and any halt" (seed: u32, turn: u8) {
+  set_time_limit(120s)
+  dug = cave.dig(seed, 2 + seed % 3)
+  route = dug.passage.stations[..=dug.leg_ends[dug.leg_ends.size - 1]]
+  bounds = Bounds([Halt { route, guess: Fix { aim: Aim {}, meters: 1 } }], 100.0)
+  size = vec2(160.0, 144.0)
+  viewer =
+    Camera(Orbit { aim: Aim { turn: F64(turn) * 1.4, tilt: -55.0 } }.pose(bounds, size), size)
+  pixels = route.map(station => viewer.project(station.in_meters()))
+  roof = viewer.project(vectors.vec3(0.0, 0.0, chart.house_height))
+  for i, end in dug.leg_ends {
+    var sheet = Sheet { size, kept_clear: pixels[([0] + dug.leg_ends)[i]..=end] }
+    for place in [roof, pixels[end]] {
+      expect sheet.add(Name { place, half_width: 27.0 }) is not none
+    }
+  }
+}
+
+test "on a small map, names stay in view, and clear of a stretch that winds any way" (
+  places: [(u8, u8); 4],
+  turns: [u8; 6],
+) {
+  pixels = places.map(((x, y)) => vec2(F64(x % 160), F64(y % 160)))
+  var line: List<Pixel> = [pixels[0]]
+  for turn in turns {
+    way = Aim { turn: F64(turn) * 1.4 }.vector()
+    for _ in 0..4 { line.push(line[line.size - 1] + vec2(way.x, way.y) * 2.5) }
+  }
+
+  var sheet = Sheet { size: vec2(160.0, 160.0), kept_clear: line }
+  for place in pixels {
+    spot = sheet.add(Name { place, half_width: 45.0 }) else continue
+    expect 45.0 <= spot.x <= 115.0 and 11.0 <= spot.y <= 156.0
+    expect line.all(at => (at.x - spot.x).abs() > 51.0 or not (-17.0 < at.y - spot.y < 10.0))
+  }
+}
