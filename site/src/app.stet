@@ -36,7 +36,12 @@ claim never uses Report.hand_in except [game.save]
 claim never uses Progress.record except [game.save]
 claim never uses Progress.enter except [game.save]
 claim never uses Storage.set except [game.save, game.start_over, game.remove_trip]
+claim never uses Progress.remove except [game.remove_trip]
 claim before game.start_over() { dialog.confirm returned true }
+
+// The trip that's removed is the one that the question was about.
+claim before game.remove_trip(chosen) { logbook.agrees_to_remove(_, chosen) returned true }
+claim before Progress.remove(_, chosen) { logbook.agrees_to_remove(_, chosen) returned true }
 
 // What shows through the rock is a Sketch, which takes no ink and draws no line before the last
 // guess, unless practice is giving an answer.

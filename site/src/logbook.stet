@@ -4,7 +4,7 @@ import extra/data_table { column }
 import widgets/dialog
 import ./game
 import ./rules/cave { fewest_bends }
-import ./rules/progress { Progress }
+import ./rules/progress { Choice, Progress }
 import ./words
 
 pub data Line {
@@ -100,14 +100,18 @@ action ask_to_remove(number: Int) {
   skip if running
 
   chosen = game.record.choose(number - 1)
-  if await dialog.confirm(
+  if await agrees_to_remove(number, chosen) { game.remove_trip(chosen) }
+}
+
+pub fn agrees_to_remove(number: Int, chosen: Choice) -> Bool {
+  claim if result { dialog.confirm returned true }
+
+  await dialog.confirm(
     "Remove trip {number}?",
     detail: words.removal(chosen.outcome),
     accept: "Remove",
     is_destructive: true,
-  ) {
-    game.remove_trip(chosen)
-  }
+  )
 }
 
 action ask_to_erase() {

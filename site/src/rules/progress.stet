@@ -128,7 +128,7 @@ pub type Progress {
   // The caves that have been seen, but have no trip in the log.
   pub readonly unlogged: List<CaveName> = [],
   // How many trips had ever been logged when the player last started over.
-  erased: Int = 0,
+  erased: Size = 0,
   // For each trip that's been removed since, how many of those in the log came before it.
   gaps: List<Int> = [],
 }
@@ -259,11 +259,19 @@ pub fn Progress.serial(self, position: Int) -> Int {
 pub type Choice { serial: Int, pub readonly outcome: Outcome }
 
 pub fn Progress.choose(self, position: Int) -> Choice {
+  require 0 <= position < @log.size
+  claim result.outcome == @log[position]
+
   Choice { serial: @serial(position), outcome: @log[position] }
 }
 
 // Returns none if the trip has gone.
 pub fn Progress.position_of(self, chosen: Choice) -> Int? {
+  claim if result is some(position) { 0 <= position < @log.size }
+  claim every i, outcome in @log {
+    (result == some(i)) == (outcome == chosen.outcome and @serial(i) == chosen.serial)
+  }
+
   for position, outcome in @log {
     if outcome == chosen.outcome and @serial(position) == chosen.serial { return position }
   }
@@ -273,6 +281,20 @@ pub fn Progress.position_of(self, chosen: Choice) -> Int? {
 
 // The trip's cave stays seen, or a miss could be removed and its cave passed from memory.
 pub fn Progress.remove(edit self, chosen: Choice) {
+  claim @bends == old @bends
+  claim if (old self).position_of(chosen) is some(gone) {
+    @log == old @log[..gone] + old @log[gone + 1..] and every i in 0..=@log.size {
+      @serial(i) == (old self).serial(if i < gone { i } else { i + 1 })
+    }
+  } else {
+    identical(self, old self)
+  }
+
+  // No cave is forgotten, and none becomes seen.
+  claim every seed: u32 {
+    every bends: Bends { @has_seen(seed, bends) == (old self).has_seen(seed, bends) }
+  }
+
   position = @position_of(chosen) else return
   removed = @log.remove(position)
   @gaps = @gaps.map(gap => if gap > position { gap - 1 } else { gap }) + [position]
@@ -281,7 +303,83 @@ pub fn Progress.remove(edit self, chosen: Choice) {
 
 // A new logbook. Its serials carry on from this one's, since another tab may still hold a Choice.
 pub fn Progress.started_over(self) -> Progress {
+  claim result.bends == 2 and result.log.is_empty() and result.unlogged.is_empty()
+
   Progress { ..Progress(), erased: @serial(@log.size) }
+}
+
+// What any tab can do to the logbook, short of starting over. This is only for the proofs.
+pub type Change = enter(Entry) | remove(Choice)
+
+fn apply(edit record: Progress, change: Change) {
+  match change {
+    :enter(entry) => record.enter(entry)
+    :remove(chosen) => record.remove(chosen)
+  }
+}
+
+// A trip is chosen, other tabs do what they like, and then the player says yes. Just that trip
+// goes, or none if it has gone already. A `none` among the changes is starting over.
+pub proof fn only_the_chosen_trip_is_removed(
+  earlier: Progress,
+  row: Int,
+  since: [Change?],
+  later: Progress,
+  row_now: Int?,
+  last: Progress,
+) {
+  require 0 <= row < earlier.log.size
+  require follow_row(earlier, row, since) == some((later, row_now))
+  require after_removing(later, earlier.choose(row)) == some(last)
+  claim last.bends == later.bends
+  claim if row_now is some(gone) {
+    later.log[gone] == earlier.log[row] and last.log == later.log[..gone] + later.log[gone + 1..]
+  } else {
+    last == later
+  }
+}
+
+// These two are only for that proof. This one follows a trip by counting the rows that go from
+// above it, and not by its serial.
+fn follow_row(earlier: Progress, row: Int, since: [Change?]) -> (Progress, Int?)? {
+  require 0 <= row < earlier.log.size
+  claim if result is some((later, row_now)) { is_at(later, earlier.choose(row), row_now) }
+
+  var later = copy earlier, row_now: Int? = row
+  for step in since {
+    invariant is_at(later, earlier.choose(row), row_now)
+
+    change = step else {
+      (later, row_now) = (later.started_over(), none)
+      continue
+    }
+
+    if change is :remove(other) and later.position_of(other) is some(gone) and row_now is some(at) {
+      row_now = if gone == at { none } else if gone < at { at - 1 } else { at }
+    }
+
+    apply(edit later, change)
+  }
+
+  (later, row_now)
+}
+
+fn after_removing(earlier: Progress, chosen: Choice) -> Progress? {
+  var later = copy earlier
+  later.remove(chosen)
+  later
+}
+
+// The chosen trip is in this row. If it's in none, its serial is one that won't come again.
+spec fn is_at(record: Progress, chosen: Choice, row: Int?) -> Bool {
+  if row is some(at) {
+    0 <= at < record.log.size
+      and record.log[at] == chosen.outcome
+      and record.serial(at) == chosen.serial
+  } else {
+    chosen.serial < record.serial(record.log.size)
+      and every i in 0..record.log.size { record.serial(i) != chosen.serial }
+  }
 }
 
 // Whichever caves are dug, the next is further to crawl just when this one was new and well
@@ -309,11 +407,11 @@ fn bends_after(earlier: Progress, outcome: Outcome) -> Bends? {
 }
 
 // Once a trip has shown a cave's answer, no later trip through that cave changes the logbook or the
-// route's length, whatever was guessed on either, and whatever was played in between.
+// route's length, whatever was guessed on either, and whatever was played or removed in between.
 pub proof fn a_shown_answer_gains_nothing(
   earlier: Progress,
   one: Trip,
-  since: [Entry],
+  since: [Change],
   again: Trip,
   later: Progress,
 ) {
@@ -326,7 +424,7 @@ pub proof fn a_shown_answer_gains_nothing(
 pub proof fn a_practiced_cave_gains_nothing(
   earlier: Progress,
   name: CaveName,
-  since: [Entry],
+  since: [Change],
   again: Trip,
   later: Progress,
 ) {
@@ -336,31 +434,31 @@ pub proof fn a_practiced_cave_gains_nothing(
 }
 
 // These are only for those two proofs. This one returns none if the trip isn't over.
-fn logbook_after(earlier: Progress, trip: Trip, since: [Entry]) -> Progress? {
+fn logbook_after(earlier: Progress, trip: Trip, since: [Change]) -> Progress? {
   claim if result is some(later) { later.has_seen(trip.cave.seed, trip.cave.bends) }
 
   first = try outcome_of(trip)
   var later = copy earlier
   later.enter(:trip(first))
-  for entry in since {
+  for change in since {
     invariant later.has_seen(trip.cave.seed, trip.cave.bends)
 
-    later.enter(entry)
+    apply(edit later, change)
   }
 
   later
 }
 
-fn logbook_after_practice(earlier: Progress, name: CaveName, since: [Entry]) -> Progress? {
+fn logbook_after_practice(earlier: Progress, name: CaveName, since: [Change]) -> Progress? {
   claim if result is some(later) { later.has_seen(name.seed, name.bends) }
 
   var later = copy earlier
   later.enter(:practice(name))
-  for entry in since {
-    // No entry makes a cave unseen.
+  for change in since {
+    // No change makes a cave unseen.
     invariant later.has_seen(name.seed, name.bends)
 
-    later.enter(entry)
+    apply(edit later, change)
   }
 
   later
