@@ -441,6 +441,7 @@ fn logbook_after(earlier: Progress, trip: Trip, since: [Change]) -> Progress? {
   var later = copy earlier
   later.enter(:trip(first))
   for change in since {
+    // Not even removing that trip makes its cave unseen.
     invariant later.has_seen(trip.cave.seed, trip.cave.bends)
 
     apply(edit later, change)
