@@ -14,6 +14,24 @@ pub const old_logbook = `{"bends":2,"log":[{"bends":2,"marks":[{"degrees_off":82
 pub const missed_cave_7 = old_logbook.replace(`"marks"`, `"seed":7,"marks"`)
 pub const cut_off_logbook = `{"bends":9,"log":[{"bends":8`
 
+pub fn saved_trip(cave: Int, degrees_off: Int, guessed: Int, meters: Int, percent: Int) -> Text {
+  mark = "\"degrees_off\":{degrees_off},\"guessed_meters\":{guessed},\"true_meters\":{meters}"
+  felt = "\"percent\":{percent},\"explains_arrows\":true,\"is_unclear\":false"
+  "\{\"seed\":{cave},\"bends\":2,\"marks\":[\{{mark}}],\"tendency\":\{{felt}}}"
+}
+
+pub fn saved_logbook(bends: Int, trips: [Text]) -> Text {
+  "\{\"bends\":{bends},\"log\":[{trips.join(",")}]}"
+}
+
+// removing.tests plays these trips, and other tests start from what that saves.
+pub const four_trips = saved_logbook(3, [
+  saved_trip(7, 82, 10, 18, 30),
+  saved_trip(8, 42, 18, 18, 52),
+  saved_trip(11, 34, 20, 20, 62),
+  saved_trip(9, 10, 25, 25, 82),
+])
+
 pub fn open_game(bends: Int = 2, cave: Int = 7) -> BrowserTab {
   tab = open_blank_tab()
   if bends > 2 {
@@ -105,3 +123,24 @@ pub fn scores(tab: BrowserTab) -> List<Text> { tab.texts(css(".scores > div")) }
 pub fn notices(tab: BrowserTab) -> Text { tab.texts(css(".welcome .alert")).join(" ") }
 
 pub fn whereabouts(tab: BrowserTab) -> Text { tab.texts(css(".whereabouts")).join("") }
+
+pub fn remove(tab: BrowserTab, trip: Int) {
+  tab.click("Remove trip {trip}")
+  tab.click("Remove")
+}
+
+pub fn expect_standing(tab: BrowserTab, bends: Int, average: Int?) {
+  habit = if average is some(percent) {
+    " On average, you feel a turn as {percent}% of its real size."
+  } else {
+    ""
+  }
+
+  expect tab.texts(css(".standing")) == ["Your next route has {bends} bends.{habit}"]
+}
+
+pub fn climb_into(tab: BrowserTab, cave: Int) {
+  tab.visit("/?cave={cave}")
+  tab.click("Climb down")
+  ride_to_halt(tab)
+}

@@ -1,26 +1,8 @@
 // Removing one trip from the logbook.
 import test_tabs { BrowserTab, css }
-import ./playing { finish, open_at_halt, open_game, ride_to_halt }
+import ./playing { climb_into, expect_standing, finish, four_trips, open_at_halt, open_game, remove, ride_to_halt, saved_logbook, saved_trip }
 
 with test_tabs
-
-fn saved_trip(cave: Int, degrees_off: Int, guessed: Int, meters: Int, percent: Int) -> Text {
-  mark = "\"degrees_off\":{degrees_off},\"guessed_meters\":{guessed},\"true_meters\":{meters}"
-  felt = "\"percent\":{percent},\"explains_arrows\":true,\"is_unclear\":false"
-  "\{\"seed\":{cave},\"bends\":2,\"marks\":[\{{mark}}],\"tendency\":\{{felt}}}"
-}
-
-fn saved_logbook(bends: Int, trips: [Text]) -> Text {
-  "\{\"bends\":{bends},\"log\":[{trips.join(",")}]}"
-}
-
-// The first test plays these trips, and the others start from what it saves.
-const four_trips = saved_logbook(3, [
-  saved_trip(7, 82, 10, 18, 30),
-  saved_trip(8, 42, 18, 18, 52),
-  saved_trip(11, 34, 20, 20, 62),
-  saved_trip(9, 10, 25, 25, 82),
-])
 
 const as_played: List<Text> = [
   "4 2 88 100 82 Passed",
@@ -41,29 +23,8 @@ fn open_logbook(saved: Str? = none) -> BrowserTab {
   tab
 }
 
-fn remove(tab: BrowserTab, trip: Int) {
-  tab.click("Remove trip {trip}")
-  tab.click("Remove")
-}
-
 fn rows(tab: BrowserTab) -> List<Text> {
   tab.texts(css("tbody tr")).map(row => row.replace(" Remove", ""))
-}
-
-fn expect_standing(tab: BrowserTab, bends: Int, average: Int?) {
-  habit = if average is some(percent) {
-    " On average, you feel a turn as {percent}% of its real size."
-  } else {
-    ""
-  }
-
-  expect tab.texts(css(".standing")) == ["Your next route has {bends} bends.{habit}"]
-}
-
-fn climb_into(tab: BrowserTab, cave: Int) {
-  tab.visit("/?cave={cave}")
-  tab.click("Climb down")
-  ride_to_halt(tab)
 }
 
 test "a trip goes only after a yes, and stays gone after a reload" {
