@@ -1,4 +1,5 @@
 // What the player is told when a change to the logbook can't be saved.
+import random
 import test_tabs { BrowserTab, css }
 import ./playing { climb_into, expect_standing, finish, point, remove, ride_to_halt }
 
@@ -66,4 +67,69 @@ test "once there's room, the next change saves the earlier ones too, with no not
   tab.click("Logbook")
   expect directions(tab) == ["53", "62", "88", "0"]
   expect_standing(tab, 3, 65)
+}
+
+type Change = removal | erasing | practice_answer | trip
+
+// Each of these starts and ends at the first screen, and really changes the logbook. `check` runs
+// just after the change.
+fn make_change(tab: BrowserTab, wanted: Change, check: fn()) {
+  tab.click("Logbook")
+  has_trips = not tab.is_visible("No trips yet.")
+  if has_trips and wanted is :removal | :erasing {
+    if wanted == :removal {
+      remove(tab, 1)
+    } else {
+      for it in ["Start over", "Erase"] { tab.click(it) }
+    }
+
+    check()
+    tab.click("Close")
+    return
+  }
+
+  tab.click("Close")
+  tab.click(if wanted == :trip { "Climb down" } else { "Practice" })
+  ride_to_halt(tab)
+  if wanted == :trip { finish(tab, 0, -90, 1) } else { point(tab, 0, -90, 1) }
+  check()
+  if wanted == :trip { tab.click("Practice this cave") }
+  tab.click("Leave practice")
+}
+
+fn notices(tab: BrowserTab) -> List<Text> {
+  [not_saved].filter(notice => tab.is_visible(notice)).map(notice => Text(notice))
+}
+
+type Step = change(Change) | fill_up | make_room
+
+// Removals are the quickest, so they come up most.
+const steps: List<Step> = [
+  :change(:removal), :change(:removal), :change(:removal), :change(:removal),
+  :change(:erasing), :change(:practice_answer), :change(:trip),
+  :fill_up, :fill_up, :make_room,
+]
+
+test "whatever happens to storage, each change is either saved or said not to be" {
+  set_time_limit(300s)
+  var rng = random.new(each(0..3)), is_full = false
+  tab = playing.open_game()
+  tab.resize(640, 480)
+  trips = List.filled_by(12, i => playing.saved_trip(100 + i, 50, 10, 18, 70))
+  tab.store(:local, "progress", playing.saved_logbook(2, trips))
+  for _ in 0..14 {
+    match steps[rng.below(steps.size)] {
+      :fill_up => is_full = true
+      :make_room => is_full = false
+      :change(wanted) => {
+        before = tab.stored(:local, "progress")
+        tab.set_storage_full(is_full)
+        make_change(tab, wanted, () => {
+          expect (tab.stored(:local, "progress") == before) == is_full
+          expect notices(tab) == (if is_full { [not_saved] } else { [] })
+          if is_full and rng.below(3) > 0 { dismiss(tab, not_saved) }
+        })
+      }
+    }
+  }
 }
