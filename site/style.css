@@ -72,6 +72,12 @@ dialog.logbook h2 { font-size: 1.6rem }
 /* The table's edge would cut off a ring outside the button. */
 dialog.logbook td button { outline-offset: -2px }
 
+/* A notice goes under the top bar, away from the controls at the foot of the window. */
+.toasts { --toasts-inset: 4.5rem 0 auto; width: min(30rem, 100vw - 1rem); margin-inline: auto }
+
+/* This kind has a Dismiss button of its own. */
+.toast[data-kind=error] [aria-label=Dismiss] { display: none }
+
 .hint {
   position: absolute;
   inset: auto 1rem 2rem;
@@ -92,6 +98,7 @@ dialog.logbook td button { outline-offset: -2px }
     .top-bar { gap: 0.25rem; padding: 0.35rem }
     .top-bar > *, .hint.quiet { font-size: 0.75rem; line-height: 1.25 }
     .top-bar button { height: auto; min-height: 1.75rem; padding: 0 0.5rem }
+    .toasts { --toasts-inset: 2.5rem 0 auto }
   }
   .whereabouts { flex: 1 1 8rem; max-width: fit-content; padding: 0.3rem 0.6rem }
   .hint.quiet { inset-inline: 0; padding: 0 }

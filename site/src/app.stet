@@ -2,6 +2,7 @@
 import icons { Icon }
 import widgets/dialog
 import widgets/shortcuts { Command }
+import widgets/toasts
 import ./aiming { AimingPanel }
 import ./answer { AnswerPanel }
 import ./director
@@ -18,12 +19,13 @@ import ./rules/outing { Outing, Report }
 import ./rules/progress { Progress }
 import ./rules/survey
 import ./rules/trip { Trip }
+import ./saving
 import ./stage { Stage }
 
 // A trip sets out in a cave that has just been dug, at the length that's saved. Practice may be
 // shorter, but never longer.
 claim before Outing.climb_down(dug) {
-  any game.newest_record returned record {
+  any saving.newest_record returned record {
     dug.trip.cave.bends == record.bends
       or (dug.trip.is_practice and dug.trip.cave.bends < record.bends)
   }
@@ -38,6 +40,9 @@ claim never uses Progress.enter except [game.save]
 claim never uses Storage.set except [game.save, game.start_over, game.remove_trip]
 claim never uses Progress.remove except [game.remove_trip]
 claim before game.start_over() { dialog.confirm returned true }
+
+// Nothing goes round the function that tells the player of a save that fails.
+claim never uses Storage.set except [saving.change]
 
 // The trip that's removed is the one that the question was about.
 claim before game.remove_trip(chosen) { logbook.agrees_to_remove(_, chosen) returned true }
@@ -98,6 +103,7 @@ view Page() {
       :overview => if game.outcome is some(outcome) { <ResultsPanel outcome={outcome}/> }
     }
     <dialog.ConfirmDialog/>
+    <toasts.ToastList/>
   </main>
 }
 
@@ -150,7 +156,7 @@ view Welcome() {
       "When the cavers halt, point through solid rock to where you came in."
     </p>
     <div id="cellar-notices" role="status">
-      if game.is_logbook_unreadable {
+      if saving.is_unreadable {
         <p class="alert warning">
           "Your saved logbook couldn’t be read, so the game is starting again at {fewest_bends} bends."
         </p>

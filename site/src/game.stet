@@ -1,14 +1,13 @@
 // The state of the game, and everything that the player can do to it.
 import router
-import storage
-import tab
 import extra/gestures { Motion }
 import ./rules/aim { Aim }
 import ./rules/cave { Bends }
 import ./rules/outing { Outing, Report }
-import ./rules/progress { Choice, Outcome, Progress }
+import ./rules/progress { Choice, Outcome }
 import ./rules/score { Fix }
 import ./rules/survey
+import ./saving { newest_record }
 import ./scene/camera { ease }
 import ./scene/chart { Bounds, Orbit }
 import ./scene/ride
@@ -17,9 +16,7 @@ import ./scene/scenery { Scenery }
 // The player gets a moment to look through the rock before the view pulls back.
 const seconds_of_clearing = 2.8
 
-live saved = storage.slot("progress", Progress())
-pub live record = @saved.value
-pub live is_logbook_unreadable = @saved.is_unreadable
+pub live record = saving.record
 
 pub var current = Outing(first_seed(), @record)
 pub live phase = @current.phase
@@ -98,24 +95,11 @@ pub fn practice_again() {
 pub fn leave_practice() { wait_in_cellar(new_seed()) }
 
 pub fn start_over() {
-  @saved.set(newest_record().started_over())
+  saving.change(it => it = it.started_over())
   wait_in_cellar(random_seed())
 }
 
-pub fn remove_trip(chosen: Choice) { @saved.change(it => it.remove(chosen)) }
-
-// A tab that was asleep may not have heard of another's save.
-fn newest_record() -> Progress {
-  @saved.read_again()
-  @record
-}
-
-// The first screen has to know what's been seen before the player climbs down.
-task catch_up_on_waking {
-  run while tab.visible
-
-  @saved.read_again()
-}
+pub fn remove_trip(chosen: Choice) { saving.change(it => it.remove(chosen)) }
 
 fn wait_in_cellar(seed: u32) { begin(Outing(seed, newest_record())) }
 
@@ -198,7 +182,7 @@ pub fn ride_on() {
 
 fn save(take report: Report) {
   entry = report.hand_in()
-  @did_count = @saved.change(it => it.enter(entry))
+  @did_count = saving.change(it => it.enter(entry))
 }
 
 fn frame_cave(finished: Outcome) {

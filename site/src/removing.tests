@@ -1,6 +1,9 @@
 // Removing one trip from the logbook.
 import test_tabs { BrowserTab, css }
-import ./playing { climb_into, expect_standing, finish, four_trips, open_at_halt, open_game, remove, ride_to_halt, saved_logbook, saved_trip }
+import ./playing {
+  climb_into, expect_standing, finish, four_trips, open_at_halt, open_game, remove, ride_to_halt,
+  saved_logbook, saved_trip,
+}
 
 with test_tabs
 
