@@ -7,6 +7,9 @@ with test_tabs
 
 const not_saved = "Your changes couldn't be saved on this device."
 
+const overtaken =
+  "Another tab has changed the logbook, so this one can’t save. Reloading drops what wasn’t saved."
+
 fn dismiss(tab: BrowserTab, notice: Str) {
   expect tab.is_visible(notice)
   tab.click("Dismiss")
@@ -69,6 +72,34 @@ test "once there's room, the next change saves the earlier ones too, with no not
   expect_standing(tab, 3, 65)
 }
 
+fn pass_cave_12(tab: BrowserTab) {
+  climb_into(tab, 12)
+  point(tab, 80, 52, 13)
+  ride_to_halt(tab)
+  finish(tab, 104, 51, 11)
+}
+
+test "a tab that another has overtaken says so, keeps off its work, and offers a reload" {
+  set_time_limit(240s)
+  first = after_a_failed_save()
+  first.set_storage_full(false)
+  second = playing.open_game()
+  pass_cave_12(second)
+  dismiss(first, overtaken)
+  for tab in [first, second] { tab.click("Logbook") }
+  remove(first, 1)
+  expect first.is_visible(overtaken) and directions(second) == ["8", "53", "62", "88", "100"]
+  first.click("Reload")
+  first.click("Logbook")
+  expect directions(first) == ["8", "53", "62", "88", "100"]
+  expect first.has_text(css(".standing"), "Your next route has 4 bends.")
+  remove(first, 1)
+  for tab in [first, second] {
+    expect notices(tab) == [] and directions(tab) == ["53", "62", "88", "100"]
+    expect_standing(tab, 4, 74)
+  }
+}
+
 type Change = removal | erasing | practice_answer | trip
 
 // Each of these starts and ends at the first screen, and really changes the logbook. `check` runs
@@ -98,7 +129,7 @@ fn make_change(tab: BrowserTab, wanted: Change, check: fn()) {
 }
 
 fn notices(tab: BrowserTab) -> List<Text> {
-  [not_saved].filter(notice => tab.is_visible(notice)).map(notice => Text(notice))
+  [not_saved, overtaken].filter(notice => tab.is_visible(notice)).map(notice => Text(notice))
 }
 
 type Step = change(Change) | fill_up | make_room
