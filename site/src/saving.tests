@@ -1,7 +1,9 @@
 // What the player is told when a change to the logbook can't be saved.
+import json
 import random
 import test_tabs { BrowserTab, css }
 import ./playing { climb_into, expect_standing, finish, point, remove, ride_to_halt }
+import ./rules/progress { Outcome, Progress }
 
 with test_tabs
 
@@ -132,35 +134,85 @@ fn notices(tab: BrowserTab) -> List<Text> {
   [not_saved, overtaken].filter(notice => tab.is_visible(notice)).map(notice => Text(notice))
 }
 
-type Step = change(Change) | fill_up | make_room
+// Another tab logs a trip.
+fn save_elsewhere(tab: BrowserTab, cave: Int, is_heard: Bool) {
+  var theirs = json.decode<Progress>(tab.stored(:local, "progress") else panic("no logbook"))
+  theirs.record(json.decode<Outcome>(playing.saved_trip(cave, 50, 10, 18, 70)))
+  tab.store(:local, "progress", json.encode(theirs), is_heard: is_heard)
+}
 
-// Removals are the quickest, so they come up most.
-const steps: List<Step> = [
-  :change(:removal), :change(:removal), :change(:removal), :change(:removal),
-  :change(:erasing), :change(:practice_answer), :change(:trip),
-  :fill_up, :fill_up, :make_room,
-]
+type Step = change | fill_up | make_room | heard_save | missed_save | save_while_asleep | reload
 
-test "whatever happens to storage, each change is either saved or said not to be" {
-  set_time_limit(300s)
-  var rng = random.new(each(0..3)), is_full = false
+const steps: List<Step> = [:change, :change, :change, :change, :fill_up] + Step.all
+
+// Takes drawn steps, and after each compares the notices and storage with what's right.
+fn try_session(seed: Int, count: Int, changes: [Change]) {
   tab = playing.open_game()
   tab.resize(640, 480)
-  trips = List.filled_by(12, i => playing.saved_trip(100 + i, 50, 10, 18, 70))
+  trips = List.filled_by(20, i => playing.saved_trip(100 + i, 50, 10, 18, 70))
   tab.store(:local, "progress", playing.saved_logbook(2, trips))
-  for _ in 0..14 {
-    match steps[rng.below(steps.size)] {
-      :fill_up => is_full = true
-      :make_room => is_full = false
-      :change(wanted) => {
+
+  var rng = random.new(seed), is_full = false, has_unsaved = false, is_overtaken = false
+  var told: Text? = none, showing = List<Text>()
+  for now in 0..count {
+    step = steps[rng.below(steps.size)]
+    match step {
+      :fill_up | :make_room => is_full = step == :fill_up
+      :reload => {
+        tab.visit("/?cave={300 + now}")
+        (has_unsaved, is_overtaken, told, showing) = (false, false, none, [])
+      }
+      :heard_save | :missed_save | :save_while_asleep => {
+        if step == :save_while_asleep { tab.hide() }
+        save_elsewhere(tab, 200 + now, step == :heard_save)
+        if step == :save_while_asleep { tab.show() }
+        is_overtaken = has_unsaved
+        if is_overtaken and step != :missed_save and told != overtaken {
+          (told, showing) = (overtaken, [overtaken])
+        }
+      }
+      :change => {
         before = tab.stored(:local, "progress")
+        has_unsaved = is_full or is_overtaken
+        told = if is_overtaken { overtaken } else if is_full { not_saved } else { none }
+        showing = if told is some(notice) { [notice] } else { [] }
         tab.set_storage_full(is_full)
-        make_change(tab, wanted, () => {
-          expect (tab.stored(:local, "progress") == before) == is_full
-          expect notices(tab) == (if is_full { [not_saved] } else { [] })
-          if is_full and rng.below(3) > 0 { dismiss(tab, not_saved) }
+        make_change(tab, changes[rng.below(changes.size)], () => {
+          expect (tab.stored(:local, "progress") == before) == has_unsaved
+          expect notices(tab) == showing
         })
+
+        tab.set_storage_full(false)
       }
     }
+
+    expect notices(tab) == showing
+    if showing is [notice] and rng.below(3) > 0 {
+      dismiss(tab, notice)
+      showing = []
+    }
   }
+}
+
+test "whatever storage and other tabs do, each change is either saved or said not to be" {
+  set_time_limit(300s)
+  try_session(each(0..3), 18, Change.all)
+}
+
+// Removals need no ride, so many more can be tried.
+test "the notice is right all through long sessions of removals" {
+  set_time_limit(300s)
+  try_session(each(3..9), 36, [:removal])
+}
+
+test "starting over doesn't erase what another tab has saved since a save failed" {
+  tab = playing.open_game()
+  tab.store(:local, "progress", playing.four_trips)
+  tab.set_storage_full(true)
+  make_change(tab, :removal, () => dismiss(tab, not_saved))
+  tab.set_storage_full(false)
+  save_elsewhere(tab, 12, each(true, false))
+  theirs = tab.stored(:local, "progress")
+  make_change(tab, :erasing, () => dismiss(tab, overtaken))
+  expect tab.stored(:local, "progress") == theirs
 }
