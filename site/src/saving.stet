@@ -3,40 +3,66 @@ import storage
 import tab
 import widgets/toasts
 import ./rules/progress { Progress }
+import ./words
+
+const storage_key = "progress"
 
 // The slot's own notice shows only when saves begin to fail, and not for each one.
-live slot = storage.slot("progress", Progress(), shows_notice: false)
+live slot = storage.slot(storage_key, Progress(), shows_notice: false)
 pub live record = @slot.value
 pub live is_unreadable = @slot.is_unreadable
 
-// A tab that was asleep may not have heard of another's save.
-pub fn newest_record() -> Progress {
-  @slot.read_again()
-  @record
-}
+// Once a save has failed, the slot stops following other tabs, and won't save over their work. So
+// these keep what was stored at that failure, and what's stored now.
+var stored_at_failure: Text? = none
+var stored_now: Text? = none
+live is_overtaken = @slot.has_failed and @stored_now != @stored_at_failure
+
+live other_tabs = storage.watch(storage_key, on.outside_change: catch_up())
 
 // The first screen has to know what's been seen before the player climbs down.
 task catch_up_on_waking {
   run while tab.visible
 
+  catch_up()
+}
+
+// A tab that was asleep may not have heard of another's save.
+pub fn newest_record() -> Progress {
+  catch_up()
+  @record
+}
+
+fn catch_up() {
   @slot.read_again()
+  if not @slot.has_failed { return }
+  was_overtaken = @is_overtaken
+  @stored_now = Storage.get(:local, storage_key)
+  if @is_overtaken != was_overtaken { warn() }
 }
 
 // A change that can't be saved still holds in this tab, and the next save includes it.
 pub fn change<R: Owned>(make_change: pure fn(edit Progress) -> R) -> R {
+  had_failed = @slot.has_failed
   answer = @slot.change(make_change)
-  if @slot.has_failed { warn() } else { warn.stop() }
+  if @slot.has_failed {
+    @stored_now = Storage.get(:local, storage_key)
+    if not had_failed { @stored_at_failure = @stored_now }
+    warn()
+  } else {
+    warn.stop()
+  }
+
   answer
 }
 
+// Stopping this takes its toast away, which only works for a toast that has a button of its own.
 action warn() {
   restart if running
 
-  // Only a toast with a button of its own can be taken back.
-  _ = await toasts.show_with_button(
-    "Your changes couldn't be saved on this device.",
-    "Dismiss",
-    kind: :error,
-    duration: 0s,
-  )
+  if not @is_overtaken {
+    _ = await toasts.show_with_button(words.not_saved, "Dismiss", kind: :error, duration: 0s)
+  } else if await toasts.show_with_button(words.overtaken, "Reload", kind: :warning, duration: 0s) {
+    Nav.reload()
+  }
 }

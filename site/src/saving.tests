@@ -110,12 +110,13 @@ fn make_change(tab: BrowserTab, wanted: Change, check: fn()) {
   tab.click("Logbook")
   has_trips = not tab.is_visible("No trips yet.")
   if has_trips and wanted is :removal | :erasing {
-    if wanted == :removal {
-      remove(tab, 1)
+    buttons: List<Text> = if wanted == :removal {
+      [css("tbody tr:first-child button"), "Remove"]
     } else {
-      for it in ["Start over", "Erase"] { tab.click(it) }
+      ["Start over", "Erase"]
     }
 
+    for button in buttons { tab.click(button) }
     check()
     tab.click("Close")
     return
@@ -152,7 +153,7 @@ fn try_session(seed: Int, count: Int, changes: [Change]) {
   trips = List.filled_by(20, i => playing.saved_trip(100 + i, 50, 10, 18, 70))
   tab.store(:local, "progress", playing.saved_logbook(2, trips))
 
-  var rng = random.new(seed), is_full = false, has_unsaved = false, is_overtaken = false
+  var rng = random.new(seed), is_full = false, has_unsaved = false, is_behind = false
   var told: Text? = none, showing = List<Text>()
   for now in 0..count {
     step = steps[rng.below(steps.size)]
@@ -160,21 +161,21 @@ fn try_session(seed: Int, count: Int, changes: [Change]) {
       :fill_up | :make_room => is_full = step == :fill_up
       :reload => {
         tab.visit("/?cave={300 + now}")
-        (has_unsaved, is_overtaken, told, showing) = (false, false, none, [])
+        (has_unsaved, is_behind, told, showing) = (false, false, none, [])
       }
       :heard_save | :missed_save | :save_while_asleep => {
         if step == :save_while_asleep { tab.hide() }
         save_elsewhere(tab, 200 + now, step == :heard_save)
         if step == :save_while_asleep { tab.show() }
-        is_overtaken = has_unsaved
-        if is_overtaken and step != :missed_save and told != overtaken {
+        is_behind = has_unsaved
+        if is_behind and step != :missed_save and told != overtaken {
           (told, showing) = (overtaken, [overtaken])
         }
       }
       :change => {
         before = tab.stored(:local, "progress")
-        has_unsaved = is_full or is_overtaken
-        told = if is_overtaken { overtaken } else if is_full { not_saved } else { none }
+        has_unsaved = is_full or is_behind
+        told = if is_behind { overtaken } else if is_full { not_saved } else { none }
         showing = if told is some(notice) { [notice] } else { [] }
         tab.set_storage_full(is_full)
         make_change(tab, changes[rng.below(changes.size)], () => {

@@ -67,6 +67,10 @@ pub fn not_counted(bends: Bends) -> Text {
   "This trip didn’t count, because you’d already seen this cave. The next route has {bends} bends."
 }
 
+pub const not_saved = "Your changes couldn't be saved on this device."
+pub const overtaken =
+  "Another tab has changed the logbook, so this one can’t save. Reloading drops what wasn’t saved."
+
 pub fn removal(outcome: Outcome) -> Text {
   scores = "Direction {outcome.direction_points()} and Distance {outcome.distance_points()}"
   cave_note = if outcome.seed is none { "" } else { ", and this cave won’t count again" }
