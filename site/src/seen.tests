@@ -258,6 +258,81 @@ test "practice keeps a trip that another tab saved while it slept" {
   expect_logbook(tab, 2, ["Missed"])
 }
 
+test "a number that was practiced at one length doesn't count at another" {
+  set_time_limit(120s)
+  tab = open_game(bends: 4, cave: 11)
+  tab.type("Length of practice", "3 bends")
+  tab.click("Practice")
+  ride_to_halt(tab)
+  playing.point(tab, 0, 0, 10)
+  playing.ride_on(tab)
+  playing.point(tab, 0, 0, 10)
+  expect tab.has_text(css(".answer"), "The cellar was 93° right and 39° up.")
+  tab.reload()
+  climb_to_halt(tab, is_seen: true)
+  playing.point(tab, 93, 39, 8)
+  ride_to_halt(tab)
+  finish(tab, -128, 15, 23)
+  expect playing.scores(tab) == ["Direction 100 / 100", "Distance 100 / 100"]
+  expect_uncounted(tab, 4)
+  expect_no_trips(tab, 4)
+  start_over(tab)
+  tab.reload()
+  expect playing.notices(tab) == ""
+}
+
+test "a number that was passed is seen at the next length, and the first screen offers a new cave" {
+  set_time_limit(120s)
+  tab = open_at_halt()
+  answer(tab)
+  tab.reload()
+  expect playing.notices(tab) == seen_notice and tab.is_visible("This route has 3 bends.")
+  tab.press_in("Try a new cave", "enter")
+  expect tab.is_focused("Climb down")
+  climb_to_halt(tab)
+  playing.point(tab, 0, -90, 10)
+  ride_to_halt(tab)
+  finish(tab, 0, -90, 10)
+  expect_logbook(tab, 3, ["Missed", "Passed"])
+}
+
+test "a logbook that has two trips with one number keeps both, and its length" {
+  tab = open_game()
+  passed = playing.saved_trip(7, 0, 18, 18, 100)
+  trips = [passed, passed.replace(`"bends":2`, `"bends":3`)]
+  tab.store(:local, "progress", playing.saved_logbook(4, trips))
+  tab.reload()
+  expect playing.notices(tab) == seen_notice
+  expect_logbook(tab, 4, ["Passed", "Passed"])
+
+  // The number stays seen when one of them goes, and when both have.
+  for _ in 0..2 {
+    tab.click("Logbook")
+    playing.remove(tab, 1)
+    tab.reload()
+    expect playing.notices(tab) == seen_notice
+  }
+}
+
+test "a tab that can't save doesn't count a cave that another tab has shown" {
+  set_time_limit(120s)
+  tab = playing.practice_to_halt(cave: 8)
+  tab.set_storage_full(true)
+  playing.point(tab, 180, 0, 10)
+  tab.set_storage_full(false)
+
+  // A test's first draw is always 600600.
+  tab.click("Leave practice")
+  is_heard = each(true, false)
+  shown = missed_cave_7.replace(`"seed":7`, `"seed":600600`)
+  if is_heard { tab.store(:local, "progress", shown) }
+  climb_to_halt(tab, is_seen: is_heard)
+  tab.store(:local, "progress", shown, is_heard: false)
+  miss(tab)
+  expect_uncounted(tab, 2)
+  expect_no_trips(tab, 2)
+}
+
 fn start_over(tab: BrowserTab) {
   for button in ["Logbook", "Start over", "Erase", "Close"] { tab.click(button) }
 }
