@@ -406,8 +406,9 @@ fn bends_after(earlier: Progress, outcome: Outcome) -> Bends? {
   later.bends
 }
 
-// Once a trip has shown a cave's answer, no later trip through that cave changes the logbook or the
-// route's length, whatever was guessed on either, and whatever was played or removed in between.
+// Once a trip has shown an answer under a number, no later trip under that number changes the
+// logbook or the route's length. That holds at any two lengths, whatever was guessed on either, and
+// whatever was played or removed in between.
 pub proof fn a_shown_answer_gains_nothing(
   earlier: Progress,
   one: Trip,
@@ -415,12 +416,12 @@ pub proof fn a_shown_answer_gains_nothing(
   again: Trip,
   later: Progress,
 ) {
-  require one.cave.seed == again.cave.seed and one.cave.bends == again.cave.bends
+  require one.cave.seed == again.cave.seed
   require logbook_after(earlier, one, since) == some(later)
   claim if logbook_after(later, again, []) is some(last) { last == later }
 }
 
-// The same goes for a cave in which practice has shown an answer.
+// The same goes for a number under which practice has shown an answer.
 pub proof fn a_practiced_cave_gains_nothing(
   earlier: Progress,
   name: CaveName,
@@ -428,7 +429,7 @@ pub proof fn a_practiced_cave_gains_nothing(
   again: Trip,
   later: Progress,
 ) {
-  require name.seed == again.cave.seed and name.bends == again.cave.bends
+  require name.seed == again.cave.seed
   require logbook_after_practice(earlier, name, since) == some(later)
   claim if logbook_after(later, again, []) is some(last) { last == later }
 }
