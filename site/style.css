@@ -52,6 +52,8 @@ button.primary { padding: 0.7rem 1.4rem; background: var(--lamp); color: #231503
   h1 span { display: block; color: var(--lamp); font-style: italic }
   p { max-width: 27rem; font-size: 1.05rem }
   .alert { padding-block: 0.5rem; font-size: 0.95rem }
+  .seen { display: block; max-width: 27rem }
+  .seen p { display: inline; margin-right: 0.5rem; font-size: inherit }
   #cellar-notices:empty { position: absolute }
 }
 
@@ -63,7 +65,7 @@ button.primary { padding: 0.7rem 1.4rem; background: var(--lamp); color: #231503
   .welcome { height: 100%; padding-block: 1.25rem }
 
   /* Focusing Climb down scrolls it to the middle, which would put a notice under the top bar. */
-  .welcome .primary { scroll-margin-top: 8rem }
+  .welcome .primary { scroll-margin-top: 11rem }
 }
 
 dialog.logbook { width: min(44rem, 100vw - 2rem); max-width: none }

@@ -113,7 +113,7 @@ view TopBar() {
   <header class="top-bar row">
     if game.phase != :cellar { <Whereabouts/> }
     if game.is_practice {
-      <button aria-label="Leave practice" on.click={game.leave_practice()}>
+      <button aria-label="Leave practice" on.click={game.find_new_cave()}>
         <span>"Leave" <span class="roomy-only">" practice"</span></span>
       </button>
     }
@@ -149,6 +149,12 @@ view Whereabouts() {
 }
 
 view Welcome() {
+  // The button that offered it goes with its notice.
+  fn take_new_cave() {
+    game.find_new_cave()
+    Window.focus("climb-down")
+  }
+
   <section class="welcome stack">
     <h1>"Point Back " <span>"to the Cellar"</span></h1>
     <p>
@@ -162,13 +168,22 @@ view Welcome() {
         </p>
       }
       if game.is_cave_below_seen {
-        <p class="alert warning">
-          "You’ve already seen this cave. You can play it again, but the trip won’t count."
-        </p>
+        <div class="alert warning seen">
+          <p>
+            "You’ve already seen this cave, perhaps at another length, so the trip won’t count."
+          </p>
+          <button class="small" on.click={take_new_cave()}>"Try a new cave"</button>
+        </div>
       }
     </div>
     <div class="row">
-      <button class="primary" aria-describedby="cellar-notices" autofocus on.click={game.descend()}>
+      <button
+        id="climb-down"
+        class="primary"
+        aria-describedby="cellar-notices"
+        autofocus
+        on.click={game.descend()}
+      >
         "Climb down"
       </button>
       <span>"This route has {game.record.bends} bends."</span>

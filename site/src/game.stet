@@ -24,8 +24,8 @@ pub live is_practice = @current.trip.is_practice
 pub live answer = @current.answer()
 pub var scenery = Scenery(@current.trip.cave)
 
-// Climbing down digs at the logbook's length, which another tab may have changed.
-pub live is_cave_below_seen = @record.has_seen(@current.trip.cave.seed, @record.bends)
+pub live is_cave_below_seen =
+  @record.has_seen(@current.trip.cave.seed) or saving.elsewhere.has_seen(@current.trip.cave.seed)
 
 // How long this phase has lasted, not counting pauses.
 pub var seconds = 0.0
@@ -70,8 +70,8 @@ fn first_seed() -> u32 {
 fn random_seed() -> u32 { u32(Random.below(1_000_000)) }
 
 fn new_seed() -> u32 {
-  newest = newest_record()
-  newest.unseen_seed(random_seed(), newest.bends)
+  saving.catch_up()
+  @record.unseen_seed(random_seed(), saving.elsewhere)
 }
 
 // Each phase has a clock of its own.
@@ -86,22 +86,17 @@ pub fn set_out_again() { set_out(new_seed()) }
 // This is the cave under the first screen, or the one that has just been traveled.
 pub fn practice(bends: Bends) { set_out_to_practice(@current.trip.cave.seed, bends) }
 
-pub fn practice_again() {
-  newest = newest_record()
-  bends = min(@current.trip.cave.bends, newest.bends)
-  set_out_to_practice(newest.unseen_seed(random_seed(), bends), bends)
-}
+pub fn practice_again() { set_out_to_practice(new_seed(), @current.trip.cave.bends) }
 
-pub fn leave_practice() { wait_in_cellar(new_seed()) }
+// Goes to the first screen, with a cave under it that hasn't been seen.
+pub fn find_new_cave() { begin(Outing(new_seed(), newest_record())) }
 
 pub fn start_over() {
   saving.change(it => it = it.started_over())
-  wait_in_cellar(random_seed())
+  find_new_cave()
 }
 
 pub fn remove_trip(chosen: Choice) { saving.change(it => it.remove(chosen)) }
-
-fn wait_in_cellar(seed: u32) { begin(Outing(seed, newest_record())) }
 
 fn begin(take next: Outing) {
   @current = next
@@ -181,7 +176,8 @@ pub fn ride_on() {
 }
 
 fn save(take report: Report) {
-  entry = report.hand_in()
+  saving.catch_up()
+  entry = report.hand_in().unless_seen_in(saving.elsewhere)
   @did_count = saving.change(it => it.enter(entry))
 }
 

@@ -129,7 +129,7 @@ test "a miss can't be removed so as to pass its cave from memory" {
   tab = open_logbook(saved: playing.missed_cave_7)
   remove(tab, 1)
   tab.reload()
-  expect playing.notices(tab).starts_with("You’ve already seen this cave.")
+  expect playing.notices(tab).starts_with("You’ve already seen this cave,")
   climb_into(tab, 7)
   finish(tab, -98, 19, 18)
   tab.click("Logbook")

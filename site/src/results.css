@@ -72,6 +72,10 @@ path.imagined { stroke: var(--belief); stroke-dasharray: 1 6 }
   footer button.primary { padding-inline: 0.5rem }
 }
 
+@media (max-width: 400px) and (max-height: 300px) {
+  .uncounted { font-size: 0.75rem; line-height: 1.25 }
+}
+
 /* Three buttons would leave no room for a list of halts, so there they scroll with it. */
 @media (max-width: 640px), (max-height: 500px) {
   :global(.practice) .results { display: block; overflow-y: auto; scroll-padding-block: 0.5rem }

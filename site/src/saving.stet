@@ -1,4 +1,5 @@
 // The logbook in the browser's storage, and what the player is told when it can't be saved.
+import json
 import storage
 import tab
 import widgets/toasts
@@ -18,6 +19,13 @@ var stored_at_failure: Text? = none
 var stored_now: Text? = none
 live is_overtaken = @slot.has_failed and @stored_now != @stored_at_failure
 
+// An overtaken tab still has to know which caves the others have shown. In any other tab, `record`
+// has those, and this is empty.
+pub live elsewhere = match @stored_now {
+  some(text) if @is_overtaken => json.try_decode<Progress>(text) else Progress()
+  else => Progress()
+}
+
 live other_tabs = storage.watch(storage_key, on.outside_change: catch_up())
 
 // The first screen has to know what's been seen before the player climbs down.
@@ -33,7 +41,7 @@ pub fn newest_record() -> Progress {
   @record
 }
 
-fn catch_up() {
+pub fn catch_up() {
   @slot.read_again()
   if not @slot.has_failed { return }
   was_overtaken = @is_overtaken

@@ -9,7 +9,7 @@ fn miss(tab: BrowserTab) { finish(tab, 180, 0, 10) }
 fn answer(tab: BrowserTab) { finish(tab, -98, 19, 18) }
 
 const seen_notice =
-  "You’ve already seen this cave. You can play it again, but the trip won’t count."
+  "You’ve already seen this cave, perhaps at another length, so the trip won’t count."
 
 // Checks that the first screen gives a notice just if the cave has been seen, and then sets out.
 fn climb_to_halt(tab: BrowserTab, is_seen: Bool = false) {
@@ -20,7 +20,7 @@ fn climb_to_halt(tab: BrowserTab, is_seen: Bool = false) {
 
 fn expect_uncounted(tab: BrowserTab, bends: Int) {
   expect tab.texts(css(".next-route")) == [
-    "This trip didn’t count, because you’d already seen this cave. The next route has {bends} bends.",
+    "This trip didn’t count, because you’d already seen this cave, perhaps at another length. The next route has {bends} bends.",
   ]
 
   expect tab.texts(css(".results footer button")) == ["Try a new cave", "Ride it again"]
@@ -66,17 +66,18 @@ test "after a trip that didn't count, another cave does" {
   expect_logbook(tab, 3, ["Passed", "Missed"])
 }
 
-test "the same number with more bends is another cave" {
+test "the same number with more bends doesn't count" {
   set_time_limit(120s)
   tab = open_at_halt()
   answer(tab)
   tab.reload()
-  climb_to_halt(tab)
+  climb_to_halt(tab, is_seen: true)
   set_guess(tab, -99, 16, 15)
   tab.click("Point")
   ride_to_halt(tab)
   finish(tab, 91, 12, 21)
-  expect_logbook(tab, 4, ["Passed", "Passed"])
+  expect_uncounted(tab, 3)
+  expect_logbook(tab, 3, ["Passed"])
 }
 
 test "a trip doesn't count if another tab showed the answer on the way" {
@@ -151,7 +152,9 @@ test "a waiting first screen follows what other tabs do" {
 
   // Climbing down would now dig cave 7 with 3 bends.
   finish(open_at_halt(cave: 8), 88, 24, 18)
-  expect playing.notices(waiting) == "" and waiting.is_visible("This route has 3 bends.")
+  expect playing.notices(waiting) == seen_notice and waiting.is_visible("This route has 3 bends.")
+  start_over(other)
+  expect playing.notices(waiting) == "" and waiting.is_visible("This route has 2 bends.")
 }
 
 test "a first screen that slept while its cave was seen says so when it wakes" {
@@ -219,7 +222,7 @@ test "a trip doesn't count if another tab practiced its cave on the way, until s
   expect_logbook(first, 3, ["Passed"])
 }
 
-test "practice at one length doesn't spoil the same number at another" {
+test "finished practice at one length leaves its number an ordinary trip that doesn't count" {
   set_time_limit(120s)
   tab = open_game(bends: 3)
   tab.type("Length of practice", "2 bends")
@@ -227,13 +230,14 @@ test "practice at one length doesn't spoil the same number at another" {
   ride_to_halt(tab)
   _ = playing.practice_to_end(tab, [(-138, 17, 15), (-98, 19, 18)])
   tab.visit("/?cave=7")
-  climb_to_halt(tab)
+  climb_to_halt(tab, is_seen: true)
   expect playing.whereabouts(tab) == "3 bends · halt 1 of 2 · 34 m crawled"
   playing.point(tab, -99, 16, 15)
   expect tab.count(css(".answer, .finding")) == 0
   ride_to_halt(tab)
   finish(tab, 91, 12, 21)
-  expect_logbook(tab, 4, ["Passed"])
+  expect_uncounted(tab, 3)
+  expect_no_trips(tab, 3)
 }
 
 test "each later answer makes the cave seen again, if the first was forgotten or couldn't be saved" {

@@ -41,7 +41,7 @@ test "an answer in practice starts a new logbook too, and keeps the text that co
   ride_to_halt(tab)
   playing.point(tab, 180, 0, 10)
   tab.reload()
-  expect notices(tab).starts_with("You’ve already seen this cave.")
+  expect notices(tab).starts_with("You’ve already seen this cave,")
   expect tab.stored(:local, "progress.unread") == cut_off_logbook
 }
 

@@ -64,7 +64,7 @@ pub fn next_route(outcome: Outcome, bends: Bends) -> Text {
 }
 
 pub fn not_counted(bends: Bends) -> Text {
-  "This trip didn’t count, because you’d already seen this cave. The next route has {bends} bends."
+  "This trip didn’t count, because you’d already seen this cave, perhaps at another length. The next route has {bends} bends."
 }
 
 pub const not_saved = "Your changes couldn't be saved on this device."

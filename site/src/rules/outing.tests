@@ -51,7 +51,7 @@ test "whatever the player does, practice shows an answer only once it has made i
       :replay(along) => outing.replay_at(along)
     }
 
-    expect reports == outing.trip.guesses.size and record.has_seen(7, 2) == (reports > 0)
+    expect reports == outing.trip.guesses.size and record.has_seen(7) == (reports > 0)
     expect outing.answer() is none or (reports == 1 and outing.trip.station() == 78)
     expect outing.phase.is_transparent() == (reports == 2)
     expect record.bends == 2 and record.log.is_empty()

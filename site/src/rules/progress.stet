@@ -117,7 +117,7 @@ proof fn means_follow_marks(first: Outcome, second: Outcome) {
   }
 }
 
-// A cave is its number together with its bends.
+// Only the number decides what's been seen. Older versions of the page need the bends too.
 pub data CaveName { seed: u32, bends: Bends }
 pub CaveName is Json
 
@@ -169,11 +169,11 @@ pub Progress is Json {
 pub fn Progress.new() -> Progress { Progress { bends: fewest_bends, log: [] } }
 
 spec fn share_a_cave(one: Outcome, other: Outcome) -> Bool {
-  one.seed is not none and one.seed == other.seed and one.bends == other.bends
+  one.seed is not none and one.seed == other.seed
 }
 
 spec fn goes_through(outcome: Outcome, name: CaveName) -> Bool {
-  outcome.seed == some(name.seed) and outcome.bends == name.bends
+  outcome.seed == some(name.seed)
 }
 
 // Neither a trip nor practice has shown this trip's cave.
@@ -182,28 +182,28 @@ spec fn is_new_to(record: Progress, outcome: Outcome) -> Bool {
     and every name in record.unlogged { not goes_through(outcome, name) }
 }
 
-pub fn Progress.has_seen(self, seed: u32, bends: Bends) -> Bool {
-  @log.any(logged => logged.seed == some(seed) and logged.bends == bends)
-    or @unlogged.has(CaveName { seed, bends })
+// One number can dig the same bends at two lengths, so it's seen at every length or at none.
+pub fn Progress.has_seen(self, seed: u32) -> Bool {
+  @log.any(logged => logged.seed == some(seed)) or @unlogged.any(name => name.seed == seed)
 }
 
-// The first number, from `drawn` on, whose cave hasn't been seen at this length.
-pub fn Progress.unseen_seed(self, drawn: u32, bends: Bends) -> u32 {
-  claim every logged in @log { logged.seed != some(result) or logged.bends != bends }
-  claim every name in @unlogged { name.seed != result or name.bends != bends }
+// The first number, from `drawn` on, that neither this logbook nor the other has seen.
+pub fn Progress.unseen_seed(self, drawn: u32, other: Progress) -> u32 {
+  claim every logged in @log + other.log { logged.seed != some(result) }
+  claim every name in @unlogged + other.unlogged { name.seed != result }
 
   var seed = drawn
-  while @has_seen(seed, bends) { seed += 1 }
+  while @has_seen(seed) or other.has_seen(seed) { seed += 1 }
   seed
 }
 
 // This cave's answer has been shown. Nothing else changes.
 fn Progress.note_seen(edit self, name: CaveName) {
   claim @bends == old @bends and @log == old @log
-  claim @has_seen(name.seed, name.bends)
+  claim @has_seen(name.seed)
   claim every other in @unlogged { other == name or (old @unlogged).has(other) }
 
-  if not @has_seen(name.seed, name.bends) { @unlogged.push(name) }
+  if not @has_seen(name.seed) { @unlogged.push(name) }
 }
 
 // Returns whether the trip counts, which it does unless its cave has been seen.
@@ -220,7 +220,7 @@ pub fn Progress.record(edit self, outcome: Outcome) -> ignorable Bool {
   claim old @bends <= @bends <= old @bends + 1
   claim if any mark in outcome.marks { mark.direction_points() == 0 } { @bends == old @bends }
 
-  if outcome.seed is some(seed) and @has_seen(seed, outcome.bends) { return false }
+  if outcome.seed is some(seed) and @has_seen(seed) { return false }
 
   // A trip that began before another tab moved on may be of some other length.
   if outcome.bends == @bends and outcome.is_well_pointed() and @bends < most_bends { @bends += 1 }
@@ -231,10 +231,26 @@ pub fn Progress.record(edit self, outcome: Outcome) -> ignorable Bool {
 // What a guess can give the logbook: a finished trip, or a cave in which practice showed an answer.
 pub type Entry = trip(Outcome) | practice(CaveName)
 
+// If another logbook has seen a trip's cave, the trip only makes it seen in this one, as practice
+// would.
+pub fn Entry.unless_seen_in(self, other: Progress) -> Entry {
+  claim if self is :trip(outcome) and not is_new_to(other, outcome) {
+    result is :practice(name) and goes_through(outcome, name)
+  } else {
+    result == self
+  }
+
+  if self is :trip(outcome) and outcome.seed is some(seed) and other.has_seen(seed) {
+    return :practice(CaveName { seed, bends: outcome.bends })
+  }
+
+  self
+}
+
 // Returns whether it's a trip that counts.
 pub fn Progress.enter(edit self, entry: Entry) -> ignorable Bool {
   claim if entry is :practice(name) {
-    @bends == old @bends and @log == old @log and @has_seen(name.seed, name.bends)
+    @bends == old @bends and @log == old @log and @has_seen(name.seed)
   }
 
   claim if entry is :trip(outcome) { result == is_new_to(old self, outcome) }
@@ -291,9 +307,7 @@ pub fn Progress.remove(edit self, chosen: Choice) {
   }
 
   // No cave is forgotten, and none becomes seen.
-  claim every seed: u32 {
-    every bends: Bends { @has_seen(seed, bends) == (old self).has_seen(seed, bends) }
-  }
+  claim every seed: u32 { @has_seen(seed) == (old self).has_seen(seed) }
 
   position = @position_of(chosen) else return
   removed = @log.remove(position)
@@ -436,14 +450,14 @@ pub proof fn a_practiced_cave_gains_nothing(
 
 // These are only for those two proofs. This one returns none if the trip isn't over.
 fn logbook_after(earlier: Progress, trip: Trip, since: [Change]) -> Progress? {
-  claim if result is some(later) { later.has_seen(trip.cave.seed, trip.cave.bends) }
+  claim if result is some(later) { later.has_seen(trip.cave.seed) }
 
   first = try outcome_of(trip)
   var later = copy earlier
   later.enter(:trip(first))
   for change in since {
     // Not even removing that trip makes its cave unseen.
-    invariant later.has_seen(trip.cave.seed, trip.cave.bends)
+    invariant later.has_seen(trip.cave.seed)
 
     apply(edit later, change)
   }
@@ -452,13 +466,13 @@ fn logbook_after(earlier: Progress, trip: Trip, since: [Change]) -> Progress? {
 }
 
 fn logbook_after_practice(earlier: Progress, name: CaveName, since: [Change]) -> Progress? {
-  claim if result is some(later) { later.has_seen(name.seed, name.bends) }
+  claim if result is some(later) { later.has_seen(name.seed) }
 
   var later = copy earlier
   later.enter(:practice(name))
   for change in since {
     // No change makes a cave unseen.
-    invariant later.has_seen(name.seed, name.bends)
+    invariant later.has_seen(name.seed)
 
     apply(edit later, change)
   }

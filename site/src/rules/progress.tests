@@ -31,24 +31,26 @@ test "the longest route stays the longest" {
   expect progress.bends == 12 and progress.log.size == 20
 }
 
-test "a new cave's number passes over just those that were seen at this length" {
+test "a new cave's number passes over just those that either logbook has seen, at any length" {
   record = after([
     Outcome { ..trip_with(2, [90]), seed: 8 },
     Outcome { ..trip_with(2, [90]), seed: 7 },
     Outcome { ..trip_with(3, [90]), seed: 9 },
   ])
 
-  expect [u32(6), 7, 8, 9].map(drawn => record.unseen_seed(drawn, 2)) == [6, 9, 9, 9]
-  expect [u32(6), 7, 8, 9].map(drawn => record.unseen_seed(drawn, 3)) == [6, 7, 8, 10]
+  expect [u32(6), 7, 8, 9].map(drawn => record.unseen_seed(drawn, Progress())) == [6, 10, 10, 10]
+  other = after([Outcome { ..trip_with(5, [90]), seed: 6 }, Outcome { ..trip_with(2, [90]), seed: 10 }])
+  expect [u32(5), 6, 9].map(drawn => record.unseen_seed(drawn, other)) == [5, 11, 11]
 }
 
-test "a practiced cave is seen at just that length, and is noted once" {
+test "a practiced cave is seen at every length, and is noted once" {
   var record = Progress()
-  for _ in 0..3 { record.note_seen(CaveName { seed: 7, bends: 2 }) }
+  for bends in [2, 2, 3] { record.note_seen(CaveName { seed: 7, bends }) }
   expect record.unlogged.size == 1 and record.log.is_empty() and record.bends == 2
-  expect record.unseen_seed(7, 2) == 8 and record.unseen_seed(7, 3) == 7
+  expect record.unseen_seed(7, Progress()) == 8
   expect not record.record(Outcome { ..trip_with(2, [0]), seed: 7 }) and record.bends == 2
-  expect record.record(Outcome { ..trip_with(3, [0]), seed: 7 })
+  expect not record.record(Outcome { ..trip_with(3, [0]), seed: 7 })
+  expect record.record(Outcome { ..trip_with(3, [0]), seed: 8 })
 }
 
 test "a logbook from before practice keeps everything when a practiced cave is added" {
@@ -84,7 +86,7 @@ test "a removed trip's cave stays seen, and the length that it earned stays too"
   var record = after([passed])
   record.remove(record.choose(0))
   expect record.log.is_empty() and record.bends == 3
-  expect not record.record(passed) and record.unseen_seed(7, 2) == 8
+  expect not record.record(passed) and record.unseen_seed(7, Progress()) == 8
   expect json.encode(record) == `{"bends":3,"log":[],"practiced":[{"seed":7,"bends":2}],"gaps":[0]}`
 }
 
