@@ -353,3 +353,82 @@ test "at the last guess of practice, the rock clears on that halt's arrow" with 
   wait(2s)
   expect is_blue(tab.color_at(css("canvas"), 450.0, 300.0))
 }
+
+// Plays an ordinary trip in a window of this size, and returns where its halts' dots settle.
+fn dots_after(
+  tab: BrowserTab,
+  seed: u32,
+  bends: cave.Bends,
+  guesses: [(Int, Int, Int)],
+) -> List<Pixel> {
+  dug = cave.dig(seed, bends)
+  var halts = List<Halt>()
+  tab.click("Climb down")
+  for i, (turn, tilt, meters) in guesses {
+    ride_to_halt(tab)
+    playing.point(tab, turn, tilt, meters)
+    halts.push(Halt {
+      route: dug.passage.stations[..=dug.halts[i]],
+      guess: Fix { aim: Aim { turn: F64(turn), tilt: F64(tilt) }, meters },
+    })
+  }
+
+  wait(3s)
+  viewer = overview(tab, halts, Aim { turn: survey.facing(halts[2].route), tilt: -55.0 })
+  dug.halts.map(station => viewer.project(dug.passage.stations[station].in_meters()))
+}
+
+// On an ordinary trip's map, only the halts' dots and names are this white.
+fn is_white(tab: BrowserTab, pixel: Pixel) -> Bool {
+  color = tab.color_at(css("canvas"), pixel.x, pixel.y)
+  color.r > 240 and color.b > 240
+}
+
+// The whole dot shows, and there are letters beside it that are nearer to it than to the others.
+fn expect_named(tab: BrowserTab, dots: [Pixel], halt: Int) {
+  dot = dots[halt]
+  for x in [-2.5, 0.0, 2.5] {
+    for y in [-2.5, 0.0, 2.5] { expect is_white(tab, dot + vec2(x, y)) }
+  }
+
+  size = tab.bounding_box(css("canvas"))
+  var inked = 0
+  for y in -24..=24 by 4 {
+    for x in -30..=30 {
+      pixel = dot + vec2(F64(x), F64(y))
+      gap = (pixel - dot).length()
+      if not (0.0 <= pixel.x < size.width and 0.0 <= pixel.y < size.height) { continue }
+      if gap < 8.0 or dots.any(other => (pixel - other).length() < gap - 0.01) { continue }
+      if is_white(tab, pixel) { inked += 1 }
+    }
+  }
+
+  expect inked >= 4
+}
+
+test "on a phone, three halts that are close together each show beside their own name"
+    with test_tabs {
+  set_time_limit(240s)
+  tab = playing.open_game(bends: 7, cave: 5)
+  tab.resize(390, 664)
+  dots = dots_after(tab, 5, 7, [(139, 28, 21), (-155, 16, 36), (-37, 27, 27)])
+  expect playing.scores(tab) == ["Direction 65 / 100", "Distance 100 / 100"]
+  for halt in 0..3 { expect_named(tab, dots, halt) }
+}
+
+test "on a phone, the chosen halt is named, and no name is under the top bar" with test_tabs {
+  set_time_limit(240s)
+  (bends, width, height) = each((12, 320, 480), (12, 360, 640), (7, 844, 340))
+  tab = playing.open_game(bends: bends)
+  tab.resize(width, height)
+  dots = dots_after(tab, 7, bends, [(150, 15, 20); 3])
+  (bar, map) = (tab.bounding_box(css(".top-bar")), tab.bounding_box(css("canvas")))
+  for halt in 0..3 {
+    tab.click(css("[role=tab]:nth-child({halt + 1})"))
+    wait(500ms)
+    expect_named(tab, dots, halt)
+    for y in 0..(bar.height - map.y).to_int_clamped() by 6 {
+      for x in 0..width by 3 { expect not is_white(tab, vec2(F64(x), F64(y))) }
+    }
+  }
+}
