@@ -68,3 +68,79 @@ test "on a small map, names stay in view, and clear of a stretch that winds any 
     expect line.all(at => (at.x - spot.x).abs() > 51.0 or not (-17.0 < at.y - spot.y < 10.0))
   }
 }
+
+// Every pixel of a name's letters, with their dark edge.
+fn pixels_of(spot: Pixel, half_width: F64) -> List<Pixel> {
+  reach = half_width.to_int_clamped() + 2
+  var pixels = List<Pixel>()
+  for y in -13..=6 {
+    for x in -reach..=reach { pixels.push(spot + vec2(F64(x), F64(y))) }
+  }
+
+  pixels
+}
+
+fn nearest_of(pixels: [Pixel], to: Pixel) -> F64 {
+  pixels.map(pixel => (pixel - to).length()).min() else panic("no pixels")
+}
+
+const bar_height = 40.0
+
+// Names each halt, and then some other places. Each name that shows is checked pixel by pixel.
+fn expect_clear_names(size: Pixel, dots: [Pixel], others: [Pixel]) {
+  var sheet = Sheet { size, kept_clear: [] }
+  var written = List<List<Pixel>>()
+  for i, place in dots + others {
+    half_width = if i < dots.size { 22.0 } else { 42.0 }
+    spot = sheet.add(Name { place, half_width }) else continue
+    pixels = pixels_of(spot, half_width)
+    expect nearest_of(pixels, place) <= 20.0
+    expect pixels.all(at => 0.0 <= at.x <= size.x and bar_height <= at.y <= size.y)
+    for earlier in written {
+      (first, last) = (earlier[0], earlier[earlier.size - 1])
+      expect not pixels.any(at => first.x <= at.x <= last.x and first.y <= at.y <= last.y)
+    }
+
+    // It's nearest to its own dot, whether the eye goes by its edge or by its middle.
+    middle = spot - vec2(0.0, 3.5)
+    for other, dot in dots {
+      expect nearest_of(pixels, dot) > 5.5
+      if i < dots.size and other != i {
+        expect nearest_of(pixels, place) < nearest_of(pixels, dot)
+        expect (middle - place).length() < (middle - dot).length()
+      }
+    }
+
+    written.push(pixels)
+  }
+}
+
+test "however crowded the places, each name is beside its own, and covers nothing" (
+  places: [(u8, u8); 6],
+  spread: u8,
+) {
+  pixels =
+    places.map(((x, y)) => vec2(F64(x), F64(y)) * (0.2 + F64(spread) / 255.0) + vec2(-10.0, 25.0))
+  expect_clear_names(vec2(220.0, 200.0), pixels[..3], pixels[3..])
+}
+
+test "no name can be taken for another halt's, however a map is turned or zoomed" (
+  seed: u32,
+  turn: u8,
+  tilt: u8,
+  zoom: u8,
+) {
+  set_time_limit(120s)
+  dug = cave.dig(seed, 3 + seed % 5)
+  route = dug.passage.stations
+  bounds = Bounds([Halt { route, guess: Fix { aim: Aim {}, meters: 1 } }], 100.0)
+  size = each(vec2(320.0, 250.0), vec2(460.0, 268.0))
+  orbit = Orbit {
+    aim: Aim { turn: F64(turn) * 1.4, tilt: -F64(tilt % 91) },
+    zoom: 0.7 * 1.0068.powi(Int(zoom)),
+  }
+
+  viewer = Camera(orbit.pose(bounds, size), size)
+  dots = dug.leg_ends.map(end => viewer.project(route[end].in_meters()))
+  expect_clear_names(size, dots, [viewer.project(vectors.vec3(0.0, 0.0, chart.house_height))])
+}
