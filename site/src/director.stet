@@ -1,5 +1,7 @@
 // Decides what each frame shows: where the camera is, and what's painted in front of it.
 import browser
+import page
+import vectors { vec2 }
 import ./game
 import ./paint/glass
 import ./paint/lamplight
@@ -8,7 +10,7 @@ import ./rules/aim { Vector }
 import ./rules/outing { Phase }
 import ./rules/survey
 import ./scene/arrow
-import ./scene/camera { Camera, Pixel, Pose, ease, mix }
+import ./scene/camera { Area, Camera, Pixel, Pose, ease, mix }
 import ./scene/chart { Chart }
 import ./scene/faces { Face }
 import ./scene/leader
@@ -23,6 +25,8 @@ pub data Shot {
   size: Pixel,
   pose: Pose,
   halt: Int = 0,
+  // The parts of the canvas where a name on the map couldn't be read.
+  hidden: List<Area> = [],
   cleared: F64 = 0.0,
   pulled_back: F64 = 0.0,
   peeled: F64 = 0.0,
@@ -38,11 +42,23 @@ pub fn next_shot(size: Pixel) -> Shot {
       size,
       pose: aiming_pose(),
       halt: game.halts.size - 1,
+      hidden: over_map(),
       cleared: ease(0.0, 1.6, game.seconds),
     }
     :overview => overview_shot(size)
     :replay => Shot { phase, size, pose: pose_ahead() }
   }
+}
+
+// Where a part of the page lies, in the canvas's pixels, if it's there.
+fn area_of(selector: Str) -> Area? {
+  (box, canvas) = (try page.rect(selector), try page.rect("canvas"))
+  low = vec2(box.x - canvas.x, box.y - canvas.y)
+  Area { low, high: low + vec2(box.width, box.height) }
+}
+
+fn over_map() -> List<Area> {
+  [".top-bar", ".hint"].filter_map(selector => area_of(selector))
 }
 
 fn pose_ahead() -> Pose { ride.pose_of(game.current) }
@@ -68,6 +84,7 @@ fn overview_shot(size: Pixel) -> Shot {
     pose: aiming_pose()
       .pulled_back(game.orbit.pose(game.bounds, size), game.bounds.center, pulled_back),
     halt: game.chosen_halt,
+    hidden: over_map(),
     cleared: 1.0,
     pulled_back,
     peeled: if is_calm { 1.0 } else { ease(2.2, 4.2, game.seconds) },
@@ -123,14 +140,15 @@ fn paint_glass(sketch: Sketch, shot: Shot, route: [Vector]) {
   glass.paint_stretch(sketch, stretch, shot.pulled_back)
   glass.paint_cellar(sketch)
   glass.paint_arrows(sketch, chart, shot.pulled_back)
-  only_halt = if game.is_practice { some(shot.halt) } else { none }
   imagined_name = game.outcome.map(outcome => words.imagined_cellar(outcome.tendency))
   glass.paint_names(
     sketch,
     chart,
     halts,
-    only_halt,
+    shot.halt,
+    not game.is_practice,
     stretch,
+    shot.hidden,
     if shot.peeled > 0.5 { imagined_name } else { none },
   )
   sketch.pen.restore()

@@ -185,7 +185,7 @@ test "when the rock clears, an exact arrow is pointing straight at the cellar" w
 }
 
 // How many pixels wide the blue cellar's name is, after an arrow that's true from above. Both
-// cellars are then in one place, so that name is written over the amber one.
+// cellars are then in one place, so that name is written under the roof, and the amber one over it.
 fn width_of_blue_name(tilt: Int) -> Int {
   tab = open_at_halt()
   finish(tab, -98, tilt, 1)
@@ -194,7 +194,9 @@ fn width_of_blue_name(tilt: Int) -> Int {
   roof = overview(tab, [halt], Aim { turn: -148.91, tilt: -55.0 }).project(vec3(0.0, 0.0, 5.0))
   var inked = List<Int>()
   for x in -70..=70 {
-    if [32.0, 34.0].any(up => is_blue(tab.color_at(css("canvas"), roof.x + F64(x), roof.y - up))) {
+    if [17.0, 19.0].any(
+      down => is_blue(tab.color_at(css("canvas"), roof.x + F64(x), roof.y + down))
+    ) {
       inked.push(x)
     }
   }

@@ -3,7 +3,7 @@
 import browser
 import vectors { vec3 }
 import ../rules/aim { Vector }
-import ../scene/camera { Camera }
+import ../scene/camera { Area, Camera }
 import ../scene/chart { Bounds, Chart, house_height }
 import ../scene/walls { Ring }
 import ./sketch { Ink, Label, Sketch, night }
@@ -77,7 +77,7 @@ pub fn paint_over_rock(sketch: Sketch, route: [Vector]?) {
   raised = Camera { ..sketch.camera, eye: sketch.camera.eye + vec3(0.0, 0.0, rope_drop) }
   if route is some(line) { paint_route(Sketch { ..sketch, camera: raised }, line, 1.0) }
   paint_cellar(sketch)
-  sketch.labels([cellar_label], [])
+  sketch.labels([cellar_label])
   sketch.pen.restore()
 }
 
@@ -100,28 +100,24 @@ pub fn paint_arrows(sketch: Sketch, chart: Chart, opacity: F64) {
   sketch.dot(chart.arrow_tip, 7.0)
 }
 
-// A dozen names would hide the route, so practice names `only_halt`, and marks the rest faintly.
-// The names keep clear of the `stretch` that stands out.
+// A dozen names would hide the route, so practice names just the `chosen` halt, and marks the rest
+// faintly. The names keep clear of the `stretch` that stands out.
 pub fn paint_names(
   sketch: Sketch,
   chart: Chart,
   halts: [Vector],
-  only_halt: Int?,
+  chosen: Int,
+  names_all: Bool,
   stretch: [Vector],
+  hidden: [Area],
   imagined_name: Str?,
 ) {
-  var labels: List<Label> = [cellar_label]
   sketch.dip(Ink { color: white })
   for i, place in halts {
-    is_named = (only_halt else i) == i
-    sketch.dot(place, if is_named { 5.5 } else { 2.5 })
-    if not is_named { continue }
-    labels.push(Label {
-      text: if halts.size == 1 { "You" } else { "Halt {i + 1}" },
-      place,
-      color: white,
-    })
+    sketch.dot(place, if names_all or i == chosen { 5.5 } else { 2.5 })
   }
+
+  var labels = halt_labels(halts, chosen, names_all) + [cellar_label]
 
   // This label keeps clear of its arrow's shaft.
   is_below = (chart.arrow_tip - chart.caver).dot(sketch.camera.axes.up) < -0.5
@@ -130,7 +126,19 @@ pub fn paint_names(
     labels.push(Label { text, place: chart.imagined[0] + rooftop, color: blue })
   }
 
-  sketch.labels(labels, stretch)
+  sketch.labels(labels, halts: halts, kept_clear: stretch, hidden: hidden)
+}
+
+// The chosen halt's comes first, so that it has the first claim to room.
+fn halt_labels(halts: [Vector], chosen: Int, names_all: Bool) -> List<Label> {
+  var labels = List<Label>()
+  for i, place in halts {
+    text: Text = if halts.size == 1 { "You" } else { "Halt {i + 1}" }
+    label = Label { text, place, color: white, halt: i }
+    if i == chosen { labels.insert(0, label) } else if names_all { labels.push(label) }
+  }
+
+  labels
 }
 
 fn paint_house(sketch: Sketch, hole: Vector, ink: Ink) {

@@ -2,7 +2,7 @@
 import browser
 import math { tau }
 import ../rules/aim { Vector }
-import ../scene/camera { Camera, Pixel }
+import ../scene/camera { Area, Camera, Pixel }
 import ../scene/lettering { Name, Sheet }
 import ../scene/tracing { cutoff }
 
@@ -88,20 +88,34 @@ pub fn Sketch.arrow(self, from: Vector, to: Vector) {
   @pen.stroke()
 }
 
-pub data Label { text: Text, place: Vector, color: Literal, is_below: Bool = false }
+// A halt's label says which one it names.
+pub data Label { text: Text, place: Vector, color: Literal, halt: Int? = none, is_below: Bool = false }
 
-// Writes each label by its place, off the earlier ones and off the line `kept_clear`.
-pub fn Sketch.labels(self, labels: [Label], kept_clear: [Vector]) {
+// Writes each label beside its place, if there's room, and the earlier ones have the first claim.
+// They keep off the halts' dots, the line `kept_clear` and the parts of the canvas that are `hidden`.
+pub fn Sketch.labels(
+  self,
+  labels: [Label],
+  halts: [Vector] = [],
+  kept_clear: [Vector] = [],
+  hidden: [Area] = [],
+) {
   pen = @pen
   pen.font = "600 13px system-ui, sans-serif"
   pen.text_align = :center
-  line = tracing.pen_moves(@camera, kept_clear).map(move => move.to)
-  var sheet = Sheet { size: @camera.size, kept_clear: line }
+  var sheet = Sheet {
+    size: @camera.size,
+    dots: halts.map(place => @camera.project(place)),
+    kept_clear: tracing.pen_moves(@camera, kept_clear).map(move => move.to),
+    hidden,
+  }
+
   for label in labels {
     if @depth(label.place) < cutoff { continue }
     at = sheet.add(Name {
       place: @camera.project(label.place),
       half_width: pen.measure_text(label.text).width / 2.0,
+      halt: label.halt,
       is_below: label.is_below,
     }) else continue
 

@@ -1,70 +1,128 @@
 // Where a name is written on the canvas. Its spot is the middle of its baseline.
 import vectors { vec2 }
-import ./camera { Pixel }
+import ./camera { Area, Pixel }
 
 // How far the letters reach above and below their baseline, in pixels.
 const ascent = 11.0
 const descent = 4.0
 
-// This is room for the letters' dark edge, and for a thick line or a halt's dot.
-const margin = 8.0
+// This is room for the letters' dark edge, and `margin` adds a thick line or a halt's dot.
+const edge = 3.0
+const margin = 8.5
 
-// `place` is where the thing that it names is drawn.
-pub data Name { place: Pixel, half_width: F64, is_below: Bool = false }
+// A name stands this many pixels from its place, and never further than `reach`.
+const gaps = [10.0, 14.0, 19.0]
+const reach = 20.0
 
-// `taken` has the spots of the names so far, and no name should cover the line `kept_clear`.
-pub data Sheet { size: Pixel, kept_clear: List<Pixel>, taken: List<Pixel> = [] }
+// A halt's name has to be nearer to its own dot than to any other, and should be clearly nearer.
+const least_lead = 1.0
+const clear_lead = 12.0
 
-// A name goes by its place, or higher if an earlier one is in the way. If it would then cover the
-// line or leave the canvas, it takes the nearest free spot on any side. If there's none, it's
-// left out.
-pub fn Sheet.add(edit self, name: Name) -> Pixel? {
-  var spot = @kept_in_view(name, name.place + vec2(0.0, if name.is_below { 22.0 } else { -14.0 }))
-  while @is_taken(spot) { spot.y -= 2.0 }
-  if not @is_free(name, spot) { spot = try @nearest_free(name) }
-  @taken.push(spot)
-  spot
+// `place` is where the thing that it names is drawn. If that's a halt, `halt` says which dot it is.
+pub data Name { place: Pixel, half_width: F64, halt: Int? = none, is_below: Bool = false }
+
+fn Name.letters(self, spot: Pixel) -> Area {
+  Area { low: spot - vec2(@half_width, ascent), high: spot + vec2(@half_width, descent) }
 }
 
-const sides = [(0, -1), (0, 1), (1, 0), (-1, 0), (1, -1), (-1, -1), (1, 1), (-1, 1)]
+// No name may cover a halt's dot or the line `kept_clear`, or lie under a part of the page that's
+// `hidden`. `taken` has the letters of the names so far.
+pub data Sheet {
+  size: Pixel,
+  dots: List<Pixel> = [],
+  kept_clear: List<Pixel> = [],
+  hidden: List<Area> = [],
+  taken: List<Area> = [],
+}
 
-fn Sheet.nearest_free(self, name: Name) -> Pixel? {
-  for gap in 1..max(@size.x, @size.y).to_int_clamped() by 4 {
-    reach = margin + F64(gap)
+// A name goes beside its place, on the first side that has room. If none has, or the place can't be
+// seen, it's left out.
+pub fn Sheet.add(edit self, name: Name) -> Pixel? {
+  claim if result is some(spot) {
+    (old self).has_room(name, name.letters(spot))
+      and identical(self, Sheet { ..old self, taken: old @taken + [name.letters(spot)] })
+  } else {
+    identical(self, old self)
+  }
+
+  if not @shows(Area { low: name.place, high: name.place }) { return none }
+  var best: Pixel? = none, best_lead = 0.0
+  for spot in @spots_round(name) {
+    invariant if best is some(found) { @has_room(name, name.letters(found)) }
+
+    letters = name.letters(spot)
+    if not @has_room(name, letters) { continue }
+    lead = @dots_lead(name, letters)
+    if lead > best_lead { (best, best_lead) = (spot, lead) }
+    if lead >= clear_lead { break }
+  }
+
+  @taken.push(name.letters(try best))
+  best
+}
+
+// Which way a name's middle is from its place, in halves of its width and height. At 1 or -1, it's
+// all to one side.
+const sides = [
+  (0.0, -1.0), (0.0, 1.0), (1.0, 0.0), (-1.0, 0.0),
+  (0.5, -1.0), (-0.5, -1.0), (0.5, 1.0), (-0.5, 1.0),
+  (0.9, -1.0), (-0.9, -1.0), (0.9, 1.0), (-0.9, 1.0),
+  (1.0, -0.9), (-1.0, -0.9), (1.0, 0.9), (-1.0, 0.9),
+  (1.0, -1.0), (-1.0, -1.0), (1.0, 1.0), (-1.0, 1.0),
+]
+
+// The best come first. One that would leave the canvas at the side slides back in.
+fn Sheet.spots_round(self, name: Name) -> List<Pixel> {
+  half = vec2(name.half_width, (ascent + descent) / 2.0)
+  var spots = List<Pixel>()
+  for gap in gaps {
     for (x, y) in sides {
-      middle = name.place
-        + vec2(F64(x) * (name.half_width + reach), F64(y) * ((ascent + descent) / 2.0 + reach))
-      spot = @kept_in_view(name, middle + vec2(0.0, (ascent - descent) / 2.0))
-      if @is_free(name, spot) { return spot }
+      side = vec2(x, if name.is_below { -y } else { y })
+      middle =
+        name.place + side.times(half) + side.map(part => part.trunc()).normalize_or_zero() * gap
+      in_view = max(min(middle.x, @size.x - half.x - edge), half.x + edge)
+      spots.push(vec2(in_view, middle.y + (ascent - descent) / 2.0))
     }
   }
 
-  none
+  spots
 }
 
-// A place that's in view keeps its whole name in view.
-fn Sheet.kept_in_view(self, name: Name, spot: Pixel) -> Pixel {
-  var kept = spot
-  if 0.0 <= name.place.x <= @size.x {
-    kept.x = max(min(spot.x, @size.x - name.half_width), name.half_width)
+fn Sheet.has_room(self, name: Name, letters: Area) -> Bool {
+  letters.gap_to(name.place) <= reach
+    and @shows(letters.grown(edge))
+    and not @taken.any(other => other.grown(edge).overlaps(letters.grown(edge)))
+    and @dots.all(dot => letters.gap_to(dot) >= margin)
+    and @dots_lead(name, letters) >= least_lead
+    and not @meets_line(letters.grown(margin))
+}
+
+fn Sheet.shows(self, area: Area) -> Bool {
+  Area { low: vec2(0.0, 0.0), high: @size }.holds(area)
+    and not @hidden.any(part => part.overlaps(area))
+}
+
+// How much nearer a halt's name is to its own dot than to any other, going by the letters' edge or
+// by their middle, whichever is less.
+fn Sheet.dots_lead(self, name: Name, letters: Area) -> F64 {
+  var lead = F64.infinity()
+  own = name.halt else return lead
+  middle = letters.low.mix(letters.high, 0.5)
+  for i, dot in @dots {
+    if i == own { continue }
+    by_edge = letters.gap_to(dot) - letters.gap_to(name.place)
+    by_middle = (middle - dot).length() - (middle - name.place).length()
+    lead = min(lead, min(by_edge, by_middle))
   }
 
-  if 0.0 <= name.place.y <= @size.y { kept.y = max(min(spot.y, @size.y - descent), ascent) }
-  kept
+  lead
 }
 
-fn Sheet.is_taken(self, spot: Pixel) -> Bool {
-  @taken.any(other => (other.x - spot.x).abs() < 90.0 and (other.y - spot.y).abs() < 16.0)
-}
-
-fn Sheet.is_free(self, name: Name, spot: Pixel) -> Bool {
-  if @is_taken(spot) or @kept_in_view(name, spot) != spot { return false }
-  low = spot - vec2(name.half_width + margin, ascent + margin)
-  high = spot + vec2(name.half_width + margin, descent + margin)
+fn Sheet.meets_line(self, area: Area) -> Bool {
   for i in 1..@kept_clear.size {
-    (from, to) = (@kept_clear[i - 1].min(@kept_clear[i]), @kept_clear[i - 1].max(@kept_clear[i]))
-    if from.x < high.x and low.x < to.x and from.y < high.y and low.y < to.y { return false }
+    (from, to) = (@kept_clear[i - 1], @kept_clear[i])
+    if area.overlaps(Area { low: from.min(to), high: from.max(to) }) { return true }
   }
 
-  true
+  false
 }

@@ -9,20 +9,20 @@ const halt = Name { place: vec2(100.0, 100.0), half_width: 20.0 }
 
 fn sheet_with(line: List<Pixel>) -> Sheet { Sheet { size: vec2(200.0, 200.0), kept_clear: line } }
 
-test "a name goes over its place, and the next one over that" {
-  var sheet = sheet_with([vec2(100.0, 150.0), halt.place])
-  expect [sheet.add(halt), sheet.add(halt)] == [some(vec2(100.0, 86.0)), some(vec2(100.0, 70.0))]
+test "a name goes over its place, and the next one under it" {
+  var sheet = sheet_with([])
+  expect [sheet.add(halt), sheet.add(halt)] == [some(vec2(100.0, 86.0)), some(vec2(100.0, 121.0))]
 }
 
 test "a name goes under its place if the line comes from above, however long its strides" {
   var sheet = sheet_with([vec2(100.0, 0.0), halt.place])
-  expect sheet.add(halt) == vec2(100.0, 120.0)
+  expect sheet.add(halt) == vec2(100.0, 121.0)
 }
 
 test "a name that would be pushed off the top goes elsewhere" {
   var sheet = sheet_with([])
   high = Name { ..halt, place: vec2(100.0, 20.0) }
-  expect [sheet.add(high), sheet.add(high)] == [some(vec2(100.0, 11.0)), some(vec2(100.0, 40.0))]
+  expect [sheet.add(high), sheet.add(high)] == [some(vec2(100.0, 41.0)), some(vec2(130.0, 16.75))]
 }
 
 test "a name is left out of a map that has no room for it" {
@@ -32,7 +32,29 @@ test "a name is left out of a map that has no room for it" {
   expect spots[..3].all(spot => spot is not none) and spots[4] is none
 }
 
-test "the smallest map has room to name the cellar and any halt" (seed: u32, turn: u8) {
+// Searches every pixel round a place for a spot where a name would have a few pixels to spare.
+fn has_ample_room(sheet: Sheet, place: Pixel) -> Bool {
+  for y in -24..=24 {
+    for x in -44..=44 {
+      middle = place + vec2(F64(x), F64(y))
+      letters = Area { low: middle - vec2(27.0, 7.5), high: middle + vec2(27.0, 7.5) }
+      roomy = letters.grown(14.0)
+      if 10.0 <= letters.gap_to(place) <= 16.0
+          and Area { low: vec2(6.0, 6.0), high: sheet.size - vec2(6.0, 6.0) }.holds(letters)
+          and not sheet.taken.any(other => other.overlaps(roomy))
+          and sheet.kept_clear.all(at => roomy.gap_to(at) > 0.0) {
+        return true
+      }
+    }
+  }
+
+  false
+}
+
+test "on the smallest map, a halt or the cellar goes unnamed only for want of room" (
+  seed: u32,
+  turn: u8,
+) {
   set_time_limit(120s)
   dug = cave.dig(seed, 2 + seed % 3)
   route = dug.passage.stations[..=dug.leg_ends[dug.leg_ends.size - 1]]
@@ -44,8 +66,10 @@ test "the smallest map has room to name the cellar and any halt" (seed: u32, tur
   roof = viewer.project(vectors.vec3(0.0, 0.0, chart.house_height))
   for i, end in dug.leg_ends {
     var sheet = Sheet { size, kept_clear: pixels[([0] + dug.leg_ends)[i]..=end] }
-    for place in [roof, pixels[end]] {
-      expect sheet.add(Name { place, half_width: 27.0 }) is not none
+    for place in [pixels[end], roof] {
+      if sheet.add(Name { place, half_width: 27.0 }) is none {
+        expect not has_ample_room(sheet, place)
+      }
     }
   }
 }
@@ -69,6 +93,20 @@ test "on a small map, names stay in view, and clear of a stretch that winds any 
   }
 }
 
+test "of two halts that nearly meet, each is named on the side away from the other" {
+  dots: List<Pixel> = [vec2(100.0, 104.0), vec2(100.0, 100.0)]
+  var sheet = Sheet { ..sheet_with([]), dots }
+  expect sheet.add(Name { ..halt, place: dots[0], halt: 0 }) == vec2(100.0, 125.0)
+  expect sheet.add(Name { ..halt, halt: 1 }) == vec2(100.0, 86.0)
+}
+
+test "a halt has no name if its dot is out of sight, or in just the same place as another" {
+  bar = Area { low: vec2(0.0, 0.0), high: vec2(200.0, 40.0) }
+  dots: List<Pixel> = [vec2(100.0, 38.0), vec2(-2.0, 100.0), halt.place, halt.place]
+  var sheet = Sheet { ..sheet_with([]), dots, hidden: [bar] }
+  for i, place in dots { expect sheet.add(Name { ..halt, place, halt: i }) is none }
+}
+
 // Every pixel of a name's letters, with their dark edge.
 fn pixels_of(spot: Pixel, half_width: F64) -> List<Pixel> {
   reach = half_width.to_int_clamped() + 2
@@ -88,12 +126,18 @@ const bar_height = 40.0
 
 // Names each halt, and then some other places. Each name that shows is checked pixel by pixel.
 fn expect_clear_names(size: Pixel, dots: [Pixel], others: [Pixel]) {
-  var sheet = Sheet { size, kept_clear: [] }
+  bar = Area { low: vec2(0.0, 0.0), high: vec2(size.x, bar_height) }
+  var sheet = Sheet { size, dots, hidden: [bar] }
   var written = List<List<Pixel>>()
   for i, place in dots + others {
-    half_width = if i < dots.size { 22.0 } else { 42.0 }
-    spot = sheet.add(Name { place, half_width }) else continue
-    pixels = pixels_of(spot, half_width)
+    name = if i < dots.size {
+      Name { place, half_width: 22.0, halt: i }
+    } else {
+      Name { place, half_width: 42.0 }
+    }
+
+    spot = sheet.add(name) else continue
+    pixels = pixels_of(spot, name.half_width)
     expect nearest_of(pixels, place) <= 20.0
     expect pixels.all(at => 0.0 <= at.x <= size.x and bar_height <= at.y <= size.y)
     for earlier in written {
