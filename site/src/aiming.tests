@@ -1,4 +1,4 @@
-import test_tabs { BrowserTab, css }
+import test_tabs { BoundingBox, BrowserTab, css, wait }
 import ./playing { open_at_halt }
 
 with test_tabs
@@ -37,4 +37,53 @@ test "the dial follows a finger, and lets go when the touch is interrupted" {
   tab.cancel_touch()
   tab.point_at(css(".dial"), 0.0, -30.0)
   expect readings(tab)[0] == "135° left"
+}
+
+fn is_arrow(tab: BrowserTab, x: F64, y: F64) -> Bool {
+  color = tab.color_at(css("canvas"), x, y)
+  color.b > color.r + 70 and color.b > color.g + 20
+}
+
+// Finds the arrow's head on the canvas, from its tip down to its two barbs.
+fn arrowhead(tab: BrowserTab) -> BoundingBox {
+  canvas = tab.bounding_box(css("canvas"))
+  (middle, scale) = (canvas.width / 2.0, (canvas.width * canvas.height).sqrt())
+  var tip = 0.0
+  while not is_arrow(tab, middle, tip + 2.0) or not is_arrow(tab, middle, tip + 8.0) { tip += 1.0 }
+  (half_width, height) = (0.091 * scale, 0.085 * scale)
+  for side in [-0.7, 0.7] {
+    expect is_arrow(tab, middle + side * half_width, tip + 0.8 * height)
+  }
+
+  BoundingBox { x: middle - half_width, y: tip, width: 2.0 * half_width, height: height + 3.0 }
+}
+
+fn expect_head_in_sight(tab: BrowserTab) {
+  head = arrowhead(tab)
+  expect not tab.bounding_boxes(css(".aiming, .top-bar > *")).any(box => box.overlaps(head))
+}
+
+fn open_by_touch(width: Int, height: Int) -> BrowserTab {
+  tab = test_tabs.open_blank_tab()
+  tab.add_touch_screen()
+  tab.resize(width, height)
+  tab.visit("/?cave=7")
+  tab.set_frame_rate(4)
+  tab
+}
+
+test "on a small phone, the arrow's whole head shows from the start of the halt" {
+  set_time_limit(240s)
+  (width, height) = each((568, 320), (320, 480), (390, 664), (844, 340))
+  tab = open_by_touch(width, height)
+  tab.tap("Climb down")
+  playing.ride_to_halt(tab)
+  expect_head_in_sight(tab)
+  for control in [css(".dial"), "Turn", "Tilt", "Distance"] { tab.tap(control) }
+  playing.set_guess(tab, -98, 19, 18)
+  wait(1s)
+  expect_head_in_sight(tab)
+  tab.tap("Point")
+  wait(4s)
+  expect playing.scores(tab) == ["Direction 100 / 100", "Distance 100 / 100"]
 }
