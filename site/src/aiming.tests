@@ -51,11 +51,11 @@ fn arrowhead(tab: BrowserTab) -> BoundingBox {
   var tip = 0.0
   while not is_arrow(tab, middle, tip + 2.0) or not is_arrow(tab, middle, tip + 8.0) { tip += 1.0 }
   (half_width, height) = (0.091 * scale, 0.085 * scale)
-  for side in [-0.7, 0.7] {
-    expect is_arrow(tab, middle + side * half_width, tip + 0.8 * height)
+  for side in [-0.5, 0.5] {
+    expect is_arrow(tab, middle + side * half_width, tip + 0.7 * height + 1.0)
   }
 
-  BoundingBox { x: middle - half_width, y: tip, width: 2.0 * half_width, height: height + 3.0 }
+  BoundingBox { x: middle - half_width, y: tip, width: 2.0 * half_width, height: height + 5.0 }
 }
 
 fn expect_head_in_sight(tab: BrowserTab) {
@@ -86,4 +86,21 @@ test "on a small phone, the arrow's whole head shows from the start of the halt"
   tab.tap("Point")
   wait(4s)
   expect playing.scores(tab) == ["Direction 100 / 100", "Distance 100 / 100"]
+}
+
+// The sizes lie on both sides of each width and height at which the layout changes. Long practice
+// has the tallest top bar.
+test "in every window from 320x320 up, nothing covers the arrow's head" {
+  set_time_limit(300s)
+  tab = open_by_touch(320, 320)
+  tab.store(:local, "progress", playing.saved_logbook(12, []))
+  tab.tap("Practice")
+  playing.ride_to_halt(tab)
+  for width in [320, 640, 641, 800, 801, 1280] {
+    for height in [320, 321, 400, 401, 500, 501, 700] {
+      tab.resize(width, height)
+      wait(500ms)
+      expect_head_in_sight(tab)
+    }
+  }
 }
