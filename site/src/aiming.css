@@ -44,8 +44,8 @@ input { width: 100%; accent-color: var(--lamp) }
   h2 { font-size: 1.25rem }
 }
 
-/* This leaves room for the top bar. */
-@media (max-width: 640px) and (max-height: 320px) {
+/* This leaves room for the top bar and the arrow's head. */
+@media (max-width: 640px) and (max-height: 400px) {
   .aiming { inset: auto 0.35rem 0.35rem; row-gap: 0.2rem; padding-block: 0.4rem }
   h2 { margin: 0; font-size: 1.1rem; line-height: 1.1 }
   .sliders, label { gap: 0 }

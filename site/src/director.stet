@@ -24,12 +24,22 @@ pub data Shot {
   phase: Phase,
   size: Pixel,
   pose: Pose,
+  // How many pixels the view has risen, and how far it's rising. The arrow is there already.
+  lift: F64 = 0.0,
+  arrow_lift: F64 = 0.0,
   halt: Int = 0,
   // The parts of the canvas where a name on the map couldn't be read.
   hidden: List<Area> = [],
   cleared: F64 = 0.0,
   pulled_back: F64 = 0.0,
   peeled: F64 = 0.0,
+}
+
+// In a small window, the view rises until the arrow is clear of the aiming panel.
+pub fn lift_wanted(size: Pixel) -> F64 {
+  if game.phase != :aiming { return 0.0 }
+  (some(bar), some(panel)) = (area_of(".top-bar"), area_of(".aiming")) else return 0.0
+  arrow.lift_between(bar.high.y, panel.low.y, size).round()
 }
 
 pub fn next_shot(size: Pixel) -> Shot {
@@ -92,7 +102,7 @@ fn overview_shot(size: Pixel) -> Shot {
 }
 
 pub fn paint(pen: CanvasRenderingContext2D, shot: Shot) {
-  camera = Camera(shot.pose, shot.size)
+  camera = Camera(shot.pose, shot.size, lift: shot.lift)
   revealed = game.current.trip.revealed_line()
   lamplight.paint_darkness(pen, shot.size)
   if shot.cleared > 0.0 and revealed is some(route) {
@@ -108,7 +118,9 @@ pub fn paint(pen: CanvasRenderingContext2D, shot: Shot) {
   }
 
   if game.current.answer() is not none { glass.paint_over_rock(Sketch { pen, camera }, none) }
-  if shot.phase == :aiming { lamplight.paint(pen, camera, arrow.held(shot.pose)) }
+  if shot.phase == :aiming {
+    lamplight.paint(pen, Camera { ..camera, lift: shot.arrow_lift }, arrow.held(shot.pose))
+  }
 }
 
 // The rock and the leader, as far as the lamp might show them.

@@ -4,13 +4,16 @@ import vectors { vec2 }
 import extra/gestures
 import ./director { Shot }
 import ./game
-import ./scene/camera { Pixel }
+import ./scene/camera { Pixel, mix }
 
 // A hidden tab gets no frames, so a longer gap than this many milliseconds counts as this one.
 const longest_frame = 250.0
 
 // Large, sharp screens get a softer picture, so that the ride stays smooth.
 const most_pixels = 2_500_000.0
+
+// The view rises and falls gradually, since a jump would lose the player's bearings.
+const seconds_to_lift = 0.12
 
 // An arrow key drags by a tenth of this many pixels.
 const key_frame = 300.0
@@ -45,16 +48,22 @@ pub view Stage() {
 fn animate(canvas: HTMLCanvasElement) {
   pen = canvas.get_context("2d") else return
   var last_frame = await Window.next_frame()
-  var painted: Shot? = none
+  var painted: Shot? = none, lift = 0.0
   loop {
     now = await Window.next_frame()
-    game.advance(min(now - last_frame, longest_frame) / 1000.0)
+    (elapsed, phase) = (min(now - last_frame, longest_frame) / 1000.0, game.phase)
+    game.advance(elapsed)
+
+    // The new phase's panel has to be there to be measured.
+    if game.phase != phase { await next_draw() }
 
     // A browser may wipe the canvas of a tab that's been hidden.
     if now - last_frame > 4.0 * longest_frame { painted = none }
     last_frame = now
     size = vec2(F64(max(canvas.client_width, 1)), F64(max(canvas.client_height, 1)))
-    shot = director.next_shot(size)
+    arrow_lift = director.lift_wanted(size)
+    lift = mix(arrow_lift, lift, (-elapsed / seconds_to_lift).exp())
+    shot = Shot { ..director.next_shot(size), lift: lift.round(), arrow_lift }
     if painted != shot {
       fit(canvas, pen, size)
       director.paint(pen, shot)

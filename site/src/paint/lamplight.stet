@@ -41,9 +41,10 @@ fn can_see(camera: Camera, face: Face) -> Bool {
   margin = 0.6
   seen = camera.relative(face.center)
   half_view = camera.size * (seen.z / camera.focal_length / 2.0)
+  lifted = seen.y + camera.lift * seen.z / camera.focal_length
   0.0 < seen.z < lamp_range
     and seen.x.abs() < half_view.x + margin
-    and seen.y.abs() < half_view.y + margin
+    and lifted.abs() < half_view.y + margin
 }
 
 fn lit(camera: Camera, face: Face) -> Color {

@@ -1,6 +1,7 @@
 // The arrow that the player holds out at a halt.
 import vectors { vec3 }
-import ./camera { Axes, Pose }
+import ../rules/aim { Aim }
+import ./camera { Axes, Camera, Pixel, Pose }
 import ./faces { Face }
 
 const bright_blue = vec3(0.3, 0.85, 1.2)
@@ -27,4 +28,16 @@ pub fn held(pose: Pose) -> List<Face> {
   }
 
   faces
+}
+
+// This many pixels of the shaft show too, if there's room.
+const shaft_shown = 20.0
+
+// How far the view has to rise for the whole head to show between two heights on the canvas. If
+// the gap is tight, the head goes in the middle of it.
+pub fn lift_between(top: F64, bottom: F64, size: Pixel) -> F64 {
+  pose = Pose { eye: vec3(0.0, 0.0, 0.0), aim: Aim {} }
+  [_, barb, tip] = held(pose)[0].corners.map(corner => Camera(pose, size).project(corner).y) else panic("no head")
+  spare = (bottom - top) - (barb - tip)
+  max(barb + min(shaft_shown, spare / 2.0) - bottom, 0.0)
 }

@@ -15,11 +15,17 @@ pub fn Area.grown(self, by: F64) -> Area {
 }
 
 pub fn Area.overlaps(self, other: Area) -> Bool {
-  @low.x < other.high.x and other.low.x < @high.x and @low.y < other.high.y and other.low.y < @high.y
+  @low.x < other.high.x
+    and other.low.x < @high.x
+    and @low.y < other.high.y
+    and other.low.y < @high.y
 }
 
 pub fn Area.holds(self, other: Area) -> Bool {
-  @low.x <= other.low.x and other.high.x <= @high.x and @low.y <= other.low.y and other.high.y <= @high.y
+  @low.x <= other.low.x
+    and other.high.x <= @high.x
+    and @low.y <= other.low.y
+    and other.high.y <= @high.y
 }
 
 pub fn Area.gap_to(self, pixel: Pixel) -> F64 { (pixel.max(@low).min(@high) - pixel).length() }
@@ -61,11 +67,12 @@ pub fn Axes.new(aim: Aim) -> Axes {
 // The direction that's this many radians from the right toward up.
 pub fn Axes.spoke(self, angle: F64) -> Vector { @right * angle.cos() + @up * angle.sin() }
 
-pub data Camera { eye: Vector, axes: Axes, size: Pixel, focal_length: F64 }
+// What's straight ahead is drawn `lift` pixels above the middle of the canvas.
+pub data Camera { eye: Vector, axes: Axes, size: Pixel, focal_length: F64, lift: F64 }
 
-pub fn Camera.new(pose: Pose, size: Pixel) -> Camera {
+pub fn Camera.new(pose: Pose, size: Pixel, lift: F64 = 0.0) -> Camera {
   focal_length = pose.lens * (size.x * size.y).sqrt()
-  Camera { eye: pose.eye, axes: Axes(pose.aim), size, focal_length }
+  Camera { eye: pose.eye, axes: Axes(pose.aim), size, focal_length, lift }
 }
 
 // How far a place is to the right of the eye, above it and in front of it.
@@ -78,5 +85,5 @@ pub fn Camera.relative(self, place: Vector) -> Vector {
 pub fn Camera.project(self, place: Vector) -> Pixel {
   seen = @relative(place)
   scale = @focal_length / max(seen.z, nearest)
-  vec2(@size.x / 2.0 + seen.x * scale, @size.y / 2.0 - seen.y * scale)
+  vec2(@size.x / 2.0 + seen.x * scale, @size.y / 2.0 - @lift - seen.y * scale)
 }
