@@ -120,7 +120,9 @@ pub fn practice_to_end(tab: BrowserTab, guesses: [(Int, Int, Int)]) -> List<Int>
 
 pub fn scores(tab: BrowserTab) -> List<Text> { tab.texts(css(".scores > div")) }
 
-pub fn notices(tab: BrowserTab) -> Text { tab.texts(css(".welcome p.alert, .welcome .alert p")).join(" ") }
+pub fn notices(tab: BrowserTab) -> Text {
+  tab.texts(css(".welcome p.alert, .welcome .alert p")).join(" ")
+}
 
 pub fn whereabouts(tab: BrowserTab) -> Text { tab.texts(css(".whereabouts")).join("") }
 

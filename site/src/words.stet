@@ -68,6 +68,7 @@ pub fn not_counted(bends: Bends) -> Text {
 }
 
 pub const not_saved = "Your changes couldn't be saved on this device."
+
 pub const overtaken =
   "Another tab has changed the logbook, so this one can’t save. Reloading drops what wasn’t saved."
 

@@ -89,10 +89,17 @@ pub fn Sketch.arrow(self, from: Vector, to: Vector) {
 }
 
 // A halt's label says which one it names.
-pub data Label { text: Text, place: Vector, color: Literal, halt: Int? = none, is_below: Bool = false }
+pub data Label {
+  text: Text,
+  place: Vector,
+  color: Literal,
+  halt: Int? = none,
+  is_below: Bool = false,
+}
 
 // Writes each label beside its place, if there's room, and the earlier ones have the first claim.
-// They keep off the halts' dots, the line `kept_clear` and the parts of the canvas that are `hidden`.
+// They keep off the halts' dots, the line `kept_clear` and the parts of the canvas that are
+// `hidden`.
 pub fn Sketch.labels(
   self,
   labels: [Label],

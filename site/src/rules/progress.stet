@@ -172,9 +172,7 @@ spec fn share_a_cave(one: Outcome, other: Outcome) -> Bool {
   one.seed is not none and one.seed == other.seed
 }
 
-spec fn goes_through(outcome: Outcome, name: CaveName) -> Bool {
-  outcome.seed == some(name.seed)
-}
+spec fn goes_through(outcome: Outcome, name: CaveName) -> Bool { outcome.seed == some(name.seed) }
 
 // Neither a trip nor practice has shown this trip's cave.
 spec fn is_new_to(record: Progress, outcome: Outcome) -> Bool {

@@ -39,7 +39,8 @@ test "a new cave's number passes over just those that either logbook has seen, a
   ])
 
   expect [u32(6), 7, 8, 9].map(drawn => record.unseen_seed(drawn, Progress())) == [6, 10, 10, 10]
-  other = after([Outcome { ..trip_with(5, [90]), seed: 6 }, Outcome { ..trip_with(2, [90]), seed: 10 }])
+  other =
+    after([Outcome { ..trip_with(5, [90]), seed: 6 }, Outcome { ..trip_with(2, [90]), seed: 10 }])
   expect [u32(5), 6, 9].map(drawn => record.unseen_seed(drawn, other)) == [5, 11, 11]
 }
 

@@ -37,7 +37,9 @@ const shaft_shown = 20.0
 // the gap is tight, the head goes in the middle of it.
 pub fn lift_between(top: F64, bottom: F64, size: Pixel) -> F64 {
   pose = Pose { eye: vec3(0.0, 0.0, 0.0), aim: Aim {} }
-  [_, barb, tip] = held(pose)[0].corners.map(corner => Camera(pose, size).project(corner).y) else panic("no head")
+  viewer = Camera(pose, size)
+  right_of_head = held(pose)[0].corners
+  (barb, tip) = (viewer.project(right_of_head[1]).y, viewer.project(right_of_head[2]).y)
   spare = (bottom - top) - (barb - tip)
   max(barb + min(shaft_shown, spare / 2.0) - bottom, 0.0)
 }
