@@ -19,7 +19,7 @@ test "the first screen says that the logbook couldn't be read, until a new one i
   ride_to_halt(tab)
   expect tab.stored(:local, "progress") == cut_off_logbook
   finish(tab, -98, 19, 18)
-  tab.reload()
+  tab.visit("/?cave=8")
   expect notices(tab) == "" and tab.is_visible("This route has 3 bends.")
   expect tab.stored(:local, "progress.unread") == cut_off_logbook
 }

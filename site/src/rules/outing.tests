@@ -101,10 +101,10 @@ fn outcome_of_visit(visit: Visit) -> Outcome {
   progress.outcome_of(played) else panic("the trip is over")
 }
 
-test "in any run of trips, just the first through each cave counts" {
+test "in any run of trips, just the first under each number counts" {
   // These caves share a number, a length or neither. Digging is slow, so it's all done first.
   var visits = List<(Visit, Outcome)>()
-  for seed in u32(7)..=8 {
+  for seed in u32(7)..=9 {
     for bends in 2..=3 {
       for points_well in [false, true] {
         visit = Visit { seed, bends, points_well }
@@ -113,14 +113,14 @@ test "in any run of trips, just the first through each cave counts" {
     }
   }
 
-  // Every run of five is tried, which is enough to see all four caves and then repeat one.
+  // Every run of five is tried, which is enough to see all three numbers and then repeat two.
   for run in 0..visits.size.pow(5) {
-    var record = Progress(), seen = Set<(u32, Int)>(), log = List<Outcome>(), bends = 2
+    var record = Progress(), seen = Set<u32>(), log = List<Outcome>(), bends = 2
     for place in 0..5 {
       (visit, outcome) = visits[run / visits.size.pow(place) % visits.size]
-      is_first = not seen.has((visit.seed, visit.bends))
+      is_first = not seen.has(visit.seed)
       if is_first {
-        seen.add((visit.seed, visit.bends))
+        seen.add(visit.seed)
         log.push(outcome)
         if visit.points_well and visit.bends == bends { bends += 1 }
       }
