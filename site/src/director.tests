@@ -171,6 +171,60 @@ test "choosing a halt shows its arrow, and the cave turns and zooms" with test_t
   expect step.scale > 1.0 and is_blue(color_of(tab, zoomed, on_first_arrow))
 }
 
+// The canvas's color at every 24th pixel, across and down.
+fn picture(tab: BrowserTab) -> List<TestColor> {
+  box = tab.bounding_box(css("canvas"))
+  var colors = List<TestColor>()
+  for y in 0..box.height.to_int_clamped() by 24 {
+    for x in 0..box.width.to_int_clamped() by 24 {
+      colors.push(tab.color_at(css("canvas"), F64(x), F64(y)))
+    }
+  }
+
+  colors
+}
+
+fn changes_picture(tab: BrowserTab, step: fn()) -> Bool {
+  before = picture(tab)
+  step()
+  wait(1s)
+  picture(tab) != before
+}
+
+fn drag_up(tab: BrowserTab, pixels: F64) {
+  tab.point_at(css("canvas"), 100.0, 300.0)
+  tab.pointer_down()
+  tab.point_at(css("canvas"), 100.0, 300.0 - pixels)
+  tab.pointer_up()
+}
+
+test "the map pulls back by degrees, unless the browser asks for reduced motion" with test_tabs {
+  set_time_limit(120s)
+  is_reduced = each(false, true)
+  tab = open_at_halt()
+  tab.set_reduced_motion(is_reduced)
+  finish(tab, -122, 15, 10)
+  wait(1s)
+  expect changes_picture(tab, () => wait(5s)) == not is_reduced
+}
+
+test "the map zooms only so far either way, and tilts no further than level" with test_tabs {
+  set_time_limit(240s)
+  tab = open_at_halt()
+  finish(tab, -122, 15, 10)
+  wait(5s)
+  for key in ["+", "-"] {
+    expect changes_picture(tab, () => {
+      for _ in 0..30 { tab.press_in(css("canvas"), key) }
+    })
+
+    expect not changes_picture(tab, () => tab.press_in(css("canvas"), key))
+  }
+
+  expect changes_picture(tab, () => drag_up(tab, 250.0))
+  expect not changes_picture(tab, () => drag_up(tab, 250.0))
+}
+
 test "when the rock clears, an exact arrow is pointing straight at the cellar" with test_tabs {
   set_time_limit(120s)
   tab = open_at_halt()
@@ -292,6 +346,22 @@ test "in practice, the view turns to the cellar by degrees" with test_tabs {
   )
   wait(2s)
   expect shows_hole(tab, at_first_halt(-138.0, 17.0, size))
+}
+
+test "in practice, P doesn't pause a halt, and no drag or P changes an answer" with test_tabs {
+  set_time_limit(120s)
+  tab = playing.practice_to_halt()
+  tab.press("p")
+  expect not tab.is_visible("Resume") and changes_picture(tab, () => set_guess(tab, 180, 0, 10))
+  tab.click("Point")
+  wait(5s)
+  screen = tab.screen()
+  expect not changes_picture(tab, () => {
+    drag_up(tab, 100.0)
+    tab.press("p")
+  })
+
+  expect tab.screen() == screen and tab.has_text(css(".answer"), "Your arrow was 45° off.")
 }
 
 test "after practice, the stretch that led to the chosen halt stands out" with test_tabs {

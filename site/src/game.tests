@@ -77,3 +77,22 @@ test "a saved length that no cave has is ignored" {
   tab.click("Climb down")
   expect whereabouts(tab).starts_with("2 bends")
 }
+
+test "an address can choose the lowest number or the highest" {
+  set_time_limit(120s)
+  (cave, turn, tilt, meters) = each((0, 72, 18, 16), (4_294_967_295, 123, 15, 24))
+  tab = open_at_halt(cave: cave)
+  finish(tab, turn, tilt, meters)
+  expect playing.scores(tab) == ["Direction 100 / 100", "Distance 100 / 100"]
+  expect tab.stored(:local, "progress")?.contains("\"seed\":{cave},") == true
+}
+
+test "an address with no cave's number gives a drawn cave, whose trip counts" {
+  set_time_limit(120s)
+  tab = playing.open_address("/?cave={each("4294967296", "-1", "abc")}")
+  expect playing.notices(tab) == ""
+  tab.click("Climb down")
+  ride_to_halt(tab)
+  finish(tab, 180, 0, 10)
+  expect tab.stored(:local, "progress")?.contains(`"seed":600600,`) == true
+}

@@ -33,6 +33,10 @@ pub const four_trips = saved_logbook(3, [
 ])
 
 pub fn open_game(bends: Int = 2, cave: Int = 7) -> BrowserTab {
+  open_address("/?cave={cave}", bends: bends)
+}
+
+pub fn open_address(address: Str, bends: Int = 2) -> BrowserTab {
   tab = open_blank_tab()
   if bends > 2 {
     tab.store(:local, "progress", "\{\"bends\":{bends},\"log\":[]}")
@@ -40,7 +44,7 @@ pub fn open_game(bends: Int = 2, cave: Int = 7) -> BrowserTab {
 
   // A small window and few frames keep a whole trip quick.
   tab.resize(900, 600)
-  tab.visit("/?cave={cave}")
+  tab.visit(address)
   tab.set_frame_rate(4)
   tab
 }

@@ -16,6 +16,8 @@ test "the results give the figures that were worked out by hand" {
 
   // Both bends go left, so an arrow that's too far behind means that they felt too small.
   expect tab.has_text(css(".habit"), "You underestimated the turns.")
+  expect tab.is_visible("With turns at 73%")
+  expect tab.has_text(css(".next-route"), "The next route has 3 bends.")
 }
 
 test "an exact distance doesn't make up for a bad arrow" {
@@ -110,4 +112,33 @@ test "an arrow that points straight up shows no habit" {
   finish(tab, each(-130, -70), 90, 18)
   expect tab.texts(css(".habit strong")) == ["This trip doesn’t show how you feel turns."]
   expect tab.texts(css("figcaption strong")) == ["A 90° bend, and the nearest fit"]
+}
+
+test "the heading, the score and the next length change at just the right misses" {
+  set_time_limit(120s)
+  (tilt, miss, heading, direction, bends) = each(
+    (29, 10, "Dead on.", 88, 3),
+    (30, 11, "Well pointed.", 87, 3),
+    (49, 30, "Well pointed.", 66, 3),
+    (50, 31, "Not quite.", 65, 2),
+    (79, 60, "Not quite.", 33, 2),
+    (80, 61, "The cave turned you around.", 32, 2),
+  )
+
+  tab = open_at_halt()
+  finish(tab, -98, tilt, 18)
+  expect tab.is_visible("Halt 1 {miss}°") and tab.texts(css("h2")) == [heading]
+  expect scores(tab)[0] == "Direction {direction} / 100"
+  expect tab.has_text(css(".next-route"), "The next route has {bends} bends.")
+}
+
+test "passing the longest route offers a new cave, and no deeper one" {
+  set_time_limit(120s)
+  tab = play(12, [(128, 28, 20), (-38, 17, 25), (78, 17, 27)])
+  expect scores(tab) == ["Direction 100 / 100", "Distance 100 / 100"]
+  expect tab.has_text(css(".next-route"), "No cave is longer than this one.")
+  expect tab.texts(css(".results footer button")) == ["Try a new cave", "Ride it again"]
+  tab.click("Logbook")
+  expect tab.texts(css("tbody td:nth-last-child(2)")) == ["Passed"]
+  playing.expect_standing(tab, 12, none)
 }

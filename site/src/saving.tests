@@ -38,6 +38,24 @@ fn after_a_failed_save() -> BrowserTab {
   tab
 }
 
+test "a logbook with trips, practice and a removal is saved in the form that older pages read" {
+  set_time_limit(120s)
+  tab = playing.open_at_halt()
+  finish(tab, 180, 0, 10)
+  tab.visit("/?cave=8")
+  tab.click("Practice")
+  ride_to_halt(tab)
+  point(tab, 180, 0, 10)
+  climb_into(tab, 9)
+  finish(tab, 138, 11, 25)
+  tab.click("Logbook")
+  remove(tab, 1)
+  expect tab.stored(:local, "progress")
+    == `{"bends":3,"log":[{"seed":9,"bends":2,"marks":[{"degrees_off":10,"guessed_meters":25,"true_meters":25}],"tendency":{"percent":82,"explains_arrows":true,"is_unclear":false}}],"practiced":[{"seed":8,"bends":2},{"seed":7,"bends":2}],"gaps":[0]}`
+  for button in ["Start over", "Erase"] { tab.click(button) }
+  expect tab.stored(:local, "progress") == `{"bends":2,"log":[],"erased":2}`
+}
+
 test "each removal, trip, practice answer and erasing that can't be saved brings the notice back" {
   set_time_limit(240s)
   tab = after_a_failed_save()

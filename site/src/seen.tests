@@ -337,6 +337,24 @@ test "a tab that can't save doesn't count a cave that another tab has shown" {
   expect_no_trips(tab, 2)
 }
 
+test "a tab that can't save passes over a number that another tab has shown" {
+  set_time_limit(120s)
+  tab = playing.practice_to_halt(cave: 8)
+  tab.set_storage_full(true)
+  playing.point(tab, 180, 0, 10)
+  tab.set_storage_full(false)
+  theirs = missed_cave_7.replace(`"seed":7`, `"seed":600600`)
+  tab.store(:local, "progress", theirs, is_heard: each(true, false))
+  tab.click("Leave practice")
+  climb_to_halt(tab)
+
+  // Only the next number up has its cellar here.
+  finish(tab, 124, 17, 22)
+  expect playing.scores(tab) == ["Direction 100 / 100", "Distance 100 / 100"]
+  expect tab.is_visible("Go deeper") and tab.is_visible("Reload")
+  expect tab.stored(:local, "progress") == theirs
+}
+
 fn start_over(tab: BrowserTab) {
   for button in ["Logbook", "Start over", "Erase", "Close"] { tab.click(button) }
 }
