@@ -3,8 +3,9 @@ import router
 import extra/gestures { Motion }
 import ./rules/aim { Aim }
 import ./rules/cave { Bends }
+import ./rules/outcome { Outcome }
 import ./rules/outing { Outing, Report }
-import ./rules/progress { Choice, Outcome }
+import ./rules/progress { Choice }
 import ./rules/score { Fix }
 import ./rules/survey
 import ./saving { newest_record }

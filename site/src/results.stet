@@ -1,7 +1,7 @@
 // The panel beside the transparent cave, with the scores and what comes next.
 import widgets/tabs
 import ./game
-import ./rules/progress { Outcome }
+import ./rules/outcome { Outcome }
 import ./rules/score { Fix }
 import ./rules/tendency { Tendency }
 import ./words

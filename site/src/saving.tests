@@ -3,7 +3,8 @@ import json
 import random
 import test_tabs { BrowserTab, css }
 import ./playing { climb_into, expect_standing, finish, point, remove, ride_to_halt }
-import ./rules/progress { Outcome, Progress }
+import ./rules/outcome { Outcome }
+import ./rules/progress { Progress }
 
 with test_tabs
 

@@ -1,7 +1,7 @@
 // How the page puts its numbers into words.
 import ./rules/aim { Aim }
 import ./rules/cave { Bend, Bends }
-import ./rules/progress { Outcome }
+import ./rules/outcome { Outcome }
 import ./rules/score { Mark, good_degrees }
 import ./rules/tendency { Tendency }
 

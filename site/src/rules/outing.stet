@@ -1,7 +1,8 @@
 // A trip as the player goes through it: which part of the game is on, and where the view is. The
 // page keeps one Outing in a var, so no handler can get these out of step with the trip.
 import ./cave { Bends }
-import ./progress { CaveName, Entry, Outcome, Progress }
+import ./outcome { Outcome, outcome_of }
+import ./progress { CaveName, Entry, Progress }
 import ./score { Fix }
 import ./survey
 import ./trip { Answer, Trip }
@@ -35,7 +36,7 @@ pub type Outing {
 }
   // The cave is transparent just when the last guess is in, and the scores are this trip's.
   claim @phase.is_transparent() == @trip.is_over()
-  claim @outcome == progress.outcome_of(@trip)
+  claim @outcome == outcome_of(@trip)
   // The player aims just when a guess is owed.
   claim (@phase == :aiming) == @trip.is_halted()
   claim if @phase == :cellar { @trip.station() == 0 }
@@ -129,7 +130,7 @@ pub fn Outing.point(edit self, guess: Fix) -> Report? {
 
   claim if result is some(report) {
     match report.entry {
-      :trip(outcome) => not @trip.is_practice and progress.outcome_of(@trip) == some(outcome)
+      :trip(outcome) => not @trip.is_practice and outcome_of(@trip) == some(outcome)
       :practice(name) =>
         @trip.is_practice and name.seed == @trip.cave.seed and name.bends == @trip.cave.bends
     }
@@ -143,7 +144,7 @@ pub fn Outing.point(edit self, guess: Fix) -> Report? {
 
   if @phase != :aiming { return none }
   @trip.guess(guess)
-  @outcome = progress.outcome_of(@trip)
+  @outcome = outcome_of(@trip)
   @phase = if @trip.is_over() { :clearing } else if @trip.is_practice { :answer } else { :riding }
   if @trip.is_practice {
     return Report { entry: :practice(CaveName { seed: @trip.cave.seed, bends: @trip.cave.bends }) }

@@ -98,7 +98,7 @@ fn outcome_of_visit(visit: Visit) -> Outcome {
     )
   }
 
-  progress.outcome_of(played) else panic("the trip is over")
+  outcome_of(played) else panic("the trip is over")
 }
 
 test "in any run of trips, just the first under each number counts" {

@@ -1,11 +1,5 @@
-fn trip_with(bends: Bends, misses: [score.Miss], guessed_meters: score.Meters = 20) -> Outcome {
-  Outcome {
-    seed: none,
-    bends,
-    marks: misses.map(degrees_off => Mark { degrees_off, guessed_meters, true_meters: 20 }),
-    tendency: Tendency { percent: 80, explains_arrows: true },
-  }
-}
+import ./outcome { trip_with }
+import ./tendency { Tendency }
 
 fn after(outcomes: [Outcome]) -> Progress {
   var progress = Progress()
@@ -61,16 +55,6 @@ test "a logbook from before practice keeps everything when a practiced cave is a
   expect json.encode(record) == "\{{trips}," + `"practiced":[{"seed":9,"bends":4}]}`
 }
 
-test "a trip's points are the mean of its halts' points" {
-  outcome = trip_with(3, [9, 45], guessed_meters: 25)
-  expect (outcome.direction_points(), outcome.distance_points()) == (70, 80)
-}
-
-test "a mean is rounded to the nearest point, and every halt counts the same" {
-  misses: List<List<score.Miss>> = [[0, 0, 90], [90, 0, 0], [0, 180, 90], [0, 89]]
-  expect misses.map(degrees => trip_with(7, degrees).direction_points()) == [67, 67, 33, 51]
-}
-
 test "the usual feel for turns waits for three trips with a habit, and leaves out the others" {
   base = trip_with(2, [50])
   lost = Outcome { ..base, tendency: Tendency { percent: 170, explains_arrows: false } }
@@ -79,8 +63,6 @@ test "the usual feel for turns waits for three trips with a habit, and leaves ou
   expect after([base, lost, steady]).usual_percent() is none
   expect after([base, lost, steady, steady]).usual_percent() == 87
 }
-
-expect trip_with(4, [10, 45, 44, 45]).widest_miss() == 1 and trip_with(2, [0, 0]).widest_miss() == 0
 
 test "a removed trip's cave stays seen, and the length that it earned stays too" {
   passed = Outcome { ..trip_with(2, [0]), seed: 7 }

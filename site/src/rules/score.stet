@@ -49,6 +49,9 @@ pub fn Mark.distance_points(self) -> Points {
 
 pub fn Mark.is_well_pointed(self) -> Bool { @degrees_off <= good_degrees }
 
+// To the nearest whole number, where a half goes up.
+pub fn mean(numbers: [Int]) -> Int { (numbers.sum() + numbers.size / 2) / numbers.size }
+
 pub proof fn scored_separately(one: Fix, other: Fix, truth: Fix) {
   claim if identical(one.aim, other.aim) {
     mark(one, truth).direction_points() == mark(other, truth).direction_points()
