@@ -7,7 +7,7 @@ import ./aiming { AimingPanel }
 import ./answer { AnswerPanel }
 import ./director
 import ./game
-import ./logbook { Logbook }
+import ./logbook_dialog { LogbookDialog }
 import ./paint/glass
 import ./paint/sketch { Sketch }
 import ./practice { PracticeOffer }
@@ -15,8 +15,8 @@ import ./replay { ReplayPanel }
 import ./results { ResultsPanel }
 import ./rules/aim { Vector }
 import ./rules/cave { fewest_bends }
+import ./rules/logbook { Logbook }
 import ./rules/outing { Outing, Report }
-import ./rules/progress { Progress }
 import ./rules/survey
 import ./rules/trip { Trip }
 import ./saving
@@ -25,9 +25,9 @@ import ./stage { Stage }
 // A trip sets out in a cave that has just been dug, at the length that's saved. Practice may be
 // shorter, but never longer.
 claim before Outing.climb_down(dug) {
-  any saving.newest_record returned record {
-    dug.trip.cave.bends == record.bends
-      or (dug.trip.is_practice and dug.trip.cave.bends < record.bends)
+  any saving.newest_logbook returned logbook {
+    dug.trip.cave.bends == logbook.bends
+      or (dug.trip.is_practice and dug.trip.cave.bends < logbook.bends)
   }
 }
 
@@ -35,18 +35,18 @@ claim before Outing.climb_down(dug) {
 claim never uses Report.hand_in except [game.save]
 
 // Nothing else changes what's saved, unless the player agrees to start over or to remove a trip.
-claim never uses Progress.record except [game.save]
-claim never uses Progress.enter except [game.save]
+claim never uses Logbook.add_trip except [game.save]
+claim never uses Logbook.enter except [game.save]
 claim never uses Storage.set except [game.save, game.start_over, game.remove_trip]
-claim never uses Progress.remove except [game.remove_trip]
+claim never uses Logbook.remove except [game.remove_trip]
 claim before game.start_over() { dialog.confirm returned true }
 
 // Nothing goes round the function that tells the player of a save that fails.
 claim never uses Storage.set except [saving.change]
 
 // The trip that's removed is the one that the question was about.
-claim before game.remove_trip(chosen) { logbook.agrees_to_remove(_, chosen) returned true }
-claim before Progress.remove(_, chosen) { logbook.agrees_to_remove(_, chosen) returned true }
+claim before game.remove_trip(chosen) { logbook_dialog.agrees_to_remove(_, chosen) returned true }
+claim before Logbook.remove(_, chosen) { logbook_dialog.agrees_to_remove(_, chosen) returned true }
 
 // What shows through the rock is a Sketch, which takes no ink and draws no line before the last
 // guess, unless practice is giving an answer.
@@ -132,7 +132,7 @@ view TopBar() {
       </button>
     }
   </header>
-  if @shows_logbook { <Logbook on.close={@shows_logbook = false}/> }
+  if @shows_logbook { <LogbookDialog on.close={@shows_logbook = false}/> }
 }
 
 view Whereabouts() {
@@ -186,7 +186,7 @@ view Welcome() {
       >
         "Climb down"
       </button>
-      <span>"This route has {game.record.bends} bends."</span>
+      <span>"This route has {saving.logbook.bends} bends."</span>
     </div>
     <PracticeOffer/>
   </section>

@@ -6,8 +6,8 @@ import extra/gestures
 import ./playing { finish, open_at_halt, ride_to_halt, set_guess }
 import ./rules/aim { Aim }
 import ./rules/cave
+import ./rules/logbook
 import ./rules/outing
-import ./rules/progress
 import ./rules/score { Fix }
 import ./rules/tendency
 import ./rules/trip { Halt }
@@ -276,7 +276,7 @@ test "the replay shows the route as one line along the floor, with no rings" wit
   wait(1s)
 
   // The replay starts at the foot of the shaft, with the cellar behind.
-  var paused = outing.Outing(7, progress.Progress())
+  var paused = outing.Outing(7, logbook.Logbook())
   paused.climb_down()
   paused.ride_to(F64(cave.foot_of_shaft))
   viewer = Camera(ride.pose_of(paused), vec2(480.0, 320.0))

@@ -3,12 +3,12 @@ import router
 import extra/gestures { Motion }
 import ./rules/aim { Aim }
 import ./rules/cave { Bends }
+import ./rules/logbook { Choice }
 import ./rules/outcome { Outcome }
 import ./rules/outing { Outing, Report }
-import ./rules/progress { Choice }
 import ./rules/score { Fix }
 import ./rules/survey
-import ./saving { newest_record }
+import ./saving { newest_logbook }
 import ./scene/camera { ease }
 import ./scene/chart { Bounds, Orbit }
 import ./scene/ride
@@ -17,16 +17,14 @@ import ./scene/scenery { Scenery }
 // The player gets a moment to look through the rock before the view pulls back.
 const seconds_of_clearing = 2.8
 
-pub live record = saving.record
-
-pub var current = Outing(first_seed(), @record)
+pub var current = Outing(first_seed(), saving.logbook)
 pub live phase = @current.phase
 pub live is_practice = @current.trip.is_practice
 pub live answer = @current.answer()
 pub var scenery = Scenery(@current.trip.cave)
 
-pub live is_cave_below_seen =
-  @record.has_seen(@current.trip.cave.seed) or saving.elsewhere.has_seen(@current.trip.cave.seed)
+pub live is_cave_below_seen = saving.logbook.has_seen(@current.trip.cave.seed)
+  or saving.elsewhere.has_seen(@current.trip.cave.seed)
 
 // How long this phase has lasted, not counting pauses.
 pub var seconds = 0.0
@@ -72,7 +70,7 @@ fn random_seed() -> u32 { u32(Random.below(1_000_000)) }
 
 fn new_seed() -> u32 {
   saving.catch_up()
-  @record.unseen_seed(random_seed(), saving.elsewhere)
+  saving.logbook.unseen_seed(random_seed(), saving.elsewhere)
 }
 
 // Each phase has a clock of its own.
@@ -90,7 +88,7 @@ pub fn practice(bends: Bends) { set_out_to_practice(@current.trip.cave.seed, ben
 pub fn practice_again() { set_out_to_practice(new_seed(), @current.trip.cave.bends) }
 
 // Goes to the first screen, with a cave under it that hasn't been seen.
-pub fn find_new_cave() { begin(Outing(new_seed(), newest_record())) }
+pub fn find_new_cave() { begin(Outing(new_seed(), newest_logbook())) }
 
 pub fn start_over() {
   saving.change(it => it = it.started_over())
@@ -106,13 +104,13 @@ fn begin(take next: Outing) {
 }
 
 fn set_out(seed: u32) {
-  var next = Outing(seed, newest_record())
+  var next = Outing(seed, newest_logbook())
   next.climb_down()
   begin(next)
 }
 
 fn set_out_to_practice(seed: u32, bends: Bends) {
-  var next = Outing.practice(seed, bends, newest_record())
+  var next = Outing.practice(seed, bends, newest_logbook())
   next.climb_down()
   begin(next)
 }

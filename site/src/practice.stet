@@ -1,17 +1,18 @@
 // The first screen's offer of practice.
 import ./game
 import ./rules/cave { Bends, fewest_bends }
+import ./saving
 
 pub view PracticeOffer() {
   var chosen: Bends? = none
 
   // Another tab may change the logbook's length while this one waits.
-  live bends: Bends = min(@chosen else game.record.bends, game.record.bends)
+  live bends: Bends = min(@chosen else saving.logbook.bends, saving.logbook.bends)
 
   <form class="offer" on.submit={game.practice(@bends)}>
     <div class="row">
       <select aria-label="Length of practice" value={@bends} on.change={@chosen = value}>
-        for length in fewest_bends..=game.record.bends {
+        for length in fewest_bends..=saving.logbook.bends {
           <option value="{length}">"{length} bends"</option>
         }
       </select>

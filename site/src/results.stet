@@ -4,6 +4,7 @@ import ./game
 import ./rules/outcome { Outcome }
 import ./rules/score { Fix }
 import ./rules/tendency { Tendency }
+import ./saving
 import ./words
 
 pub view ResultsPanel(outcome: Outcome) {
@@ -26,7 +27,7 @@ pub view ResultsPanel(outcome: Outcome) {
         <button class="primary" on.click={game.practice_again()}>"Practice a new cave"</button>
       } else {
         <button class="primary" on.click={game.set_out_again()}>
-          if game.did_count and game.record.bends > outcome.bends {
+          if game.did_count and saving.logbook.bends > outcome.bends {
             "Go deeper"
           } else {
             "Try a new cave"
@@ -45,14 +46,14 @@ view Verdict(outcome: Outcome) {
   <hgroup>
     <h2 tabindex="-1" autofocus>{words.verdict(outcome)}</h2>
     if game.did_count {
-      <p class="next-route">{words.next_route(outcome, game.record.bends)}</p>
+      <p class="next-route">{words.next_route(outcome, saving.logbook.bends)}</p>
     } else {
-      <p class="next-route uncounted">{words.not_counted(game.record.bends)}</p>
+      <p class="next-route uncounted">{words.not_counted(saving.logbook.bends)}</p>
     }
   </hgroup>
 
   // This cave may be too long, if another tab has started over.
-  if outcome.bends <= game.record.bends {
+  if outcome.bends <= saving.logbook.bends {
     <div><button on.click={game.practice(outcome.bends)}>"Practice this cave"</button></div>
   }
 }

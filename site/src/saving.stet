@@ -3,14 +3,15 @@ import json
 import storage
 import tab
 import widgets/toasts
-import ./rules/progress { Progress }
+import ./rules/logbook { Logbook }
 import ./words
 
+// Players' logbooks are already saved under this name.
 const storage_key = "progress"
 
 // The slot's own notice shows only when saves begin to fail, and not for each one.
-live slot = storage.slot(storage_key, Progress(), shows_notice: false)
-pub live record = @slot.value
+live slot = storage.slot(storage_key, Logbook(), shows_notice: false)
+pub live logbook = @slot.value
 pub live is_unreadable = @slot.is_unreadable
 
 // Once a save has failed, the slot stops following other tabs, and won't save over their work. So
@@ -19,11 +20,11 @@ var stored_at_failure: Text? = none
 var stored_now: Text? = none
 live is_overtaken = @slot.has_failed and @stored_now != @stored_at_failure
 
-// An overtaken tab still has to know which caves the others have shown. In any other tab, `record`
+// An overtaken tab still has to know which caves the others have shown. In any other tab, `logbook`
 // has those, and this is empty.
 pub live elsewhere = match @stored_now {
-  some(text) if @is_overtaken => json.try_decode<Progress>(text) else Progress()
-  else => Progress()
+  some(text) if @is_overtaken => json.try_decode<Logbook>(text) else Logbook()
+  else => Logbook()
 }
 
 live other_tabs = storage.watch(storage_key, on.outside_change: catch_up())
@@ -36,9 +37,9 @@ task catch_up_on_waking {
 }
 
 // A tab that was asleep may not have heard of another's save.
-pub fn newest_record() -> Progress {
+pub fn newest_logbook() -> Logbook {
   catch_up()
-  @record
+  @logbook
 }
 
 pub fn catch_up() {
@@ -50,7 +51,7 @@ pub fn catch_up() {
 }
 
 // A change that can't be saved still holds in this tab, and the next save includes it.
-pub fn change<R: Owned>(make_change: pure fn(edit Progress) -> R) -> R {
+pub fn change<R: Owned>(make_change: pure fn(edit Logbook) -> R) -> R {
   had_failed = @slot.has_failed
   answer = @slot.change(make_change)
   if @slot.has_failed {

@@ -3,8 +3,8 @@ import json
 import random
 import test_tabs { BrowserTab, css }
 import ./playing { climb_into, expect_standing, finish, point, remove, ride_to_halt }
+import ./rules/logbook { Logbook }
 import ./rules/outcome { Outcome }
-import ./rules/progress { Progress }
 
 with test_tabs
 
@@ -156,8 +156,8 @@ fn notices(tab: BrowserTab) -> List<Text> {
 
 // Another tab logs a trip.
 fn save_elsewhere(tab: BrowserTab, cave: Int, is_heard: Bool) {
-  var theirs = json.decode<Progress>(tab.stored(:local, "progress") else panic("no logbook"))
-  theirs.record(json.decode<Outcome>(playing.saved_trip(cave, 50, 10, 18, 70)))
+  var theirs = json.decode<Logbook>(tab.stored(:local, "progress") else panic("no logbook"))
+  theirs.add_trip(json.decode<Outcome>(playing.saved_trip(cave, 50, 10, 18, 70)))
   tab.store(:local, "progress", json.encode(theirs), is_heard: is_heard)
 }
 

@@ -1,8 +1,8 @@
 // A trip as the player goes through it: which part of the game is on, and where the view is. The
 // page keeps one Outing in a var, so no handler can get these out of step with the trip.
 import ./cave { Bends }
+import ./logbook { CaveName, Entry, Logbook }
 import ./outcome { Outcome, outcome_of }
-import ./progress { CaveName, Entry, Progress }
 import ./score { Fix }
 import ./survey
 import ./trip { Answer, Trip }
@@ -66,20 +66,20 @@ pub type Outing {
   // Nothing else brings up an answer either, so none shows without its report.
   claim every method except [point] { @phase != :answer or old @phase == :answer }
 
-pub fn Outing.new(seed: u32, record: Progress) -> Outing {
-  claim result.trip.cave.seed == seed and result.trip.cave.bends == record.bends
+pub fn Outing.new(seed: u32, logbook: Logbook) -> Outing {
+  claim result.trip.cave.seed == seed and result.trip.cave.bends == logbook.bends
   claim result.phase == :cellar and not result.trip.is_practice
 
-  waiting_for(Trip(cave.dig(seed, record.bends)))
+  waiting_for(Trip(cave.dig(seed, logbook.bends)))
 }
 
 // Another tab may have started over since `bends` was chosen, so it's cut to the length that's been
 // earned.
-pub fn Outing.practice(seed: u32, bends: Bends, record: Progress) -> Outing {
-  claim result.trip.cave.seed == seed and result.trip.cave.bends == min(bends, record.bends)
+pub fn Outing.practice(seed: u32, bends: Bends, logbook: Logbook) -> Outing {
+  claim result.trip.cave.seed == seed and result.trip.cave.bends == min(bends, logbook.bends)
   claim result.phase == :cellar and result.trip.is_practice
 
-  waiting_for(Trip(cave.dig(seed, min(bends, record.bends)), is_practice: true))
+  waiting_for(Trip(cave.dig(seed, min(bends, logbook.bends)), is_practice: true))
 }
 
 fn waiting_for(take trip: Trip) -> Outing {

@@ -14,7 +14,7 @@ test "whatever the player does, a trip hands in one outcome, at its last guess" 
   steps: List<Step>,
 ) {
   to_the_end: List<Step> = [:climb_down, :ride_to_halt, :point]
-  var outing = Outing(7, Progress()), outcomes = 0
+  var outing = Outing(7, Logbook()), outcomes = 0
   for step in steps + to_the_end + steps {
     match step {
       :climb_down => outing.climb_down()
@@ -36,14 +36,14 @@ test "whatever the player does, practice shows an answer only once it has made i
   steps: List<Step>,
 ) {
   one_halt: List<Step> = [:climb_down, :ride_on, :ride_to_halt, :point]
-  var record = Progress(), outing = Outing.practice(7, 2, Progress()), reports = 0
+  var logbook = Logbook(), outing = Outing.practice(7, 2, Logbook()), reports = 0
   for step in steps + one_halt + steps + one_halt + steps {
     match step {
       :climb_down => outing.climb_down()
       :ride(along) => outing.ride_to(along)
       :ride_to_halt => outing.ride_to(F64.infinity())
       :point => if outing.point(exact_guess(outing.trip)) is some(report) {
-        expect not record.enter(report.hand_in())
+        expect not logbook.enter(report.hand_in())
         reports += 1
       }
       :ride_on => outing.ride_on()
@@ -51,10 +51,10 @@ test "whatever the player does, practice shows an answer only once it has made i
       :replay(along) => outing.replay_at(along)
     }
 
-    expect reports == outing.trip.guesses.size and record.has_seen(7) == (reports > 0)
+    expect reports == outing.trip.guesses.size and logbook.has_seen(7) == (reports > 0)
     expect outing.answer() is none or (reports == 1 and outing.trip.station() == 78)
     expect outing.phase.is_transparent() == (reports == 2)
-    expect record.bends == 2 and record.log.is_empty()
+    expect logbook.bends == 2 and logbook.log.is_empty()
   }
 
   expect reports == 2
@@ -65,11 +65,11 @@ fn exact_guess(played: Trip) -> Fix {
 }
 
 test "practice is never longer than the length that's been earned" {
-  expect Outing.practice(7, each(2, 3, 12), Progress()).trip.cave.bends == 2
+  expect Outing.practice(7, each(2, 3, 12), Logbook()).trip.cave.bends == 2
 }
 
 test "the view goes where it's sent, between stations too, as far as the halt" {
-  var outing = Outing(7, Progress())
+  var outing = Outing(7, Logbook())
   outing.climb_down()
   for along in [-12.0, -0.25, 0.0, 0.5, 41.75, 119.5] {
     outing.ride_to(along)
@@ -115,7 +115,7 @@ test "in any run of trips, just the first under each number counts" {
 
   // Every run of five is tried, which is enough to see all three numbers and then repeat two.
   for run in 0..visits.size.pow(5) {
-    var record = Progress(), seen = Set<u32>(), log = List<Outcome>(), bends = 2
+    var logbook = Logbook(), seen = Set<u32>(), log = List<Outcome>(), bends = 2
     for place in 0..5 {
       (visit, outcome) = visits[run / visits.size.pow(place) % visits.size]
       is_first = not seen.has(visit.seed)
@@ -125,8 +125,8 @@ test "in any run of trips, just the first under each number counts" {
         if visit.points_well and visit.bends == bends { bends += 1 }
       }
 
-      expect record.record(outcome) == is_first
-      expect record.bends == bends and record.log == log
+      expect logbook.add_trip(outcome) == is_first
+      expect logbook.bends == bends and logbook.log == log
     }
   }
 }

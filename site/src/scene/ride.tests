@@ -1,5 +1,5 @@
 import json
-import ../rules/progress { Progress }
+import ../rules/logbook { Logbook }
 import ../rules/score { Fix }
 import ../rules/survey
 
@@ -50,7 +50,7 @@ test "the eye rides the whole revealed route in order, with no leaps" (
   bends: cave.Bends,
   frame: FrameMilliseconds,
 ) {
-  var current = Outing(seed, json.decode<Progress>("\{\"bends\":{bends},\"log\":[]}"))
+  var current = Outing(seed, json.decode<Logbook>("\{\"bends\":{bends},\"log\":[]}"))
   eyes = eyes_on(edit current, frame)
   route = current.trip.revealed_line() else panic("the trip is over")
 

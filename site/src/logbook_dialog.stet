@@ -4,7 +4,8 @@ import extra/data_table { column }
 import widgets/dialog
 import ./game
 import ./rules/cave { fewest_bends }
-import ./rules/progress { Choice, Progress }
+import ./rules/logbook { Choice, Logbook }
+import ./saving
 import ./words
 
 pub data Line {
@@ -19,11 +20,11 @@ pub data Line {
 
 pub Line is Fields
 
-fn Line.new(record: Progress, position: Int) -> Line {
-  outcome = record.log[position]
+fn Line.new(logbook: Logbook, position: Int) -> Line {
+  outcome = logbook.log[position]
   felt = outcome.tendency
   Line {
-    serial: record.serial(position),
+    serial: logbook.serial(position),
     trip: position + 1,
     bends: outcome.bends,
     direction: outcome.direction_points(),
@@ -33,8 +34,8 @@ fn Line.new(record: Progress, position: Int) -> Line {
   }
 }
 
-pub view Logbook(on.close) {
-  live lines = List.filled_by(game.record.log.size, i => Line(game.record, i))
+pub view LogbookDialog(on.close) {
+  live lines = List.filled_by(saving.logbook.log.size, i => Line(saving.logbook, i))
   live columns = [
     column("trip", "Trip"),
     column("bends", "Bends"),
@@ -52,8 +53,8 @@ pub view Logbook(on.close) {
     <div class="stack">
       <h2>"Logbook"</h2>
       <p class="standing">
-        "Your next route has {game.record.bends} bends."
-        if game.record.usual_percent() is some(percent) {
+        "Your next route has {saving.logbook.bends} bends."
+        if saving.logbook.usual_percent() is some(percent) {
           " On average, you feel a turn as {percent}% of its real size."
         }
       </p>
@@ -83,8 +84,8 @@ pub view Logbook(on.close) {
           class="ghost"
           disabled={
             @lines.is_empty()
-              and game.record.unlogged.is_empty()
-              and game.record.bends == fewest_bends
+              and saving.logbook.unlogged.is_empty()
+              and saving.logbook.bends == fewest_bends
           }
           on.click={ask_to_erase()}
         >
@@ -99,7 +100,7 @@ pub view Logbook(on.close) {
 action ask_to_remove(number: Int) {
   skip if running
 
-  chosen = game.record.choose(number - 1)
+  chosen = saving.logbook.choose(number - 1)
   if await agrees_to_remove(number, chosen) { game.remove_trip(chosen) }
 }
 

@@ -1,10 +1,10 @@
 import ./outcome { trip_with }
 import ./tendency { Tendency }
 
-fn after(outcomes: [Outcome]) -> Progress {
-  var progress = Progress()
-  for outcome in outcomes { progress.record(outcome) }
-  progress
+fn after(outcomes: [Outcome]) -> Logbook {
+  var logbook = Logbook()
+  for outcome in outcomes { logbook.add_trip(outcome) }
+  logbook
 }
 
 test "good arrows lengthen the route, however bad the distances were" {
@@ -20,39 +20,39 @@ test "good arrows on another length count for nothing" {
 }
 
 test "the longest route stays the longest" {
-  var progress = Progress()
-  for _ in 0..20 { progress.record(trip_with(progress.bends, [0])) }
-  expect progress.bends == 12 and progress.log.size == 20
+  var logbook = Logbook()
+  for _ in 0..20 { logbook.add_trip(trip_with(logbook.bends, [0])) }
+  expect logbook.bends == 12 and logbook.log.size == 20
 }
 
 test "a new cave's number passes over just those that either logbook has seen, at any length" {
-  record = after([
+  logbook = after([
     Outcome { ..trip_with(2, [90]), seed: 8 },
     Outcome { ..trip_with(2, [90]), seed: 7 },
     Outcome { ..trip_with(3, [90]), seed: 9 },
   ])
 
-  expect [u32(6), 7, 8, 9].map(drawn => record.unseen_seed(drawn, Progress())) == [6, 10, 10, 10]
+  expect [u32(6), 7, 8, 9].map(drawn => logbook.unseen_seed(drawn, Logbook())) == [6, 10, 10, 10]
   other =
     after([Outcome { ..trip_with(5, [90]), seed: 6 }, Outcome { ..trip_with(2, [90]), seed: 10 }])
-  expect [u32(5), 6, 9].map(drawn => record.unseen_seed(drawn, other)) == [5, 11, 11]
+  expect [u32(5), 6, 9].map(drawn => logbook.unseen_seed(drawn, other)) == [5, 11, 11]
 }
 
 test "a practiced cave is seen at every length, and is noted once" {
-  var record = Progress()
-  for bends in [2, 2, 3] { record.note_seen(CaveName { seed: 7, bends }) }
-  expect record.unlogged.size == 1 and record.log.is_empty() and record.bends == 2
-  expect record.unseen_seed(7, Progress()) == 8
-  expect not record.record(Outcome { ..trip_with(2, [0]), seed: 7 }) and record.bends == 2
-  expect not record.record(Outcome { ..trip_with(3, [0]), seed: 7 })
-  expect record.record(Outcome { ..trip_with(3, [0]), seed: 8 })
+  var logbook = Logbook()
+  for bends in [2, 2, 3] { logbook.note_seen(CaveName { seed: 7, bends }) }
+  expect logbook.unlogged.size == 1 and logbook.log.is_empty() and logbook.bends == 2
+  expect logbook.unseen_seed(7, Logbook()) == 8
+  expect not logbook.add_trip(Outcome { ..trip_with(2, [0]), seed: 7 }) and logbook.bends == 2
+  expect not logbook.add_trip(Outcome { ..trip_with(3, [0]), seed: 7 })
+  expect logbook.add_trip(Outcome { ..trip_with(3, [0]), seed: 8 })
 }
 
 test "a logbook from before practice keeps everything when a practiced cave is added" {
   trips = `"bends":5,"log":[{"seed":7,"bends":2,"marks":[{"degrees_off":82,"guessed_meters":10,"true_meters":18}],"tendency":{"percent":30,"explains_arrows":true,"is_unclear":false}}]`
-  var record = json.decode<Progress>("\{{trips}}")
-  record.note_seen(CaveName { seed: 9, bends: 4 })
-  expect json.encode(record) == "\{{trips}," + `"practiced":[{"seed":9,"bends":4}]}`
+  var logbook = json.decode<Logbook>("\{{trips}}")
+  logbook.note_seen(CaveName { seed: 9, bends: 4 })
+  expect json.encode(logbook) == "\{{trips}," + `"practiced":[{"seed":9,"bends":4}]}`
 }
 
 test "the usual feel for turns waits for three trips with a habit, and leaves out the others" {
@@ -66,20 +66,21 @@ test "the usual feel for turns waits for three trips with a habit, and leaves ou
 
 test "a removed trip's cave stays seen, and the length that it earned stays too" {
   passed = Outcome { ..trip_with(2, [0]), seed: 7 }
-  var record = after([passed])
-  record.remove(record.choose(0))
-  expect record.log.is_empty() and record.bends == 3
-  expect not record.record(passed) and record.unseen_seed(7, Progress()) == 8
-  expect json.encode(record) == `{"bends":3,"log":[],"practiced":[{"seed":7,"bends":2}],"gaps":[0]}`
+  var logbook = after([passed])
+  logbook.remove(logbook.choose(0))
+  expect logbook.log.is_empty() and logbook.bends == 3
+  expect not logbook.add_trip(passed) and logbook.unseen_seed(7, Logbook()) == 8
+  expect json.encode(logbook)
+    == `{"bends":3,"log":[],"practiced":[{"seed":7,"bends":2}],"gaps":[0]}`
 }
 
 test "once an older page has dropped the serials, a choice takes no trip with other figures" {
-  var record = after([trip_with(2, [40]), trip_with(2, [50]), trip_with(2, [60])])
-  record.remove(record.choose(0))
-  chosen = record.choose(0)
-  var resaved = after(record.log)
+  var logbook = after([trip_with(2, [40]), trip_with(2, [50]), trip_with(2, [60])])
+  logbook.remove(logbook.choose(0))
+  chosen = logbook.choose(0)
+  var resaved = after(logbook.log)
   resaved.remove(chosen)
-  expect resaved.log == record.log
+  expect resaved.log == logbook.log
 }
 
 type Step = finish_trip | ask(u8) | say_yes(u8) | erase
@@ -87,27 +88,27 @@ type Step = finish_trip | ask(u8) | say_yes(u8) | erase
 // Every trip here has the same figures. The model tells them apart by giving each a tag.
 test "any number of waiting questions each remove just their own trip" (steps: List<Step>) {
   twin = trip_with(2, [90])
-  var record = after([twin; 4]), tags: List<Int> = [-4, -3, -2, -1]
+  var logbook = after([twin; 4]), tags: List<Int> = [-4, -3, -2, -1]
   var waiting = List<(Choice, Int)>()
   for now, step in steps {
     match step {
       :finish_trip => {
-        record.record(twin)
+        logbook.add_trip(twin)
         tags.push(now)
       }
       :ask(row) => if not tags.is_empty() {
-        waiting.push((record.choose(row % tags.size), tags[row % tags.size]))
+        waiting.push((logbook.choose(row % tags.size), tags[row % tags.size]))
       }
       :say_yes(tab) => if not waiting.is_empty() {
         (chosen, tag) = waiting[tab % waiting.size]
-        record.remove(chosen)
+        logbook.remove(chosen)
         tags.retain(other => other != tag)
       }
-      :erase => (record, tags) = (record.started_over(), [])
+      :erase => (logbook, tags) = (logbook.started_over(), [])
     }
 
-    record = json.decode<Progress>(json.encode(record))
-    expect record.log.size == tags.size
-    for (chosen, tag) in waiting { expect record.position_of(chosen) == tags.find(tag) }
+    logbook = json.decode<Logbook>(json.encode(logbook))
+    expect logbook.log.size == tags.size
+    for (chosen, tag) in waiting { expect logbook.position_of(chosen) == tags.find(tag) }
   }
 }

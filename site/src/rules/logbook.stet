@@ -9,7 +9,7 @@ import ./trip { Trip }
 pub data CaveName { seed: u32, bends: Bends }
 pub CaveName is Json
 
-pub type Progress {
+pub type Logbook {
   // The length of the next route.
   pub readonly bends: Bends,
   pub readonly log: List<Outcome>,
@@ -49,12 +49,12 @@ pub type Progress {
   }
 
 // Older versions of the page know the unlogged caves by this name.
-pub Progress is Json {
+pub Logbook is Json {
   unlogged as "practiced"
   omits_defaults = true
 }
 
-pub fn Progress.new() -> Progress { Progress { bends: fewest_bends, log: [] } }
+pub fn Logbook.new() -> Logbook { Logbook { bends: fewest_bends, log: [] } }
 
 spec fn share_a_cave(one: Outcome, other: Outcome) -> Bool {
   one.seed is not none and one.seed == other.seed
@@ -63,18 +63,18 @@ spec fn share_a_cave(one: Outcome, other: Outcome) -> Bool {
 spec fn goes_through(outcome: Outcome, name: CaveName) -> Bool { outcome.seed == some(name.seed) }
 
 // Neither a trip nor practice has shown this trip's cave.
-spec fn is_new_to(record: Progress, outcome: Outcome) -> Bool {
-  (every logged in record.log { not share_a_cave(logged, outcome) })
-    and every name in record.unlogged { not goes_through(outcome, name) }
+spec fn is_new_to(logbook: Logbook, outcome: Outcome) -> Bool {
+  (every logged in logbook.log { not share_a_cave(logged, outcome) })
+    and every name in logbook.unlogged { not goes_through(outcome, name) }
 }
 
 // One number can dig the same bends at two lengths, so it's seen at every length or at none.
-pub fn Progress.has_seen(self, seed: u32) -> Bool {
+pub fn Logbook.has_seen(self, seed: u32) -> Bool {
   @log.any(logged => logged.seed == some(seed)) or @unlogged.any(name => name.seed == seed)
 }
 
 // The first number, from `drawn` on, that neither this logbook nor the other has seen.
-pub fn Progress.unseen_seed(self, drawn: u32, other: Progress) -> u32 {
+pub fn Logbook.unseen_seed(self, drawn: u32, other: Logbook) -> u32 {
   claim every logged in @log + other.log { logged.seed != some(result) }
   claim every name in @unlogged + other.unlogged { name.seed != result }
 
@@ -84,7 +84,7 @@ pub fn Progress.unseen_seed(self, drawn: u32, other: Progress) -> u32 {
 }
 
 // This cave's answer has been shown. Nothing else changes.
-fn Progress.note_seen(edit self, name: CaveName) {
+fn Logbook.note_seen(edit self, name: CaveName) {
   claim @bends == old @bends and @log == old @log
   claim @has_seen(name.seed)
   claim every other in @unlogged { other == name or (old @unlogged).has(other) }
@@ -93,7 +93,7 @@ fn Progress.note_seen(edit self, name: CaveName) {
 }
 
 // Returns whether the trip counts, which it does unless its cave has been seen.
-pub fn Progress.record(edit self, outcome: Outcome) -> ignorable Bool {
+pub fn Logbook.add_trip(edit self, outcome: Outcome) -> ignorable Bool {
   spec is_first = is_new_to(old self, outcome)
   spec is_earned = is_first
     and outcome.bends == old @bends
@@ -119,7 +119,7 @@ pub type Entry = trip(Outcome) | practice(CaveName)
 
 // If another logbook has seen a trip's cave, the trip only makes it seen in this one, as practice
 // would.
-pub fn Entry.unless_seen_in(self, other: Progress) -> Entry {
+pub fn Entry.unless_seen_in(self, other: Logbook) -> Entry {
   claim if self is :trip(outcome) and not is_new_to(other, outcome) {
     result is :practice(name) and goes_through(outcome, name)
   } else {
@@ -134,7 +134,7 @@ pub fn Entry.unless_seen_in(self, other: Progress) -> Entry {
 }
 
 // Returns whether it's a trip that counts.
-pub fn Progress.enter(edit self, entry: Entry) -> ignorable Bool {
+pub fn Logbook.enter(edit self, entry: Entry) -> ignorable Bool {
   claim if entry is :practice(name) {
     @bends == old @bends and @log == old @log and @has_seen(name.seed)
   }
@@ -142,7 +142,7 @@ pub fn Progress.enter(edit self, entry: Entry) -> ignorable Bool {
   claim if entry is :trip(outcome) { result == is_new_to(old self, outcome) }
 
   match entry {
-    :trip(outcome) => @record(outcome)
+    :trip(outcome) => @add_trip(outcome)
     :practice(name) => {
       @note_seen(name)
       false
@@ -152,7 +152,7 @@ pub fn Progress.enter(edit self, entry: Entry) -> ignorable Bool {
 
 // How many trips were ever logged before the one at this position. Positions shift, and two trips
 // may have the same figures, but a trip keeps its serial and no other gets it.
-pub fn Progress.serial(self, position: Int) -> Int {
+pub fn Logbook.serial(self, position: Int) -> Int {
   @erased + position + @gaps.count(gap => gap <= position)
 }
 
@@ -160,7 +160,7 @@ pub fn Progress.serial(self, position: Int) -> Int {
 // An older version of the page loses the serials when it saves, so the outcome has to match too.
 pub type Choice { serial: Int, pub readonly outcome: Outcome }
 
-pub fn Progress.choose(self, position: Int) -> Choice {
+pub fn Logbook.choose(self, position: Int) -> Choice {
   require 0 <= position < @log.size
   claim result.outcome == @log[position]
 
@@ -168,7 +168,7 @@ pub fn Progress.choose(self, position: Int) -> Choice {
 }
 
 // Returns none if the trip has gone.
-pub fn Progress.position_of(self, chosen: Choice) -> Int? {
+pub fn Logbook.position_of(self, chosen: Choice) -> Int? {
   claim if result is some(position) { 0 <= position < @log.size }
   claim every i, outcome in @log {
     (result == some(i)) == (outcome == chosen.outcome and @serial(i) == chosen.serial)
@@ -182,7 +182,7 @@ pub fn Progress.position_of(self, chosen: Choice) -> Int? {
 }
 
 // The trip's cave stays seen, or a miss could be removed and its cave passed from memory.
-pub fn Progress.remove(edit self, chosen: Choice) {
+pub fn Logbook.remove(edit self, chosen: Choice) {
   claim @bends == old @bends
   claim if (old self).position_of(chosen) is some(gone) {
     @log == old @log[..gone] + old @log[gone + 1..] and every i in 0..=@log.size {
@@ -202,17 +202,17 @@ pub fn Progress.remove(edit self, chosen: Choice) {
 }
 
 // A new logbook. Its serials carry on from this one's, since another tab may still hold a Choice.
-pub fn Progress.started_over(self) -> Progress {
+pub fn Logbook.started_over(self) -> Logbook {
   claim result.bends == 2 and result.log.is_empty() and result.unlogged.is_empty()
 
-  Progress { ..Progress(), erased: @serial(@log.size) }
+  Logbook { ..Logbook(), erased: @serial(@log.size) }
 }
 
 // One wild arrow can look like a habit, so an average waits for this many trips that have one.
 const trips_for_an_average = 3
 
 // The player's usual feel for turns, over the trips that one habit explained.
-pub fn Progress.usual_percent(self) -> Int? {
+pub fn Logbook.usual_percent(self) -> Int? {
   claim (result is none) == (@log.count(outcome => outcome.tendency.is_known()) < 3)
 
   explained = @log.filter(outcome => outcome.tendency.is_known())
@@ -223,22 +223,22 @@ pub fn Progress.usual_percent(self) -> Int? {
 // What any tab can do to the logbook, short of starting over. This is only for the proofs.
 pub type Change = enter(Entry) | remove(Choice)
 
-fn apply(edit record: Progress, change: Change) {
+fn apply(edit logbook: Logbook, change: Change) {
   match change {
-    :enter(entry) => record.enter(entry)
-    :remove(chosen) => record.remove(chosen)
+    :enter(entry) => logbook.enter(entry)
+    :remove(chosen) => logbook.remove(chosen)
   }
 }
 
 // A trip is chosen, other tabs do what they like, and then the player says yes. Just that trip
 // goes, or none if it has gone already. A `none` among the changes is starting over.
 pub proof fn only_the_chosen_trip_is_removed(
-  earlier: Progress,
+  earlier: Logbook,
   row: Int,
   since: [Change?],
-  later: Progress,
+  later: Logbook,
   row_now: Int?,
-  last: Progress,
+  last: Logbook,
 ) {
   require 0 <= row < earlier.log.size
   require follow_row(earlier, row, since) == some((later, row_now))
@@ -253,7 +253,7 @@ pub proof fn only_the_chosen_trip_is_removed(
 
 // These two are only for that proof. This one follows a trip by counting the rows that go from
 // above it, and not by its serial.
-fn follow_row(earlier: Progress, row: Int, since: [Change?]) -> (Progress, Int?)? {
+fn follow_row(earlier: Logbook, row: Int, since: [Change?]) -> (Logbook, Int?)? {
   require 0 <= row < earlier.log.size
   claim if result is some((later, row_now)) { is_at(later, earlier.choose(row), row_now) }
 
@@ -276,28 +276,28 @@ fn follow_row(earlier: Progress, row: Int, since: [Change?]) -> (Progress, Int?)
   (later, row_now)
 }
 
-fn after_removing(earlier: Progress, chosen: Choice) -> Progress? {
+fn after_removing(earlier: Logbook, chosen: Choice) -> Logbook? {
   var later = copy earlier
   later.remove(chosen)
   later
 }
 
 // The chosen trip is in this row. If it's in none, its serial is one that won't come again.
-spec fn is_at(record: Progress, chosen: Choice, row: Int?) -> Bool {
+spec fn is_at(logbook: Logbook, chosen: Choice, row: Int?) -> Bool {
   if row is some(at) {
-    0 <= at < record.log.size
-      and record.log[at] == chosen.outcome
-      and record.serial(at) == chosen.serial
+    0 <= at < logbook.log.size
+      and logbook.log[at] == chosen.outcome
+      and logbook.serial(at) == chosen.serial
   } else {
-    chosen.serial < record.serial(record.log.size)
-      and every i in 0..record.log.size { record.serial(i) != chosen.serial }
+    chosen.serial < logbook.serial(logbook.log.size)
+      and every i in 0..logbook.log.size { logbook.serial(i) != chosen.serial }
   }
 }
 
 // Whichever caves are dug, the next is further to crawl just when this one was new and well
 // pointed, and it's never shorter.
 pub proof fn only_good_pointing_lengthens_the_crawl(
-  earlier: Progress,
+  earlier: Logbook,
   played: Cave,
   outcome: Outcome,
   next: Cave,
@@ -312,7 +312,7 @@ pub proof fn only_good_pointing_lengthens_the_crawl(
 }
 
 // This is only for that proof, where its `some` says that the call returned.
-fn bends_after(earlier: Progress, outcome: Outcome) -> Bends? {
+fn bends_after(earlier: Logbook, outcome: Outcome) -> Bends? {
   var later = copy earlier
   later.enter(:trip(outcome))
   later.bends
@@ -322,11 +322,11 @@ fn bends_after(earlier: Progress, outcome: Outcome) -> Bends? {
 // logbook or the route's length. That holds at any two lengths, whatever was guessed on either, and
 // whatever was played or removed in between.
 pub proof fn a_shown_answer_gains_nothing(
-  earlier: Progress,
+  earlier: Logbook,
   one: Trip,
   since: [Change],
   again: Trip,
-  later: Progress,
+  later: Logbook,
 ) {
   require one.cave.seed == again.cave.seed
   require logbook_after(earlier, one, since) == some(later)
@@ -335,11 +335,11 @@ pub proof fn a_shown_answer_gains_nothing(
 
 // The same goes for a number under which practice has shown an answer.
 pub proof fn a_practiced_cave_gains_nothing(
-  earlier: Progress,
+  earlier: Logbook,
   name: CaveName,
   since: [Change],
   again: Trip,
-  later: Progress,
+  later: Logbook,
 ) {
   require name.seed == again.cave.seed
   require logbook_after_practice(earlier, name, since) == some(later)
@@ -347,7 +347,7 @@ pub proof fn a_practiced_cave_gains_nothing(
 }
 
 // These are only for those two proofs. This one returns none if the trip isn't over.
-fn logbook_after(earlier: Progress, trip: Trip, since: [Change]) -> Progress? {
+fn logbook_after(earlier: Logbook, trip: Trip, since: [Change]) -> Logbook? {
   claim if result is some(later) { later.has_seen(trip.cave.seed) }
 
   first = try outcome_of(trip)
@@ -363,7 +363,7 @@ fn logbook_after(earlier: Progress, trip: Trip, since: [Change]) -> Progress? {
   later
 }
 
-fn logbook_after_practice(earlier: Progress, name: CaveName, since: [Change]) -> Progress? {
+fn logbook_after_practice(earlier: Logbook, name: CaveName, since: [Change]) -> Logbook? {
   claim if result is some(later) { later.has_seen(name.seed) }
 
   var later = copy earlier
