@@ -1,9 +1,8 @@
 // The logbook of finished trips, and the rule for when the route gets longer.
 import json { Json }
-import ./cave { Bends, Cave, fewest_bends, most_bends }
-import ./outcome { Outcome, outcome_of }
+import ./cave { Bends, fewest_bends, most_bends }
+import ./outcome { Outcome }
 import ./score
-import ./trip { Trip }
 
 // Only the number decides what's been seen. Older versions of the page need the bends too.
 pub data CaveName { seed: u32, bends: Bends }
@@ -63,7 +62,7 @@ spec fn share_a_cave(one: Outcome, other: Outcome) -> Bool {
 spec fn goes_through(outcome: Outcome, name: CaveName) -> Bool { outcome.seed == some(name.seed) }
 
 // Neither a trip nor practice has shown this trip's cave.
-spec fn is_new_to(logbook: Logbook, outcome: Outcome) -> Bool {
+pub spec fn is_new_to(logbook: Logbook, outcome: Outcome) -> Bool {
   (every logged in logbook.log { not share_a_cave(logged, outcome) })
     and every name in logbook.unlogged { not goes_through(outcome, name) }
 }
@@ -158,7 +157,7 @@ pub fn Logbook.serial(self, position: Int) -> Int {
 
 // A trip that the player has picked out, which can be found again after the logbook has changed.
 // An older version of the page loses the serials when it saves, so the outcome has to match too.
-pub type Choice { serial: Int, pub readonly outcome: Outcome }
+pub type Choice { pub readonly serial: Int, pub readonly outcome: Outcome }
 
 pub fn Logbook.choose(self, position: Int) -> Choice {
   require 0 <= position < @log.size
@@ -218,162 +217,4 @@ pub fn Logbook.usual_percent(self) -> Int? {
   explained = @log.filter(outcome => outcome.tendency.is_known())
   if explained.size < trips_for_an_average { return none }
   score.mean(explained.map(outcome => Int(outcome.tendency.percent)))
-}
-
-// What any tab can do to the logbook, short of starting over. This is only for the proofs.
-pub type Change = enter(Entry) | remove(Choice)
-
-fn apply(edit logbook: Logbook, change: Change) {
-  match change {
-    :enter(entry) => logbook.enter(entry)
-    :remove(chosen) => logbook.remove(chosen)
-  }
-}
-
-// A trip is chosen, other tabs do what they like, and then the player says yes. Just that trip
-// goes, or none if it has gone already. A `none` among the changes is starting over.
-pub proof fn only_the_chosen_trip_is_removed(
-  earlier: Logbook,
-  row: Int,
-  since: [Change?],
-  later: Logbook,
-  row_now: Int?,
-  last: Logbook,
-) {
-  require 0 <= row < earlier.log.size
-  require follow_row(earlier, row, since) == some((later, row_now))
-  require after_removing(later, earlier.choose(row)) == some(last)
-  claim last.bends == later.bends
-  claim if row_now is some(gone) {
-    later.log[gone] == earlier.log[row] and last.log == later.log[..gone] + later.log[gone + 1..]
-  } else {
-    last == later
-  }
-}
-
-// These two are only for that proof. This one follows a trip by counting the rows that go from
-// above it, and not by its serial.
-fn follow_row(earlier: Logbook, row: Int, since: [Change?]) -> (Logbook, Int?)? {
-  require 0 <= row < earlier.log.size
-  claim if result is some((later, row_now)) { is_at(later, earlier.choose(row), row_now) }
-
-  var later = copy earlier, row_now: Int? = row
-  for step in since {
-    invariant is_at(later, earlier.choose(row), row_now)
-
-    change = step else {
-      (later, row_now) = (later.started_over(), none)
-      continue
-    }
-
-    if change is :remove(other) and later.position_of(other) is some(gone) and row_now is some(at) {
-      row_now = if gone == at { none } else if gone < at { at - 1 } else { at }
-    }
-
-    apply(edit later, change)
-  }
-
-  (later, row_now)
-}
-
-fn after_removing(earlier: Logbook, chosen: Choice) -> Logbook? {
-  var later = copy earlier
-  later.remove(chosen)
-  later
-}
-
-// The chosen trip is in this row. If it's in none, its serial is one that won't come again.
-spec fn is_at(logbook: Logbook, chosen: Choice, row: Int?) -> Bool {
-  if row is some(at) {
-    0 <= at < logbook.log.size
-      and logbook.log[at] == chosen.outcome
-      and logbook.serial(at) == chosen.serial
-  } else {
-    chosen.serial < logbook.serial(logbook.log.size)
-      and every i in 0..logbook.log.size { logbook.serial(i) != chosen.serial }
-  }
-}
-
-// Whichever caves are dug, the next is further to crawl just when this one was new and well
-// pointed, and it's never shorter.
-pub proof fn only_good_pointing_lengthens_the_crawl(
-  earlier: Logbook,
-  played: Cave,
-  outcome: Outcome,
-  next: Cave,
-) {
-  require played.bends == earlier.bends and outcome.bends == played.bends
-  require bends_after(earlier, outcome) == some(next.bends)
-
-  spec is_new = is_new_to(earlier, outcome)
-  claim next.strides() >= played.strides()
-  claim (next.strides() > played.strides())
-    == (is_new and outcome.is_well_pointed() and played.bends < 12)
-}
-
-// This is only for that proof, where its `some` says that the call returned.
-fn bends_after(earlier: Logbook, outcome: Outcome) -> Bends? {
-  var later = copy earlier
-  later.enter(:trip(outcome))
-  later.bends
-}
-
-// Once a trip has shown an answer under a number, no later trip under that number changes the
-// logbook or the route's length. That holds at any two lengths, whatever was guessed on either, and
-// whatever was played or removed in between.
-pub proof fn a_shown_answer_gains_nothing(
-  earlier: Logbook,
-  one: Trip,
-  since: [Change],
-  again: Trip,
-  later: Logbook,
-) {
-  require one.cave.seed == again.cave.seed
-  require logbook_after(earlier, one, since) == some(later)
-  claim if logbook_after(later, again, []) is some(last) { last == later }
-}
-
-// The same goes for a number under which practice has shown an answer.
-pub proof fn a_practiced_cave_gains_nothing(
-  earlier: Logbook,
-  name: CaveName,
-  since: [Change],
-  again: Trip,
-  later: Logbook,
-) {
-  require name.seed == again.cave.seed
-  require logbook_after_practice(earlier, name, since) == some(later)
-  claim if logbook_after(later, again, []) is some(last) { last == later }
-}
-
-// These are only for those two proofs. This one returns none if the trip isn't over.
-fn logbook_after(earlier: Logbook, trip: Trip, since: [Change]) -> Logbook? {
-  claim if result is some(later) { later.has_seen(trip.cave.seed) }
-
-  first = try outcome_of(trip)
-  var later = copy earlier
-  later.enter(:trip(first))
-  for change in since {
-    // Not even removing that trip makes its cave unseen.
-    invariant later.has_seen(trip.cave.seed)
-
-    apply(edit later, change)
-  }
-
-  later
-}
-
-fn logbook_after_practice(earlier: Logbook, name: CaveName, since: [Change]) -> Logbook? {
-  claim if result is some(later) { later.has_seen(name.seed) }
-
-  var later = copy earlier
-  later.enter(:practice(name))
-  for change in since {
-    // No change makes a cave unseen.
-    invariant later.has_seen(name.seed)
-
-    apply(edit later, change)
-  }
-
-  later
 }
