@@ -17,6 +17,7 @@ import ./rules/aim { Vector }
 import ./rules/cave { fewest_bends }
 import ./rules/logbook { Logbook }
 import ./rules/outing { Outing, Report }
+import ./rules/seen
 import ./rules/survey
 import ./rules/trip { Trip }
 import ./saving
@@ -36,7 +37,8 @@ claim never uses Report.hand_in except [game.save]
 
 // Nothing else changes what's saved, unless the player agrees to start over or to remove a trip.
 claim never uses Logbook.add_trip except [game.save]
-claim never uses Logbook.enter except [game.save]
+claim never uses seen.enter except [game.save]
+claim never uses Logbook.note_seen except [game.save, game.remove_trip]
 claim never uses Storage.set except [game.save, game.start_over, game.remove_trip]
 claim never uses Logbook.remove except [game.remove_trip]
 claim before game.start_over() { dialog.confirm returned true }

@@ -23,8 +23,7 @@ pub live is_practice = @current.trip.is_practice
 pub live answer = @current.answer()
 pub var scenery = Scenery(@current.trip.cave)
 
-pub live is_cave_below_seen = saving.logbook.has_seen(@current.trip.cave.seed)
-  or saving.elsewhere.has_seen(@current.trip.cave.seed)
+pub live is_cave_below_seen = saving.is_seen(@current.trip.cave.seed)
 
 // How long this phase has lasted, not counting pauses.
 pub var seconds = 0.0
@@ -68,10 +67,7 @@ fn first_seed() -> u32 {
 
 fn random_seed() -> u32 { u32(Random.below(1_000_000)) }
 
-fn new_seed() -> u32 {
-  saving.catch_up()
-  saving.logbook.unseen_seed(random_seed(), saving.elsewhere)
-}
+fn new_seed() -> u32 { saving.first_unseen(random_seed()) }
 
 // Each phase has a clock of its own.
 fn restart_clock() { (@seconds, @is_paused) = (0.0, false) }
@@ -174,11 +170,7 @@ pub fn ride_on() {
   restart_clock()
 }
 
-fn save(take report: Report) {
-  saving.catch_up()
-  entry = report.hand_in().unless_seen_in(saving.elsewhere)
-  @did_count = saving.change(it => it.enter(entry))
-}
+fn save(take report: Report) { @did_count = saving.enter(report.hand_in()) }
 
 fn frame_cave(finished: Outcome) {
   last = @halts.size - 1

@@ -1,9 +1,11 @@
-// The logbook in the browser's storage, and what the player is told when it can't be saved.
+// The logbook in the browser's storage, and what the player is told when it can't be saved. Only
+// this file knows that a tab can fall out of step with what's stored.
 import json
 import storage
 import tab
 import widgets/toasts
 import ./rules/logbook { Logbook }
+import ./rules/seen { Entry }
 import ./words
 
 // Players' logbooks are already saved under this name.
@@ -22,7 +24,7 @@ live is_overtaken = @slot.has_failed and @stored_now != @stored_at_failure
 
 // An overtaken tab still has to know which caves the others have shown. In any other tab, `logbook`
 // has those, and this is empty.
-pub live elsewhere = match @stored_now {
+live elsewhere = match @stored_now {
   some(text) if @is_overtaken => json.try_decode<Logbook>(text) else Logbook()
   else => Logbook()
 }
@@ -42,7 +44,22 @@ pub fn newest_logbook() -> Logbook {
   @logbook
 }
 
-pub fn catch_up() {
+// This is for the screen, so it goes by what the tab has heard.
+pub fn is_seen(seed: u32) -> Bool { seen.is_seen(seed, @logbook, @elsewhere) }
+
+pub fn first_unseen(drawn: u32) -> u32 {
+  catch_up()
+  seen.first_unseen(drawn, @logbook, @elsewhere)
+}
+
+// Returns whether it's a trip that counts.
+pub fn enter(entry: Entry) -> Bool {
+  catch_up()
+  theirs = @elsewhere
+  change(own => seen.enter(entry, edit own, theirs))
+}
+
+fn catch_up() {
   @slot.read_again()
   if not @slot.has_failed { return }
   was_overtaken = @is_overtaken

@@ -67,31 +67,21 @@ pub spec fn is_new_to(logbook: Logbook, outcome: Outcome) -> Bool {
     and every name in logbook.unlogged { not goes_through(outcome, name) }
 }
 
-// One number can dig the same bends at two lengths, so it's seen at every length or at none.
-pub fn Logbook.has_seen(self, seed: u32) -> Bool {
+// Whether this logbook alone makes the cave seen. The page has to ask seen.stet instead.
+pub fn Logbook.has_cave(self, seed: u32) -> Bool {
   @log.any(logged => logged.seed == some(seed)) or @unlogged.any(name => name.seed == seed)
 }
 
-// The first number, from `drawn` on, that neither this logbook nor the other has seen.
-pub fn Logbook.unseen_seed(self, drawn: u32, other: Logbook) -> u32 {
-  claim every logged in @log + other.log { logged.seed != some(result) }
-  claim every name in @unlogged + other.unlogged { name.seed != result }
-
-  var seed = drawn
-  while @has_seen(seed) or other.has_seen(seed) { seed += 1 }
-  seed
-}
-
 // This cave's answer has been shown. Nothing else changes.
-fn Logbook.note_seen(edit self, name: CaveName) {
+pub fn Logbook.note_seen(edit self, name: CaveName) {
   claim @bends == old @bends and @log == old @log
-  claim @has_seen(name.seed)
+  claim @has_cave(name.seed)
   claim every other in @unlogged { other == name or (old @unlogged).has(other) }
 
-  if not @has_seen(name.seed) { @unlogged.push(name) }
+  if not @has_cave(name.seed) { @unlogged.push(name) }
 }
 
-// Returns whether the trip counts, which it does unless its cave has been seen.
+// Returns whether the trip was added, which it is unless this logbook has its cave already.
 pub fn Logbook.add_trip(edit self, outcome: Outcome) -> ignorable Bool {
   spec is_first = is_new_to(old self, outcome)
   spec is_earned = is_first
@@ -105,48 +95,12 @@ pub fn Logbook.add_trip(edit self, outcome: Outcome) -> ignorable Bool {
   claim old @bends <= @bends <= old @bends + 1
   claim if any mark in outcome.marks { mark.direction_points() == 0 } { @bends == old @bends }
 
-  if outcome.seed is some(seed) and @has_seen(seed) { return false }
+  if outcome.seed is some(seed) and @has_cave(seed) { return false }
 
   // A trip that began before another tab moved on may be of some other length.
   if outcome.bends == @bends and outcome.is_well_pointed() and @bends < most_bends { @bends += 1 }
   @log.push(outcome)
   true
-}
-
-// What a guess can give the logbook: a finished trip, or a cave in which practice showed an answer.
-pub type Entry = trip(Outcome) | practice(CaveName)
-
-// If another logbook has seen a trip's cave, the trip only makes it seen in this one, as practice
-// would.
-pub fn Entry.unless_seen_in(self, other: Logbook) -> Entry {
-  claim if self is :trip(outcome) and not is_new_to(other, outcome) {
-    result is :practice(name) and goes_through(outcome, name)
-  } else {
-    result == self
-  }
-
-  if self is :trip(outcome) and outcome.seed is some(seed) and other.has_seen(seed) {
-    return :practice(CaveName { seed, bends: outcome.bends })
-  }
-
-  self
-}
-
-// Returns whether it's a trip that counts.
-pub fn Logbook.enter(edit self, entry: Entry) -> ignorable Bool {
-  claim if entry is :practice(name) {
-    @bends == old @bends and @log == old @log and @has_seen(name.seed)
-  }
-
-  claim if entry is :trip(outcome) { result == is_new_to(old self, outcome) }
-
-  match entry {
-    :trip(outcome) => @add_trip(outcome)
-    :practice(name) => {
-      @note_seen(name)
-      false
-    }
-  }
 }
 
 // How many trips were ever logged before the one at this position. Positions shift, and two trips
@@ -192,7 +146,7 @@ pub fn Logbook.remove(edit self, chosen: Choice) {
   }
 
   // No cave is forgotten, and none becomes seen.
-  claim every seed: u32 { @has_seen(seed) == (old self).has_seen(seed) }
+  claim every seed: u32 { @has_cave(seed) == (old self).has_cave(seed) }
 
   position = @position_of(chosen) else return
   removed = @log.remove(position)

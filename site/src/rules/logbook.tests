@@ -1,7 +1,8 @@
 import ./outcome { trip_with }
+import ./seen
 import ./tendency { Tendency }
 
-fn after(outcomes: [Outcome]) -> Logbook {
+pub fn after(outcomes: [Outcome]) -> Logbook {
   var logbook = Logbook()
   for outcome in outcomes { logbook.add_trip(outcome) }
   logbook
@@ -25,24 +26,11 @@ test "the longest route stays the longest" {
   expect logbook.bends == 12 and logbook.log.size == 20
 }
 
-test "a new cave's number passes over just those that either logbook has seen, at any length" {
-  logbook = after([
-    Outcome { ..trip_with(2, [90]), seed: 8 },
-    Outcome { ..trip_with(2, [90]), seed: 7 },
-    Outcome { ..trip_with(3, [90]), seed: 9 },
-  ])
-
-  expect [u32(6), 7, 8, 9].map(drawn => logbook.unseen_seed(drawn, Logbook())) == [6, 10, 10, 10]
-  other =
-    after([Outcome { ..trip_with(5, [90]), seed: 6 }, Outcome { ..trip_with(2, [90]), seed: 10 }])
-  expect [u32(5), 6, 9].map(drawn => logbook.unseen_seed(drawn, other)) == [5, 11, 11]
-}
-
 test "a practiced cave is seen at every length, and is noted once" {
   var logbook = Logbook()
   for bends in [2, 2, 3] { logbook.note_seen(CaveName { seed: 7, bends }) }
   expect logbook.unlogged.size == 1 and logbook.log.is_empty() and logbook.bends == 2
-  expect logbook.unseen_seed(7, Logbook()) == 8
+  expect seen.first_unseen(7, logbook, Logbook()) == 8
   expect not logbook.add_trip(Outcome { ..trip_with(2, [0]), seed: 7 }) and logbook.bends == 2
   expect not logbook.add_trip(Outcome { ..trip_with(3, [0]), seed: 7 })
   expect logbook.add_trip(Outcome { ..trip_with(3, [0]), seed: 8 })
@@ -69,7 +57,7 @@ test "a removed trip's cave stays seen, and the length that it earned stays too"
   var logbook = after([passed])
   logbook.remove(logbook.choose(0))
   expect logbook.log.is_empty() and logbook.bends == 3
-  expect not logbook.add_trip(passed) and logbook.unseen_seed(7, Logbook()) == 8
+  expect not logbook.add_trip(passed) and seen.first_unseen(7, logbook, Logbook()) == 8
   expect json.encode(logbook)
     == `{"bends":3,"log":[],"practiced":[{"seed":7,"bends":2}],"gaps":[0]}`
 }

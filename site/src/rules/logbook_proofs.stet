@@ -1,23 +1,24 @@
 // What's proved about a logbook over a whole run of changes. The page runs none of this. A helper
 // here returns an optional so that a proof can say, by `some`, that the call returned.
 import ./cave { Cave }
-import ./logbook { CaveName, Choice, Entry, Logbook, is_new_to }
+import ./logbook { CaveName, Choice, Logbook, is_new_to }
 import ./outcome { Outcome, outcome_of }
+import ./seen { Entry }
 import ./trip { Trip }
 
 // What any tab can do to the logbook, short of starting over.
-pub type Change = enter(Entry) | remove(Choice)
+pub type Change = enter(entry: Entry, elsewhere: Logbook) | remove(Choice)
 
 fn apply(edit logbook: Logbook, change: Change) {
   match change {
-    :enter(entry) => logbook.enter(entry)
+    :enter(entry, elsewhere) => seen.enter(entry, edit logbook, elsewhere)
     :remove(chosen) => logbook.remove(chosen)
   }
 }
 
-fn after_entering(earlier: Logbook, entry: Entry) -> Logbook? {
+fn after_entering(earlier: Logbook, entry: Entry, elsewhere: Logbook) -> Logbook? {
   var later = copy earlier
-  later.enter(entry)
+  seen.enter(entry, edit later, elsewhere)
   later
 }
 
@@ -29,13 +30,13 @@ fn after_removing(earlier: Logbook, chosen: Choice) -> Logbook? {
 
 fn after_changes(earlier: Logbook, since: [Change]) -> Logbook? {
   claim if result is some(later) {
-    every seed: u32 { later.has_seen(seed) or not earlier.has_seen(seed) }
+    every seed: u32 { later.has_cave(seed) or not earlier.has_cave(seed) }
   }
 
   var later = copy earlier
   for change in since {
     // No change makes a cave unseen, not even removing its trip.
-    invariant every seed: u32 { later.has_seen(seed) or not earlier.has_seen(seed) }
+    invariant every seed: u32 { later.has_cave(seed) or not earlier.has_cave(seed) }
 
     apply(edit later, change)
   }
@@ -47,15 +48,17 @@ fn after_changes(earlier: Logbook, since: [Change]) -> Logbook? {
 // pointed, and it's never shorter.
 pub proof fn only_good_pointing_lengthens_the_crawl(
   earlier: Logbook,
+  elsewhere: Logbook,
   played: Cave,
   outcome: Outcome,
   later: Logbook,
   next: Cave,
 ) {
   require played.bends == earlier.bends and outcome.bends == played.bends
-  require after_entering(earlier, :trip(outcome)) == some(later) and next.bends == later.bends
+  require after_entering(earlier, :trip(outcome), elsewhere) == some(later)
+  require next.bends == later.bends
 
-  spec is_new = is_new_to(earlier, outcome)
+  spec is_new = is_new_to(earlier, outcome) and is_new_to(elsewhere, outcome)
   claim next.strides() >= played.strides()
   claim (next.strides() > played.strides())
     == (is_new and outcome.is_well_pointed() and played.bends < 12)
@@ -66,6 +69,7 @@ pub proof fn only_good_pointing_lengthens_the_crawl(
 // whatever was played or removed in between.
 pub proof fn a_shown_answer_gains_nothing(
   earlier: Logbook,
+  elsewhere: Logbook,
   one: Trip,
   first: Outcome,
   shown: Logbook,
@@ -74,14 +78,15 @@ pub proof fn a_shown_answer_gains_nothing(
   again: Trip,
 ) {
   require one.cave.seed == again.cave.seed and outcome_of(one) == some(first)
-  require after_entering(earlier, :trip(first)) == some(shown)
+  require after_entering(earlier, :trip(first), elsewhere) == some(shown)
   require after_changes(shown, since) == some(later)
-  claim gains_nothing(later, again)
+  claim every others: Logbook { gains_nothing(later, again, others) }
 }
 
 // The same goes for a number under which practice has shown an answer.
 pub proof fn a_practiced_cave_gains_nothing(
   earlier: Logbook,
+  elsewhere: Logbook,
   name: CaveName,
   shown: Logbook,
   since: [Change],
@@ -89,13 +94,14 @@ pub proof fn a_practiced_cave_gains_nothing(
   again: Trip,
 ) {
   require name.seed == again.cave.seed
-  require after_entering(earlier, :practice(name)) == some(shown)
+  require after_entering(earlier, :practice(name), elsewhere) == some(shown)
   require after_changes(shown, since) == some(later)
-  claim gains_nothing(later, again)
+  claim every others: Logbook { gains_nothing(later, again, others) }
 }
 
-spec fn gains_nothing(logbook: Logbook, trip: Trip) -> Bool {
-  if outcome_of(trip) is some(outcome) and after_entering(logbook, :trip(outcome)) is some(last) {
+spec fn gains_nothing(logbook: Logbook, trip: Trip, elsewhere: Logbook) -> Bool {
+  if outcome_of(trip) is some(outcome)
+      and after_entering(logbook, :trip(outcome), elsewhere) is some(last) {
     last == logbook
   } else {
     true

@@ -1,9 +1,10 @@
 // A trip as the player goes through it: which part of the game is on, and where the view is. The
 // page keeps one Outing in a var, so no handler can get these out of step with the trip.
 import ./cave { Bends }
-import ./logbook { CaveName, Entry, Logbook }
+import ./logbook { CaveName, Logbook }
 import ./outcome { Outcome, outcome_of }
 import ./score { Fix }
+import ./seen { Entry }
 import ./survey
 import ./trip { Answer, Trip }
 

@@ -43,7 +43,7 @@ test "whatever the player does, practice shows an answer only once it has made i
       :ride(along) => outing.ride_to(along)
       :ride_to_halt => outing.ride_to(F64.infinity())
       :point => if outing.point(exact_guess(outing.trip)) is some(report) {
-        expect not logbook.enter(report.hand_in())
+        expect not seen.enter(report.hand_in(), edit logbook, Logbook())
         reports += 1
       }
       :ride_on => outing.ride_on()
@@ -51,7 +51,7 @@ test "whatever the player does, practice shows an answer only once it has made i
       :replay(along) => outing.replay_at(along)
     }
 
-    expect reports == outing.trip.guesses.size and logbook.has_seen(7) == (reports > 0)
+    expect reports == outing.trip.guesses.size and logbook.has_cave(7) == (reports > 0)
     expect outing.answer() is none or (reports == 1 and outing.trip.station() == 78)
     expect outing.phase.is_transparent() == (reports == 2)
     expect logbook.bends == 2 and logbook.log.is_empty()
