@@ -1,5 +1,6 @@
 import test_tabs { BoundingBox, BrowserTab, css, wait }
-import ./playing { open_at_halt }
+import ./helpers/logbook_text { saved_logbook }
+import ./helpers/playing { open_at_halt, ride_to_halt, scores, set_guess, store_logbook }
 
 with test_tabs
 
@@ -77,15 +78,15 @@ test "on a small phone, the arrow's whole head shows from the start of the halt"
   (width, height) = each((568, 320), (320, 480), (390, 664), (844, 340))
   tab = open_by_touch(width, height)
   tab.tap("Climb down")
-  playing.ride_to_halt(tab)
+  ride_to_halt(tab)
   expect_head_in_sight(tab)
   for control in [css(".dial"), "Turn", "Tilt", "Distance"] { tab.tap(control) }
-  playing.set_guess(tab, -98, 19, 18)
+  set_guess(tab, -98, 19, 18)
   wait(1s)
   expect_head_in_sight(tab)
   tab.tap("Point")
   wait(4s)
-  expect playing.scores(tab) == ["Direction 100 / 100", "Distance 100 / 100"]
+  expect scores(tab) == ["Direction 100 / 100", "Distance 100 / 100"]
 }
 
 // The sizes lie on both sides of each width and height at which the layout changes. Long practice
@@ -93,9 +94,9 @@ test "on a small phone, the arrow's whole head shows from the start of the halt"
 test "in every window from 320x320 up, nothing covers the arrow's head" {
   set_time_limit(300s)
   tab = open_by_touch(320, 320)
-  tab.store(:local, "progress", playing.saved_logbook(12, []))
+  store_logbook(tab, saved_logbook(12))
   tab.tap("Practice")
-  playing.ride_to_halt(tab)
+  ride_to_halt(tab)
   for width in [320, 640, 641, 800, 801, 1280] {
     for height in [320, 321, 400, 401, 500, 501, 700] {
       tab.resize(width, height)

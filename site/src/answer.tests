@@ -1,5 +1,5 @@
 import test_tabs { BrowserTab, css, wait }
-import ./playing { point, practice_to_halt, ride_on, whereabouts }
+import ./helpers/playing { point, practice_to_halt, ride_on, whereabouts }
 
 with test_tabs
 

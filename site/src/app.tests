@@ -1,5 +1,9 @@
 import test_tabs { css, open_tab, wait }
-import ./playing { open_at_halt }
+import ./helpers/logbook_text { cut_off_logbook, missed_cave_7, saved_logbook, saved_miss }
+import ./helpers/playing {
+  finish, open_at_halt, open_game, practice_to_halt, ride_on, ride_to_halt, store_logbook,
+  whereabouts,
+}
 
 with test_tabs
 
@@ -16,7 +20,7 @@ test "the ride stops for a pause, and then goes on to the halt" {
 }
 
 test "each press of P pauses or resumes once, however long it's held" {
-  tab = playing.open_game()
+  tab = open_game()
   tab.click("Climb down")
   for button in ["Resume", "Pause"] {
     tab.key_down("p")
@@ -40,30 +44,30 @@ test "the rock is solid until the guess is in, and then it clears" {
 // `stet profile` of this test gives the ride's frame rate.
 test "the longest route sets off at the full frame rate" {
   set_time_limit(120s)
-  tab = playing.open_game(bends: 12)
+  tab = open_game(bends: 12)
   tab.set_frame_rate(60)
   tab.click("Climb down")
   wait(10s)
-  expect playing.whereabouts(tab) == "12 bends · halt 1 of 3 · 19 m crawled"
+  expect whereabouts(tab) == "12 bends · halt 1 of 3 · 19 m crawled"
 }
 
 test "the controls fit on a phone, held either way" {
   set_time_limit(120s)
   (width, height) = each((360, 640), (667, 375))
-  tab = playing.open_game()
+  tab = open_game()
   tab.resize(width, height)
   expect is_on_screen(tab, "Climb down")
   tab.click("Climb down")
-  playing.ride_to_halt(tab)
+  ride_to_halt(tab)
   expect is_on_screen(tab, "Point") and not tab.overflows_horizontally(css(".aiming"))
-  playing.finish(tab, -98, 19, 18)
+  finish(tab, -98, 19, 18)
   wait(2s)
   expect is_on_screen(tab, "Go deeper") and is_on_screen(tab, "Ride it again")
 }
 
 test "the game can be started on a small phone that's on its side" {
   set_time_limit(120s)
-  tab = playing.open_game()
+  tab = open_game()
   tab.resize(640, 260)
   expect is_on_screen(tab, "Climb down")
 }
@@ -71,16 +75,16 @@ test "the game can be started on a small phone that's on its side" {
 test "every control can be reached in a tiny window, as at 400% zoom" {
   set_time_limit(120s)
   (width, height) = each((320, 256), (568, 232))
-  tab = playing.open_game()
+  tab = open_game()
   tab.resize(width, height)
   tab.scroll_by(css(".welcome h1"), 0.0, 1000.0)
   wait(1s)
   expect is_on_screen(tab, "Climb down") and is_on_screen(tab, "Logbook")
   tab.click("Climb down")
   expect is_on_screen(tab, "Pause")
-  playing.ride_to_halt(tab)
+  ride_to_halt(tab)
   for control in ["Turn", "Tilt", "Distance", "Point"] { expect is_on_screen(tab, control) }
-  playing.finish(tab, -98, 19, 18)
+  finish(tab, -98, 19, 18)
   wait(2s)
   for control in ["Logbook", "Go deeper", "Ride it again"] { expect is_on_screen(tab, control) }
   tab.click("Ride it again")
@@ -94,7 +98,7 @@ test "each notice on the first screen can be read in a small window, with the co
   (width, height) = small_windows[each(0..small_windows.size)]
   tab = test_tabs.open_blank_tab()
   tab.resize(width, height)
-  tab.store(:local, "progress", each(playing.missed_cave_7, playing.cut_off_logbook))
+  store_logbook(tab, each(missed_cave_7, cut_off_logbook))
   tab.visit("/?cave=7")
   notice = css(".welcome .alert")
   expect is_on_screen(tab, notice) and not tab.overflows_horizontally(notice)
@@ -108,8 +112,8 @@ test "the results of a trip that didn't count can be read in a tiny window" {
   (width, height) = each((320, 256), (568, 232))
   tab = open_at_halt()
   tab.resize(width, height)
-  tab.store(:local, "progress", playing.missed_cave_7)
-  playing.finish(tab, -98, 19, 18)
+  store_logbook(tab, missed_cave_7)
+  finish(tab, -98, 19, 18)
   wait(2s)
   for control in ["Logbook", "Try a new cave", "Ride it again"] {
     expect is_on_screen(tab, control)
@@ -150,7 +154,7 @@ fn expect_readable(tab: test_tabs.BrowserTab, panel: Str, first: Str, last: Str)
 
 test "practice can be chosen by keyboard in a small window" {
   set_time_limit(120s)
-  tab = playing.open_game(bends: 12)
+  tab = open_game(bends: 12)
   in_each_small_window(tab, () => {
     tab.focus("Climb down")
     for control in ["Length of practice", "Practice"] {
@@ -162,15 +166,15 @@ test "practice can be chosen by keyboard in a small window" {
   })
 
   tab.press("enter")
-  expect playing.whereabouts(tab).starts_with("Practice · 12 bends")
+  expect whereabouts(tab).starts_with("Practice · 12 bends")
 }
 
 test "with 12 halts, all of practice can be read and reached in a small window" {
   set_time_limit(240s)
-  tab = playing.practice_to_halt(bends: 12)
+  tab = practice_to_halt(bends: 12)
   for _ in 0..10 {
     tab.click("Point")
-    playing.ride_on(tab)
+    ride_on(tab)
   }
 
   bar: List<Text> = [css(".whereabouts"), "Leave practice"]
@@ -200,8 +204,8 @@ test "with 12 halts, all of practice can be read and reached in a small window" 
   tab.click("Pause")
   in_each_small_window(tab, () => expect_apart(tab, bar + ["Resume"]))
   tab.click("Resume")
-  playing.ride_to_halt(tab)
-  playing.finish(tab, 0, 0, 10)
+  ride_to_halt(tab)
+  finish(tab, 0, 0, 10)
   in_each_small_window(tab, () => {
     expect_apart(tab, bar + ["Logbook", css(".results")])
     tab.focus(css(".results h2"))
@@ -232,7 +236,7 @@ fn expect_each_choice_in_reach(tab: test_tabs.BrowserTab) {
 test "an ordinary trip's offer of practice can be reached in a small window" {
   set_time_limit(120s)
   tab = open_at_halt()
-  playing.finish(tab, 180, 0, 10)
+  finish(tab, 180, 0, 10)
   in_each_small_window(tab, () => {
     tab.press_in(css(".results h2"), "tab")
     expect tab.is_focused("Practice this cave") and is_on_screen(tab, "Practice this cave")
@@ -245,11 +249,11 @@ test "an ordinary trip's top bar keeps off its controls and its map in a small w
   in_each_small_window(tab, () => expect_apart(tab, [css(".whereabouts"), css(".aiming")]))
   for _ in 0..2 {
     tab.click("Point")
-    playing.ride_to_halt(tab)
+    ride_to_halt(tab)
   }
 
   tab.resize(320, 256)
-  playing.finish(tab, 0, 0, 10)
+  finish(tab, 0, 0, 10)
   for (width, height) in [(320, 256), (568, 232), (640, 260), (667, 375)] {
     tab.resize(width, height)
     wait(2s)
@@ -260,9 +264,8 @@ test "an ordinary trip's top bar keeps off its controls and its map in a small w
 
 test "a trip can be removed by keyboard in a small window" {
   set_time_limit(120s)
-  tab = playing.open_game()
-  trip = playing.missed_cave_7.cut('[').1?.strip_suffix("]}") else panic("no trip")
-  tab.store(:local, "progress", `{"bends":2,"log":[` + List.filled(6, trip).join(",") + "]}")
+  tab = open_game()
+  store_logbook(tab, saved_logbook(2, trips: List.filled(6, saved_miss(7))))
   tab.click("Logbook")
   in_each_small_window(tab, () => {
     trips = tab.count(css("tbody tr"))
@@ -291,6 +294,6 @@ fn is_on_screen(tab: test_tabs.BrowserTab, target: Str) -> Bool {
 test "random clicks and keys, from a halt or from the results, break nothing" {
   set_time_limit(120s)
   tab = open_at_halt()
-  if each(false, true) { playing.finish(tab, 0, 0, 1) }
+  if each(false, true) { finish(tab, 0, 0, 1) }
   tab.run_random_steps(30)
 }

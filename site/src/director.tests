@@ -3,7 +3,10 @@
 import test_tabs { BrowserTab, TestColor, css, wait }
 import vectors { vec2, vec3 }
 import extra/gestures
-import ./playing { finish, open_at_halt, ride_to_halt, set_guess }
+import ./helpers/playing {
+  finish, open_at_halt, open_game, play, point, practice_to_end, practice_to_halt, ride_on,
+  ride_to_halt, scores, set_guess,
+}
 import ./rules/aim { Aim }
 import ./rules/cave
 import ./rules/logbook
@@ -116,7 +119,7 @@ test "a long route is drawn with every stride, and with nothing else" with test_
   dug = cave.dig(7, bends)
   halts = dug.halts.map(station => halt_at(bends, station, 90.0, 5))
   route = halts[2].route.map(station => station.in_meters())
-  tab = playing.play(bends, [(90, 0, 5); 3])
+  tab = play(bends, [(90, 0, 5); 3])
   ahead = survey.facing(halts[2].route)
   expect_no_other_amber(tab, overview(tab, halts, Aim { turn: ahead, tilt: -55.0 }), route)
 
@@ -306,13 +309,13 @@ fn shows_hole(tab: BrowserTab, viewer: Camera) -> Bool {
 
 test "in practice, the cellar shows from the guess until riding on, with no route" with test_tabs {
   set_time_limit(120s)
-  tab = playing.practice_to_halt()
+  tab = practice_to_halt()
   tab.resize(320, 520)
   viewer = at_first_halt(-138.0, 17.0, vec2(320.0, 520.0))
   set_guess(tab, -138, 17, 15)
   wait(2s)
   expect not shows_hole(tab, viewer)
-  playing.point(tab, 180, 0, 10)
+  point(tab, 180, 0, 10)
   wait(3s)
   expect shows_hole(tab, viewer)
 
@@ -332,7 +335,7 @@ test "in practice, the cellar shows from the guess until riding on, with no rout
 
 test "in practice, the view turns to the cellar by degrees" with test_tabs {
   set_time_limit(120s)
-  tab = playing.practice_to_halt()
+  tab = practice_to_halt()
   set_guess(tab, 180, 17, 10)
   wait(2s)
   tab.set_frame_rate(20)
@@ -350,7 +353,7 @@ test "in practice, the view turns to the cellar by degrees" with test_tabs {
 
 test "in practice, P doesn't pause a halt, and no drag or P changes an answer" with test_tabs {
   set_time_limit(120s)
-  tab = playing.practice_to_halt()
+  tab = practice_to_halt()
   tab.press("p")
   expect not tab.is_visible("Resume") and changes_picture(tab, () => set_guess(tab, 180, 0, 10))
   tab.click("Point")
@@ -366,8 +369,8 @@ test "in practice, P doesn't pause a halt, and no drag or P changes an answer" w
 
 test "after practice, the stretch that led to the chosen halt stands out" with test_tabs {
   set_time_limit(120s)
-  tab = playing.practice_to_halt(bends: 4)
-  _ = playing.practice_to_end(tab, [(64, 0, 1), (144, 0, 1), (-124, 0, 1), (106, 0, 1)])
+  tab = practice_to_halt(bends: 4)
+  _ = practice_to_end(tab, [(64, 0, 1), (144, 0, 1), (-124, 0, 1), (106, 0, 1)])
   tab.resize(1600, 1200)
   ends = cave.dig(7, 4).leg_ends
   starts = [0] + ends
@@ -396,8 +399,8 @@ test "after practice, the stretch that led to the chosen halt stands out" with t
 
 test "no name covers the stretch that stands out, at any of 12 halts" with test_tabs {
   set_time_limit(240s)
-  tab = playing.practice_to_halt(bends: 12)
-  _ = playing.practice_to_end(tab, [(0, 0, 10); 12])
+  tab = practice_to_halt(bends: 12)
+  _ = practice_to_end(tab, [(0, 0, 10); 12])
   ends = cave.dig(7, 12).leg_ends
   starts = [0] + ends
   halts = List.filled_by(12, i => Halt { ..halt_at(12, ends[i], 0.0, 10), known_at: starts[i] })
@@ -418,10 +421,10 @@ test "no name covers the stretch that stands out, at any of 12 halts" with test_
 
 test "at the last guess of practice, the rock clears on that halt's arrow" with test_tabs {
   set_time_limit(120s)
-  tab = playing.practice_to_halt()
-  playing.point(tab, 0, 0, 10)
-  playing.ride_on(tab)
-  playing.point(tab, -98, 19, 18)
+  tab = practice_to_halt()
+  point(tab, 0, 0, 10)
+  ride_on(tab)
+  point(tab, -98, 19, 18)
   wait(2s)
   expect is_blue(tab.color_at(css("canvas"), 450.0, 300.0))
 }
@@ -438,7 +441,7 @@ fn dots_after(
   tab.click("Climb down")
   for i, (turn, tilt, meters) in guesses {
     ride_to_halt(tab)
-    playing.point(tab, turn, tilt, meters)
+    point(tab, turn, tilt, meters)
     halts.push(Halt {
       route: dug.passage.stations[..=dug.halts[i]],
       guess: Fix { aim: Aim { turn: F64(turn), tilt: F64(tilt) }, meters },
@@ -481,17 +484,17 @@ fn expect_named(tab: BrowserTab, dots: [Pixel], halt: Int) {
 test "on a phone, three halts that are close together each show beside their own name"
     with test_tabs {
   set_time_limit(240s)
-  tab = playing.open_game(bends: 7, cave: 5)
+  tab = open_game(bends: 7, cave: 5)
   tab.resize(390, 664)
   dots = dots_after(tab, 5, 7, [(139, 28, 21), (-155, 16, 36), (-37, 27, 27)])
-  expect playing.scores(tab) == ["Direction 65 / 100", "Distance 100 / 100"]
+  expect scores(tab) == ["Direction 65 / 100", "Distance 100 / 100"]
   for halt in 0..3 { expect_named(tab, dots, halt) }
 }
 
 test "on a phone, the chosen halt is named, and no name is under the top bar" with test_tabs {
   set_time_limit(240s)
   (bends, width, height) = each((12, 320, 480), (12, 360, 640), (7, 844, 340))
-  tab = playing.open_game(bends: bends)
+  tab = open_game(bends: bends)
   tab.resize(width, height)
   dots = dots_after(tab, 7, bends, [(150, 15, 20); 3])
   (bar, map) = (tab.bounding_box(css(".top-bar")), tab.bounding_box(css("canvas")))

@@ -1,5 +1,9 @@
 import test_tabs { css, wait }
-import ./playing { finish, open_at_halt, open_game, ride_to_halt, set_guess, whereabouts }
+import ./helpers/logbook_text { saved_logbook }
+import ./helpers/playing {
+  finish, first_draw, notices, open_address, open_at_halt, open_game, ride_to_halt, scores,
+  set_guess, store_logbook, stored_logbook, whereabouts,
+}
 
 with test_tabs
 
@@ -45,7 +49,7 @@ test "two tabs that pass the same length lengthen the route only once" {
 test "a tab that slept through another's save still digs at the saved length" {
   (before, after) = each((2, 5), (5, 2))
   tab = open_game(bends: before)
-  tab.store(:local, "progress", "\{\"bends\":{after},\"log\":[]}", is_heard: false)
+  store_logbook(tab, saved_logbook(after), is_heard: false)
   tab.click("Climb down")
   expect whereabouts(tab).starts_with("{after} bends")
 }
@@ -83,16 +87,16 @@ test "an address can choose the lowest number or the highest" {
   (cave, turn, tilt, meters) = each((0, 72, 18, 16), (4_294_967_295, 123, 15, 24))
   tab = open_at_halt(cave: cave)
   finish(tab, turn, tilt, meters)
-  expect playing.scores(tab) == ["Direction 100 / 100", "Distance 100 / 100"]
-  expect tab.stored(:local, "progress")?.contains("\"seed\":{cave},") == true
+  expect scores(tab) == ["Direction 100 / 100", "Distance 100 / 100"]
+  expect stored_logbook(tab)?.contains("\"seed\":{cave},") == true
 }
 
 test "an address with no cave's number gives a drawn cave, whose trip counts" {
   set_time_limit(120s)
-  tab = playing.open_address("/?cave={each("4294967296", "-1", "abc")}")
-  expect playing.notices(tab) == ""
+  tab = open_address("/?cave={each("4294967296", "-1", "abc")}")
+  expect notices(tab) == ""
   tab.click("Climb down")
   ride_to_halt(tab)
   finish(tab, 180, 0, 10)
-  expect tab.stored(:local, "progress")?.contains(`"seed":600600,`) == true
+  expect stored_logbook(tab)?.contains("\"seed\":{first_draw},") == true
 }

@@ -1,5 +1,8 @@
 import test_tabs { BrowserTab, css }
-import ./playing { finish, open_at_halt, open_game, ride_to_halt, whereabouts }
+import ./helpers/logbook_text { saved_logbook, saved_trip }
+import ./helpers/playing {
+  finish, open_at_halt, open_game, ride_to_halt, store_logbook, whereabouts,
+}
 
 with test_tabs
 
@@ -16,27 +19,19 @@ test "the logbook lists each trip once, with the latest first" {
   expect tab.texts(css(".standing")) == ["Your next route has 3 bends."]
 }
 
-// A missed trip as it's saved.
-fn saved_trip(tendency: Str) -> Text {
-  `{"bends":2,"marks":[{"degrees_off":45,"guessed_meters":9,"true_meters":9}],"tendency":`
-    + tendency
-    + `}`
+fn old_miss(percent: Int, is_unclear: Bool? = none) -> Text {
+  saved_trip(none, 45, 9, 9, percent, is_unclear: is_unclear)
 }
 
 fn open_logbook(trips: [Text]) -> BrowserTab {
   tab = open_game()
-  tab.store(:local, "progress", `{"bends":2,"log":[` + trips.join(",") + `]}`)
+  store_logbook(tab, saved_logbook(2, trips: trips))
   tab.click("Logbook")
   tab
 }
 
 test "an unclear habit isn't listed or averaged, and one that was saved without that field is" {
-  tab = open_logbook([
-    saved_trip(`{"percent":130,"explains_arrows":true}`),
-    saved_trip(`{"percent":58,"explains_arrows":true,"is_unclear":true}`),
-    saved_trip(`{"percent":120,"explains_arrows":true}`),
-    saved_trip(`{"percent":110,"explains_arrows":true}`),
-  ])
+  tab = open_logbook([old_miss(130), old_miss(58, is_unclear: true), old_miss(120), old_miss(110)])
 
   expect tab.texts(css("tbody tr"))[2..]
     == ["2 2 50 100 Missed Remove", "1 2 50 100 130 Missed Remove"]
@@ -49,9 +44,7 @@ test "no average is stated until three trips have a habit" {
   expect open_with_trips(trips).has_text(css(".standing"), "On average") == (trips == 3)
 }
 
-fn open_with_trips(count: Size) -> BrowserTab {
-  open_logbook(List.filled(count, saved_trip(`{"percent":100,"explains_arrows":true}`)))
-}
+fn open_with_trips(count: Size) -> BrowserTab { open_logbook(List.filled(count, old_miss(100))) }
 
 test "every page size shows its rows and keeps the focus, for a logbook of any length" {
   trips: Size = each(26, 50, 51, 101)

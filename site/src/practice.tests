@@ -1,14 +1,14 @@
 // Starting practice, and leaving it.
 import test_tabs { BrowserTab, css, wait }
-import ./playing { notices, open_game, point, practice_to_halt, ride_to_halt, whereabouts }
+import ./helpers/logbook_text { saved_logbook }
+import ./helpers/playing {
+  first_draw, notices, open_game, point, practice_to_halt, ride_to_halt, store_logbook,
+  stored_logbook, whereabouts,
+}
 
 with test_tabs
 
 const length = "Length of practice"
-
-fn store_length(tab: BrowserTab, bends: Int, is_heard: Bool = true) {
-  tab.store(:local, "progress", "\{\"bends\":{bends},\"log\":[]}", is_heard: is_heard)
-}
 
 test "practice is offered from 2 bends up to the logbook's length, which is preset" {
   tab = open_game(bends: 4)
@@ -20,16 +20,16 @@ test "practice is offered from 2 bends up to the logbook's length, which is pres
 
 test "the offer follows the length that another tab saves" {
   tab = open_game(bends: 4)
-  store_length(tab, 6)
+  store_logbook(tab, saved_logbook(6))
   expect tab.value(length) == "6"
   tab.type(length, "5 bends")
-  store_length(tab, 2)
+  store_logbook(tab, saved_logbook(2))
   expect tab.texts(css("option")) == ["2 bends"] and tab.value(length) == "2"
 }
 
 test "a tab that slept while another started over doesn't practice at its old length" {
   tab = open_game(bends: 5)
-  store_length(tab, 2, is_heard: false)
+  store_logbook(tab, saved_logbook(2), is_heard: false)
   tab.click("Practice")
   expect whereabouts(tab).starts_with("Practice · 2 bends")
 }
@@ -45,7 +45,7 @@ test "practice can be left while riding, paused, aiming or reading an answer" {
   expect whereabouts(tab).starts_with("Practice · ")
   tab.click("Leave practice")
   expect notices(tab) == "" and tab.is_focused("Climb down")
-  expect (tab.stored(:local, "progress") is not none) == (moment == "reading")
+  expect (stored_logbook(tab) is not none) == (moment == "reading")
   tab.click("Climb down")
   wait(4s)
   expect whereabouts(tab) == "2 bends · halt 1 of 1 · 5 m crawled"
@@ -54,9 +54,7 @@ test "practice can be left while riding, paused, aiming or reading an answer" {
 
 test "leaving goes to a new cave, even if the number that's drawn has been practiced" {
   set_time_limit(120s)
-
-  // A test's first draw is always 600600.
-  tab = practice_to_halt(cave: 600600)
+  tab = practice_to_halt(cave: first_draw)
   point(tab, 180, 0, 10)
   tab.click("Leave practice")
   expect notices(tab) == "" and tab.is_visible("Climb down")

@@ -1,6 +1,10 @@
 // What practice says at its end, and what it offers next.
 import test_tabs { BrowserTab, css }
-import ./playing { finish, open_at_halt, practice_to_end, practice_to_halt, scores, whereabouts }
+import ./helpers/logbook_text { saved_logbook }
+import ./helpers/playing {
+  finish, first_draw, open_at_halt, open_game, play, point, practice_to_end, practice_to_halt,
+  ride_to_halt, scores, store_logbook, stored_logbook, whereabouts,
+}
 
 with test_tabs
 
@@ -68,22 +72,22 @@ test "a trip's results offer practice in its cave, where a tie opens at the earl
   tab = open_at_halt()
   finish(tab, 180, 0, 10)
   expect_logbook(tab, 2, 1)
-  saved = tab.stored(:local, "progress")
+  saved = stored_logbook(tab)
   tab.click("Practice this cave")
-  playing.ride_to_halt(tab)
+  ride_to_halt(tab)
   _ = practice_to_end(tab, [(-138, 37, 15), (-98, 39, 18)])
   expect tab.texts(css(".miss")) == ["20° off", "20° off"]
   expect scores(tab) == ["Direction 77 / 100", "Distance 100 / 100"]
   expect chosen(tab) == ["Halt 1 20° off Bend 1 was 70° left."]
   expect_logbook(tab, 2, 1)
-  expect tab.stored(:local, "progress") == saved
+  expect stored_logbook(tab) == saved
 }
 
 test "the cave just traveled is practiced at its own length, and only while that's earned" {
   set_time_limit(120s)
-  tab = playing.play(3, [(-99, 16, 15), (91, 12, 21)])
+  tab = play(3, [(-99, 16, 15), (91, 12, 21)])
   if each(false, true) {
-    tab.store(:local, "progress", `{"bends":2,"log":[]}`)
+    store_logbook(tab, saved_logbook(2))
     expect not tab.is_visible("Practice this cave")
   } else {
     tab.click("Practice this cave")
@@ -92,10 +96,10 @@ test "the cave just traveled is practiced at its own length, and only while that
 }
 
 fn practice_two_of_five_bends() -> BrowserTab {
-  tab = playing.open_game(bends: 5)
+  tab = open_game(bends: 5)
   tab.type("Length of practice", "2 bends")
   tab.click("Practice")
-  playing.ride_to_halt(tab)
+  ride_to_halt(tab)
   _ = practice_to_end(tab, [(0, 0, 10), (-98, 19, 18)])
   tab
 }
@@ -115,12 +119,9 @@ test "the results offer the replay, and then an ordinary trip at the logbook's l
 test "more practice has the same length, in a cave that's new at that length" {
   set_time_limit(120s)
   tab = practice_two_of_five_bends()
-
-  // A test's first draw is always 600600.
-  before = `{"bends":5,"log":[],"practiced":[{"seed":600600,"bends":2}`
-  tab.store(:local, "progress", before + "]}")
+  store_logbook(tab, saved_logbook(5, practiced: [first_draw]))
   tab.click("Practice a new cave")
-  playing.ride_to_halt(tab)
-  playing.point(tab, 0, 0, 10)
-  expect tab.stored(:local, "progress") == before + `,{"seed":600601,"bends":2}]}`
+  ride_to_halt(tab)
+  point(tab, 0, 0, 10)
+  expect stored_logbook(tab) == saved_logbook(5, practiced: [first_draw, first_draw + 1])
 }

@@ -1,8 +1,11 @@
 // Removing one trip from the logbook.
 import test_tabs { BrowserTab, css }
-import ./playing {
-  climb_into, expect_standing, finish, four_trips, open_at_halt, open_game, remove, ride_to_halt,
-  saved_logbook, saved_trip,
+import ./helpers/logbook_text {
+  cut_off_logbook, four_trips, missed_cave_7, saved_logbook, saved_miss, saved_trip,
+}
+import ./helpers/playing {
+  climb_into, expect_standing, finish, notices, open_at_halt, open_game, point, remove,
+  ride_to_halt, scores, store_logbook, stored_logbook,
 }
 
 with test_tabs
@@ -14,14 +17,13 @@ const as_played: List<Text> = [
   "1 2 8 55 30 Missed",
 ]
 
-// The page's first version named no cave, and had no `is_unclear`.
 fn first_version_trip(guessed: Int) -> Text {
-  saved_trip(0, 45, guessed, 100, 90).replace(`"seed":0,`, "").replace(`,"is_unclear":false`, "")
+  saved_trip(none, 45, guessed, 100, 90, is_unclear: none)
 }
 
 fn open_logbook(saved: Str? = none) -> BrowserTab {
   tab = open_game()
-  if saved is not none { tab.store(:local, "progress", saved) }
+  if saved is not none { store_logbook(tab, saved) }
   tab.click("Logbook")
   tab
 }
@@ -47,7 +49,7 @@ test "a trip goes only after a yes, and stays gone after a reload" {
     "It had 2 bends, with Direction 8 and Distance 55. Your next route keeps its length, and this cave won’t count again."
   )
   tab.click("Cancel")
-  expect rows(tab) == as_played and tab.stored(:local, "progress") == four_trips
+  expect rows(tab) == as_played and stored_logbook(tab) == four_trips
   expect_standing(tab, 3, 57)
   remove(tab, 1)
   for _ in 0..2 {
@@ -64,7 +66,7 @@ test "the length outlasts the trip that earned it, and the next trip is logged a
   remove(tab, 4)
   expect_standing(tab, 3, 48)
   climb_into(tab, 12)
-  playing.point(tab, 80, 52, 13)
+  point(tab, 80, 52, 13)
   ride_to_halt(tab)
   finish(tab, 104, 51, 11)
   tab.click("Logbook")
@@ -94,7 +96,7 @@ test "the results stay as they were when their own trip is removed" {
   expect tab.is_visible("No trips yet.")
   expect_standing(tab, 3, none)
   tab.click("Close")
-  expect playing.scores(tab) == ["Direction 100 / 100", "Distance 100 / 100"]
+  expect scores(tab) == ["Direction 100 / 100", "Distance 100 / 100"]
   expect tab.texts(css(".results")) == results
   for button in ["Logbook", "Start over", "Erase"] { tab.click(button) }
   expect_standing(tab, 2, none)
@@ -102,15 +104,17 @@ test "the results stay as they were when their own trip is removed" {
 
 test "with no trips left, starting over is available if there's a length or a cave to forget" {
   (bends, names_cave) = (each(2, 3), each(false, true))
-  trip = if names_cave { saved_trip(7, 82, 10, 18, 30) } else { first_version_trip(9) }
-  tab = open_logbook(saved: saved_logbook(bends, [trip]))
+  trip = if names_cave { saved_miss(7) } else { first_version_trip(9) }
+  tab = open_logbook(saved: saved_logbook(bends, trips: [trip]))
   remove(tab, 1)
   expect tab.is_enabled("Start over") == (bends > 2 or names_cave)
 }
 
 test "when the last page empties, the one before shows, and it stays if a trip is added" {
   set_time_limit(120s)
-  tab = open_logbook(saved: saved_logbook(2, List.filled_by(26, i => first_version_trip(i + 1))))
+  tab = open_logbook(
+    saved: saved_logbook(2, trips: List.filled_by(26, i => first_version_trip(i + 1)))
+  )
   tab.click("Next page")
   expect rows(tab) == ["1 2 50 1 90 Missed"]
   tab.click("Remove trip 1")
@@ -126,10 +130,10 @@ test "when the last page empties, the one before shows, and it stays if a trip i
 
 test "a miss can't be removed so as to pass its cave from memory" {
   set_time_limit(120s)
-  tab = open_logbook(saved: playing.missed_cave_7)
+  tab = open_logbook(saved: missed_cave_7)
   remove(tab, 1)
   tab.reload()
-  expect playing.notices(tab).starts_with("You’ve already seen this cave,")
+  expect notices(tab).starts_with("You’ve already seen this cave,")
   climb_into(tab, 7)
   finish(tab, -98, 19, 18)
   tab.click("Logbook")
@@ -158,7 +162,7 @@ test "a yes removes nothing if another tab has removed that trip" {
 }
 
 test "old trips with the same figures are told apart" {
-  first = open_logbook(saved: saved_logbook(2, List.filled(4, first_version_trip(9))))
+  first = open_logbook(saved: saved_logbook(2, trips: List.filled(4, first_version_trip(9))))
   first.click("Remove trip 2")
   other = each(1, 2, 3)
   remove(open_logbook(), other)
@@ -168,7 +172,7 @@ test "old trips with the same figures are told apart" {
 
 test "a yes leaves alone the same trip played again, after another tab has started over" {
   set_time_limit(120s)
-  (first, second) = (open_logbook(saved: playing.missed_cave_7), open_logbook())
+  (first, second) = (open_logbook(saved: missed_cave_7), open_logbook())
   first.click("Remove trip 1")
   for button in ["Start over", "Erase"] { second.click(button) }
   climb_into(second, 7)
@@ -178,9 +182,9 @@ test "a yes leaves alone the same trip played again, after another tab has start
 }
 
 test "a yes keeps a trip that was saved while this tab slept" {
-  tab = open_logbook(saved: playing.missed_cave_7)
+  tab = open_logbook(saved: missed_cave_7)
   tab.click("Remove trip 1")
-  tab.store(:local, "progress", four_trips, is_heard: false)
+  store_logbook(tab, four_trips, is_heard: false)
   tab.click("Remove")
   expect rows(tab) == ["3 2 88 100 82 Passed", "2 2 62 100 62 Missed", "1 2 53 100 52 Missed"]
   expect_standing(tab, 3, 65)
@@ -189,11 +193,11 @@ test "a yes keeps a trip that was saved while this tab slept" {
 test "if the saved text is damaged while the question waits, a yes keeps it and the other trips" {
   tab = open_logbook(saved: four_trips)
   tab.click("Remove trip 1")
-  tab.store(:local, "progress", playing.cut_off_logbook, is_heard: each(false, true))
+  store_logbook(tab, cut_off_logbook, is_heard: each(false, true))
   tab.click("Remove")
   tab.reload()
   tab.click("Logbook")
-  expect rows(tab).size == 3 and tab.stored(:local, "progress.unread") == playing.cut_off_logbook
+  expect rows(tab).size == 3 and tab.stored(:local, "progress.unread") == cut_off_logbook
 }
 
 // The removed row takes its button with it, and the table gets the focus.
@@ -219,7 +223,7 @@ fn remove_by_keys(tab: BrowserTab, trip: Int) {
 test "trips can be removed by keyboard alone, and the focus stays in the logbook" {
   set_time_limit(120s)
   tab = open_game()
-  tab.store(:local, "progress", four_trips)
+  store_logbook(tab, four_trips)
   tab_to(tab, "Logbook")
   tab.press("enter")
   tab_to(tab, "Remove trip 1")
@@ -241,7 +245,7 @@ test "trips can be removed by keyboard alone, and the focus stays in the logbook
 }
 
 test "the focus comes back to the logbook if another tab took the row while the question waited" {
-  first = open_logbook(saved: each(four_trips, playing.missed_cave_7))
+  first = open_logbook(saved: each(four_trips, missed_cave_7))
   top = rows(first).size
   first.press_in("Remove trip {top}", "enter")
   remove(open_logbook(), top)
@@ -252,7 +256,7 @@ test "the focus comes back to the logbook if another tab took the row while the 
 test "a long, sorted list stays scrolled to where the removed trip was" {
   set_time_limit(120s)
   trips = List.filled_by(25, i => first_version_trip(i * 37 % 100 + 1))
-  tab = open_logbook(saved: saved_logbook(2, trips))
+  tab = open_logbook(saved: saved_logbook(2, trips: trips))
   tab.click("Distance")
   tab.press_in("Remove trip 10", "enter")
   place = tab.bounding_box("Remove trip 10").y

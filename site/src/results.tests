@@ -1,5 +1,7 @@
 import test_tabs { css }
-import ./playing { finish, open_at_halt, play, ride_to_halt, scores, set_guess, whereabouts }
+import ./helpers/playing {
+  expect_standing, finish, open_at_halt, play, ride_to_halt, scores, set_guess, whereabouts,
+}
 
 with test_tabs
 
@@ -140,5 +142,5 @@ test "passing the longest route offers a new cave, and no deeper one" {
   expect tab.texts(css(".results footer button")) == ["Try a new cave", "Ride it again"]
   tab.click("Logbook")
   expect tab.texts(css("tbody td:nth-last-child(2)")) == ["Passed"]
-  playing.expect_standing(tab, 12, none)
+  expect_standing(tab, 12, none)
 }

@@ -2,7 +2,11 @@
 import json
 import random
 import test_tabs { BrowserTab, css }
-import ./playing { climb_into, expect_standing, finish, point, remove, ride_to_halt }
+import ./helpers/logbook_text { four_trips, saved_logbook, saved_trip }
+import ./helpers/playing {
+  climb_into, expect_standing, finish, open_at_halt, open_game, point, remove, ride_to_halt, scores,
+  store_logbook, stored_logbook,
+}
 import ./rules/logbook { Logbook }
 import ./rules/outcome { Outcome }
 
@@ -29,19 +33,19 @@ fn miss_both_halts(tab: BrowserTab) {
 
 // Four trips are saved, and then storage fills up. The tab is at the results of a fifth.
 fn after_a_failed_save() -> BrowserTab {
-  tab = playing.open_game()
-  tab.store(:local, "progress", playing.four_trips)
+  tab = open_game()
+  store_logbook(tab, four_trips)
   tab.set_storage_full(true)
   climb_into(tab, 20)
   miss_both_halts(tab)
-  expect playing.scores(tab) == ["Direction 0 / 100", "Distance 83 / 100"]
+  expect scores(tab) == ["Direction 0 / 100", "Distance 83 / 100"]
   dismiss(tab, not_saved)
   tab
 }
 
 test "a logbook with trips, practice and a removal is saved in the form that older pages read" {
   set_time_limit(120s)
-  tab = playing.open_at_halt()
+  tab = open_at_halt()
   finish(tab, 180, 0, 10)
   tab.visit("/?cave=8")
   tab.click("Practice")
@@ -51,10 +55,10 @@ test "a logbook with trips, practice and a removal is saved in the form that old
   finish(tab, 138, 11, 25)
   tab.click("Logbook")
   remove(tab, 1)
-  expect tab.stored(:local, "progress")
+  expect stored_logbook(tab)
     == `{"bends":3,"log":[{"seed":9,"bends":2,"marks":[{"degrees_off":10,"guessed_meters":25,"true_meters":25}],"tendency":{"percent":82,"explains_arrows":true,"is_unclear":false}}],"practiced":[{"seed":8,"bends":2},{"seed":7,"bends":2}],"gaps":[0]}`
   for button in ["Start over", "Erase"] { tab.click(button) }
-  expect tab.stored(:local, "progress") == `{"bends":2,"log":[],"erased":2}`
+  expect stored_logbook(tab) == `{"bends":2,"log":[],"erased":2}`
 }
 
 test "each removal, trip, practice answer and erasing that can't be saved brings the notice back" {
@@ -104,7 +108,7 @@ test "a tab that another has overtaken says so, keeps off its work, and offers a
   set_time_limit(240s)
   first = after_a_failed_save()
   first.set_storage_full(false)
-  second = playing.open_game()
+  second = open_game()
   pass_cave_12(second)
   dismiss(first, overtaken)
   for tab in [first, second] { tab.click("Logbook") }
@@ -156,9 +160,9 @@ fn notices(tab: BrowserTab) -> List<Text> {
 
 // Another tab logs a trip.
 fn save_elsewhere(tab: BrowserTab, cave: Int, is_heard: Bool) {
-  var theirs = json.decode<Logbook>(tab.stored(:local, "progress") else panic("no logbook"))
-  theirs.add_trip(json.decode<Outcome>(playing.saved_trip(cave, 50, 10, 18, 70)))
-  tab.store(:local, "progress", json.encode(theirs), is_heard: is_heard)
+  var theirs = json.decode<Logbook>(stored_logbook(tab) else panic("no logbook"))
+  theirs.add_trip(json.decode<Outcome>(saved_trip(cave, 50, 10, 18, 70)))
+  store_logbook(tab, json.encode(theirs), is_heard: is_heard)
 }
 
 type Step = change | fill_up | make_room | heard_save | missed_save | save_while_asleep | reload
@@ -167,10 +171,10 @@ const steps: List<Step> = [:change, :change, :change, :change, :fill_up] + Step.
 
 // Takes drawn steps, and after each compares the notices and storage with what's right.
 fn try_session(seed: Int, count: Int, changes: [Change]) {
-  tab = playing.open_game()
+  tab = open_game()
   tab.resize(640, 480)
-  trips = List.filled_by(20, i => playing.saved_trip(100 + i, 50, 10, 18, 70))
-  tab.store(:local, "progress", playing.saved_logbook(2, trips))
+  trips = List.filled_by(20, i => saved_trip(100 + i, 50, 10, 18, 70))
+  store_logbook(tab, saved_logbook(2, trips: trips))
 
   var rng = random.new(seed), is_full = false, has_unsaved = false, is_behind = false
   var told: Text? = none, showing = List<Text>()
@@ -192,13 +196,13 @@ fn try_session(seed: Int, count: Int, changes: [Change]) {
         }
       }
       :change => {
-        before = tab.stored(:local, "progress")
+        before = stored_logbook(tab)
         has_unsaved = is_full or is_behind
         told = if is_behind { overtaken } else if is_full { not_saved } else { none }
         showing = if told is some(notice) { [notice] } else { [] }
         tab.set_storage_full(is_full)
         make_change(tab, changes[rng.below(changes.size)], () => {
-          expect (tab.stored(:local, "progress") == before) == has_unsaved
+          expect (stored_logbook(tab) == before) == has_unsaved
           expect notices(tab) == showing
         })
 
@@ -226,13 +230,13 @@ test "the notice is right all through long sessions of removals" {
 }
 
 test "starting over doesn't erase what another tab has saved since a save failed" {
-  tab = playing.open_game()
-  tab.store(:local, "progress", playing.four_trips)
+  tab = open_game()
+  store_logbook(tab, four_trips)
   tab.set_storage_full(true)
   make_change(tab, :removal, () => dismiss(tab, not_saved))
   tab.set_storage_full(false)
   save_elsewhere(tab, 12, each(true, false))
-  theirs = tab.stored(:local, "progress")
+  theirs = stored_logbook(tab)
   make_change(tab, :erasing, () => dismiss(tab, overtaken))
-  expect tab.stored(:local, "progress") == theirs
+  expect stored_logbook(tab) == theirs
 }

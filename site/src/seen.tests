@@ -1,6 +1,10 @@
 // Which trips count, and what the player is told about those that don't.
 import test_tabs { BrowserTab, css }
-import ./playing { finish, missed_cave_7, open_at_halt, open_game, ride_to_halt, set_guess }
+import ./helpers/logbook_text { missed_cave_7, old_logbook, saved_logbook, saved_miss, saved_trip }
+import ./helpers/playing {
+  finish, first_draw, notices, open_at_halt, open_game, point, practice_to_end, practice_to_halt,
+  remove, ride_on, ride_to_halt, scores, set_guess, store_logbook, stored_logbook, whereabouts,
+}
 
 with test_tabs
 
@@ -8,12 +12,14 @@ fn miss(tab: BrowserTab) { finish(tab, 180, 0, 10) }
 
 fn answer(tab: BrowserTab) { finish(tab, -98, 19, 18) }
 
+const missed_first_draw = saved_logbook(2, trips: [saved_miss(first_draw)])
+
 const seen_notice =
   "You’ve already seen this cave, perhaps at another length, so the trip won’t count."
 
 // Checks that the first screen gives a notice just if the cave has been seen, and then sets out.
 fn climb_to_halt(tab: BrowserTab, is_seen: Bool = false) {
-  expect playing.notices(tab) == (if is_seen { seen_notice } else { "" })
+  expect notices(tab) == (if is_seen { seen_notice } else { "" })
   tab.click("Climb down")
   ride_to_halt(tab)
 }
@@ -32,7 +38,7 @@ test "a cave whose answer was shown is scored and revealed again, but doesn't co
   miss(tab)
   expect tab.is_visible("Halt 1 82°")
   expect tab.texts(css(".scores > div")) == ["Direction 8 / 100", "Distance 55 / 100"]
-  saved = tab.stored(:local, "progress")
+  saved = stored_logbook(tab)
   tab.reload()
   climb_to_halt(tab, is_seen: true)
   answer(tab)
@@ -42,7 +48,7 @@ test "a cave whose answer was shown is scored and revealed again, but doesn't co
   tab.click("Ride it again")
   tab.click("Results")
   expect_uncounted(tab, 2)
-  expect tab.stored(:local, "progress") == saved
+  expect stored_logbook(tab) == saved
 }
 
 fn expect_logbook(tab: BrowserTab, bends: Int, latest_first: [Text]) {
@@ -107,7 +113,7 @@ test "a trip that was left before its last guess doesn't make its cave seen" {
 
 test "an old logbook keeps its trips, which make no cave seen" {
   tab = open_game()
-  tab.store(:local, "progress", playing.old_logbook)
+  store_logbook(tab, old_logbook)
   tab.reload()
   climb_to_halt(tab)
   answer(tab)
@@ -116,10 +122,10 @@ test "an old logbook keeps its trips, which make no cave seen" {
 
 test "a trip doesn't count if its tab slept while another showed the answer" {
   tab = open_at_halt()
-  tab.store(:local, "progress", missed_cave_7, is_heard: false)
+  store_logbook(tab, missed_cave_7, is_heard: false)
   answer(tab)
   expect_uncounted(tab, 2)
-  expect tab.stored(:local, "progress") == missed_cave_7
+  expect stored_logbook(tab) == missed_cave_7
 }
 
 test "starting over forgets which caves were seen" {
@@ -148,45 +154,43 @@ test "a waiting first screen follows what other tabs do" {
   set_time_limit(120s)
   (waiting, other) = (open_game(), open_at_halt())
   miss(other)
-  expect playing.notices(waiting) == seen_notice
+  expect notices(waiting) == seen_notice
 
   // Climbing down would now dig cave 7 with 3 bends.
   finish(open_at_halt(cave: 8), 88, 24, 18)
-  expect playing.notices(waiting) == seen_notice and waiting.is_visible("This route has 3 bends.")
+  expect notices(waiting) == seen_notice and waiting.is_visible("This route has 3 bends.")
   start_over(other)
-  expect playing.notices(waiting) == "" and waiting.is_visible("This route has 2 bends.")
+  expect notices(waiting) == "" and waiting.is_visible("This route has 2 bends.")
 }
 
 test "a first screen that slept while its cave was seen says so when it wakes" {
   tab = open_game()
   tab.hide()
-  tab.store(:local, "progress", missed_cave_7, is_heard: false)
+  store_logbook(tab, missed_cave_7, is_heard: false)
   tab.show()
-  expect playing.notices(tab) == seen_notice
+  expect notices(tab) == seen_notice
 }
 
 test "a new cave is new, even if the number that's drawn has been seen" {
   set_time_limit(120s)
-
-  // A test's first draw is always 600600.
   tab = open_at_halt()
-  tab.store(:local, "progress", missed_cave_7.replace(`"seed":7`, `"seed":600600`))
+  store_logbook(tab, missed_first_draw)
   miss(tab)
   tab.click("Try a new cave")
   ride_to_halt(tab)
   miss(tab)
-  expect tab.stored(:local, "progress")?.contains(`"seed":600601`) == true
+  expect stored_logbook(tab)?.contains("\"seed\":{first_draw + 1}") == true
 }
 
 test "one answer in practice makes its cave seen, even after a reload" {
   set_time_limit(120s)
-  tab = playing.practice_to_halt()
-  playing.point(tab, 180, 0, 10)
+  tab = practice_to_halt()
+  point(tab, 180, 0, 10)
   tab.reload()
   climb_to_halt(tab, is_seen: true)
-  expect playing.whereabouts(tab) == "2 bends · halt 1 of 1 · 36 m crawled"
+  expect whereabouts(tab) == "2 bends · halt 1 of 1 · 36 m crawled"
   answer(tab)
-  expect playing.scores(tab) == ["Direction 100 / 100", "Distance 100 / 100"]
+  expect scores(tab) == ["Direction 100 / 100", "Distance 100 / 100"]
   expect_uncounted(tab, 2)
   expect_no_trips(tab, 2)
 }
@@ -200,9 +204,9 @@ fn expect_no_trips(tab: BrowserTab, bends: Int) {
 
 test "practice that's left before its first guess makes nothing seen" {
   set_time_limit(120s)
-  tab = playing.practice_to_halt()
+  tab = practice_to_halt()
   tab.click("Leave practice")
-  expect playing.notices(tab) == "" and tab.is_visible("Climb down")
+  expect notices(tab) == "" and tab.is_visible("Climb down")
   tab.visit("/?cave=7")
   climb_to_halt(tab)
   answer(tab)
@@ -211,8 +215,8 @@ test "practice that's left before its first guess makes nothing seen" {
 
 test "a trip doesn't count if another tab practiced its cave on the way, until starting over" {
   set_time_limit(120s)
-  (first, second) = (open_at_halt(), playing.practice_to_halt())
-  playing.point(second, 180, 0, 10)
+  (first, second) = (open_at_halt(), practice_to_halt())
+  point(second, 180, 0, 10)
   answer(first)
   expect_uncounted(first, 2)
   start_over(first)
@@ -228,11 +232,11 @@ test "finished practice at one length leaves its number an ordinary trip that do
   tab.type("Length of practice", "2 bends")
   tab.click("Practice")
   ride_to_halt(tab)
-  _ = playing.practice_to_end(tab, [(-138, 17, 15), (-98, 19, 18)])
+  _ = practice_to_end(tab, [(-138, 17, 15), (-98, 19, 18)])
   tab.visit("/?cave=7")
   climb_to_halt(tab, is_seen: true)
-  expect playing.whereabouts(tab) == "3 bends · halt 1 of 2 · 34 m crawled"
-  playing.point(tab, -99, 16, 15)
+  expect whereabouts(tab) == "3 bends · halt 1 of 2 · 34 m crawled"
+  point(tab, -99, 16, 15)
   expect tab.count(css(".answer, .finding")) == 0
   ride_to_halt(tab)
   finish(tab, 91, 12, 21)
@@ -242,23 +246,23 @@ test "finished practice at one length leaves its number an ordinary trip that do
 
 test "each later answer makes the cave seen again, if the first was forgotten or couldn't be saved" {
   set_time_limit(120s)
-  tab = playing.practice_to_halt()
+  tab = practice_to_halt()
   is_full = each(false, true)
   tab.set_storage_full(is_full)
-  playing.point(tab, 180, 0, 10)
+  point(tab, 180, 0, 10)
   if is_full { tab.set_storage_full(false) } else { start_over(open_game()) }
-  playing.ride_on(tab)
+  ride_on(tab)
   miss(tab)
   tab.reload()
-  expect playing.notices(tab) == seen_notice
+  expect notices(tab) == seen_notice
 }
 
 test "practice keeps a trip that another tab saved while it slept" {
-  tab = playing.practice_to_halt(cave: 8)
-  tab.store(:local, "progress", missed_cave_7, is_heard: false)
-  playing.point(tab, 180, 0, 10)
+  tab = practice_to_halt(cave: 8)
+  store_logbook(tab, missed_cave_7, is_heard: false)
+  point(tab, 180, 0, 10)
   tab.reload()
-  expect playing.notices(tab) == seen_notice
+  expect notices(tab) == seen_notice
   expect_logbook(tab, 2, ["Missed"])
 }
 
@@ -268,21 +272,21 @@ test "a number that was practiced at one length doesn't count at another" {
   tab.type("Length of practice", "3 bends")
   tab.click("Practice")
   ride_to_halt(tab)
-  playing.point(tab, 0, 0, 10)
-  playing.ride_on(tab)
-  playing.point(tab, 0, 0, 10)
+  point(tab, 0, 0, 10)
+  ride_on(tab)
+  point(tab, 0, 0, 10)
   expect tab.has_text(css(".answer"), "The cellar was 93° right and 39° up.")
   tab.reload()
   climb_to_halt(tab, is_seen: true)
-  playing.point(tab, 93, 39, 8)
+  point(tab, 93, 39, 8)
   ride_to_halt(tab)
   finish(tab, -128, 15, 23)
-  expect playing.scores(tab) == ["Direction 100 / 100", "Distance 100 / 100"]
+  expect scores(tab) == ["Direction 100 / 100", "Distance 100 / 100"]
   expect_uncounted(tab, 4)
   expect_no_trips(tab, 4)
   start_over(tab)
   tab.reload()
-  expect playing.notices(tab) == ""
+  expect notices(tab) == ""
 }
 
 test "a number that was passed is seen at the next length, and the first screen offers a new cave" {
@@ -290,11 +294,11 @@ test "a number that was passed is seen at the next length, and the first screen 
   tab = open_at_halt()
   answer(tab)
   tab.reload()
-  expect playing.notices(tab) == seen_notice and tab.is_visible("This route has 3 bends.")
+  expect notices(tab) == seen_notice and tab.is_visible("This route has 3 bends.")
   tab.press_in("Try a new cave", "enter")
   expect tab.is_focused("Climb down")
   climb_to_halt(tab)
-  playing.point(tab, 0, -90, 10)
+  point(tab, 0, -90, 10)
   ride_to_halt(tab)
   finish(tab, 0, -90, 10)
   expect_logbook(tab, 3, ["Missed", "Passed"])
@@ -302,36 +306,32 @@ test "a number that was passed is seen at the next length, and the first screen 
 
 test "a logbook that has two trips with one number keeps both, and its length" {
   tab = open_game()
-  passed = playing.saved_trip(7, 0, 18, 18, 100)
-  trips = [passed, passed.replace(`"bends":2`, `"bends":3`)]
-  tab.store(:local, "progress", playing.saved_logbook(4, trips))
+  trips = [2, 3].map(bends => saved_trip(7, 0, 18, 18, 100, bends: bends))
+  store_logbook(tab, saved_logbook(4, trips: trips))
   tab.reload()
-  expect playing.notices(tab) == seen_notice
+  expect notices(tab) == seen_notice
   expect_logbook(tab, 4, ["Passed", "Passed"])
 
   // The number stays seen when one of them goes, and when both have.
   for _ in 0..2 {
     tab.click("Logbook")
-    playing.remove(tab, 1)
+    remove(tab, 1)
     tab.reload()
-    expect playing.notices(tab) == seen_notice
+    expect notices(tab) == seen_notice
   }
 }
 
 test "a tab that can't save doesn't count a cave that another tab has shown" {
   set_time_limit(120s)
-  tab = playing.practice_to_halt(cave: 8)
+  tab = practice_to_halt(cave: 8)
   tab.set_storage_full(true)
-  playing.point(tab, 180, 0, 10)
+  point(tab, 180, 0, 10)
   tab.set_storage_full(false)
-
-  // A test's first draw is always 600600.
   tab.click("Leave practice")
   is_heard = each(true, false)
-  shown = missed_cave_7.replace(`"seed":7`, `"seed":600600`)
-  if is_heard { tab.store(:local, "progress", shown) }
+  if is_heard { store_logbook(tab, missed_first_draw) }
   climb_to_halt(tab, is_seen: is_heard)
-  tab.store(:local, "progress", shown, is_heard: false)
+  store_logbook(tab, missed_first_draw, is_heard: false)
   miss(tab)
   expect_uncounted(tab, 2)
   expect_no_trips(tab, 2)
@@ -339,20 +339,19 @@ test "a tab that can't save doesn't count a cave that another tab has shown" {
 
 test "a tab that can't save passes over a number that another tab has shown" {
   set_time_limit(120s)
-  tab = playing.practice_to_halt(cave: 8)
+  tab = practice_to_halt(cave: 8)
   tab.set_storage_full(true)
-  playing.point(tab, 180, 0, 10)
+  point(tab, 180, 0, 10)
   tab.set_storage_full(false)
-  theirs = missed_cave_7.replace(`"seed":7`, `"seed":600600`)
-  tab.store(:local, "progress", theirs, is_heard: each(true, false))
+  store_logbook(tab, missed_first_draw, is_heard: each(true, false))
   tab.click("Leave practice")
   climb_to_halt(tab)
 
   // Only the next number up has its cellar here.
   finish(tab, 124, 17, 22)
-  expect playing.scores(tab) == ["Direction 100 / 100", "Distance 100 / 100"]
+  expect scores(tab) == ["Direction 100 / 100", "Distance 100 / 100"]
   expect tab.is_visible("Go deeper") and tab.is_visible("Reload")
-  expect tab.stored(:local, "progress") == theirs
+  expect stored_logbook(tab) == missed_first_draw
 }
 
 fn start_over(tab: BrowserTab) {

@@ -1,6 +1,9 @@
 // What the player is told about a saved logbook that can't be read.
 import test_tabs
-import ./playing { cut_off_logbook, finish, notices, open_game, ride_to_halt }
+import ./helpers/logbook_text { cut_off_logbook, missed_cave_7 }
+import ./helpers/playing {
+  finish, notices, open_at_halt, open_game, point, ride_to_halt, store_logbook, stored_logbook,
+}
 
 with test_tabs
 
@@ -9,7 +12,7 @@ const notice = "Your saved logbook couldn’t be read, so the game is starting a
 test "the first screen says that the logbook couldn't be read, until a new one is saved" {
   set_time_limit(120s)
   tab = open_game()
-  tab.store(:local, "progress", cut_off_logbook)
+  store_logbook(tab, cut_off_logbook)
   for _ in 0..2 {
     tab.reload()
     expect notices(tab) == notice and tab.is_visible("This route has 2 bends.")
@@ -17,7 +20,7 @@ test "the first screen says that the logbook couldn't be read, until a new one i
 
   tab.click("Climb down")
   ride_to_halt(tab)
-  expect tab.stored(:local, "progress") == cut_off_logbook
+  expect stored_logbook(tab) == cut_off_logbook
   finish(tab, -98, 19, 18)
   tab.visit("/?cave=8")
   expect notices(tab) == "" and tab.is_visible("This route has 3 bends.")
@@ -26,20 +29,20 @@ test "the first screen says that the logbook couldn't be read, until a new one i
 
 test "the notice stays while no new logbook can be saved" {
   set_time_limit(120s)
-  tab = playing.open_at_halt()
-  tab.store(:local, "progress", cut_off_logbook)
+  tab = open_at_halt()
+  store_logbook(tab, cut_off_logbook)
   tab.set_storage_full(true)
   finish(tab, -98, 19, 18)
   tab.reload()
-  expect notices(tab) == notice and tab.stored(:local, "progress") == cut_off_logbook
+  expect notices(tab) == notice and stored_logbook(tab) == cut_off_logbook
 }
 
 test "an answer in practice starts a new logbook too, and keeps the text that couldn't be read" {
   tab = open_game()
-  tab.store(:local, "progress", cut_off_logbook)
+  store_logbook(tab, cut_off_logbook)
   tab.click("Practice")
   ride_to_halt(tab)
-  playing.point(tab, 180, 0, 10)
+  point(tab, 180, 0, 10)
   tab.reload()
   expect notices(tab).starts_with("You’ve already seen this cave,")
   expect tab.stored(:local, "progress.unread") == cut_off_logbook
@@ -47,12 +50,12 @@ test "an answer in practice starts a new logbook too, and keeps the text that co
 
 fn open_with(saved: Str?) -> test_tabs.BrowserTab {
   tab = test_tabs.open_blank_tab()
-  tab.store(:local, "progress", saved)
+  store_logbook(tab, saved)
   tab.visit("/")
   tab
 }
 
-const at_nine_bends = playing.missed_cave_7.replace(`"bends":2,"log"`, `"bends":9,"log"`)
+const at_nine_bends = missed_cave_7.replace(`"bends":2,"log"`, `"bends":9,"log"`)
 
 test "however a logbook is damaged, the player is told that they've lost their length" {
   set_time_limit(120s)

@@ -1,4 +1,5 @@
 import json
+import ../helpers/logbook_text { saved_logbook }
 import ../rules/logbook { Logbook }
 import ../rules/score { Fix }
 import ../rules/survey
@@ -50,7 +51,7 @@ test "the eye rides the whole revealed route in order, with no leaps" (
   bends: cave.Bends,
   frame: FrameMilliseconds,
 ) {
-  var current = Outing(seed, json.decode<Logbook>("\{\"bends\":{bends},\"log\":[]}"))
+  var current = Outing(seed, json.decode<Logbook>(saved_logbook(bends)))
   eyes = eyes_on(edit current, frame)
   route = current.trip.revealed_line() else panic("the trip is over")
 

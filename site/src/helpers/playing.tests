@@ -8,29 +8,18 @@
 // Where a second cave is needed, cave 8 with 2 bends has its cellar 88° right, 24° up and 18 m
 // away.
 import test_tabs { BrowserTab, becomes_true, css, open_blank_tab }
+import ./logbook_text { saved_logbook }
 
-// This is a miss in cave 7, as it was saved before trips named their caves.
-pub const old_logbook = `{"bends":2,"log":[{"bends":2,"marks":[{"degrees_off":82,"guessed_meters":10,"true_meters":18}],"tendency":{"percent":30,"explains_arrows":true,"is_unclear":false}}]}`
-pub const missed_cave_7 = old_logbook.replace(`"marks"`, `"seed":7,"marks"`)
-pub const cut_off_logbook = `{"bends":9,"log":[{"bends":8`
+// Chance is the same on every run. This is the first number that a tab from `open_game` draws for
+// a new cave.
+pub const first_draw = 600600
 
-pub fn saved_trip(cave: Int, degrees_off: Int, guessed: Int, meters: Int, percent: Int) -> Text {
-  mark = "\"degrees_off\":{degrees_off},\"guessed_meters\":{guessed},\"true_meters\":{meters}"
-  felt = "\"percent\":{percent},\"explains_arrows\":true,\"is_unclear\":false"
-  "\{\"seed\":{cave},\"bends\":2,\"marks\":[\{{mark}}],\"tendency\":\{{felt}}}"
+// The tab hears this as another tab's save, unless it's told not to.
+pub fn store_logbook(tab: BrowserTab, text: Str?, is_heard: Bool = true) {
+  tab.store(:local, "progress", text, is_heard: is_heard)
 }
 
-pub fn saved_logbook(bends: Int, trips: [Text]) -> Text {
-  "\{\"bends\":{bends},\"log\":[{trips.join(",")}]}"
-}
-
-// removing.tests plays these trips, and other tests start from what that saves.
-pub const four_trips = saved_logbook(3, [
-  saved_trip(7, 82, 10, 18, 30),
-  saved_trip(8, 42, 18, 18, 52),
-  saved_trip(11, 34, 20, 20, 62),
-  saved_trip(9, 10, 25, 25, 82),
-])
+pub fn stored_logbook(tab: BrowserTab) -> Text? { tab.stored(:local, "progress") }
 
 pub fn open_game(bends: Int = 2, cave: Int = 7) -> BrowserTab {
   open_address("/?cave={cave}", bends: bends)
@@ -38,9 +27,7 @@ pub fn open_game(bends: Int = 2, cave: Int = 7) -> BrowserTab {
 
 pub fn open_address(address: Str, bends: Int = 2) -> BrowserTab {
   tab = open_blank_tab()
-  if bends > 2 {
-    tab.store(:local, "progress", "\{\"bends\":{bends},\"log\":[]}")
-  }
+  if bends > 2 { store_logbook(tab, saved_logbook(bends)) }
 
   // A small window and few frames keep a whole trip quick.
   tab.resize(900, 600)
@@ -76,12 +63,12 @@ pub fn finish(tab: BrowserTab, turn: Int, tilt: Int, meters: Int) {
 // Plays a whole trip, with a turn, a tilt and a distance for each halt.
 pub fn play(bends: Int, guesses: [(Int, Int, Int)]) -> BrowserTab {
   tab = open_game(bends: bends)
-  saved = tab.stored(:local, "progress")
+  saved = stored_logbook(tab)
   tab.click("Climb down")
   for i, (turn, tilt, meters) in guesses {
     ride_to_halt(tab)
     expect whereabouts(tab).starts_with("{bends} bends · halt {i + 1} of {guesses.size}")
-    expect not tab.is_visible(css(".results")) and tab.stored(:local, "progress") == saved
+    expect not tab.is_visible(css(".results")) and stored_logbook(tab) == saved
     set_guess(tab, turn, tilt, meters)
     tab.click("Point")
   }
