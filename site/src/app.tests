@@ -1,4 +1,5 @@
 import test_tabs { css, open_tab, wait }
+import ./helpers/logbook_steps { open_logbook }
 import ./helpers/logbook_text { cut_off_logbook, missed_cave_7, saved_logbook, saved_miss }
 import ./helpers/playing {
   finish, open_at_halt, open_game, practice_to_halt, ride_on, ride_to_halt, store_logbook,
@@ -264,9 +265,7 @@ test "an ordinary trip's top bar keeps off its controls and its map in a small w
 
 test "a trip can be removed by keyboard in a small window" {
   set_time_limit(120s)
-  tab = open_game()
-  store_logbook(tab, saved_logbook(2, trips: List.filled(6, saved_miss(7))))
-  tab.click("Logbook")
+  tab = open_logbook(saved: saved_logbook(2, trips: List.filled(6, saved_miss(7))))
   in_each_small_window(tab, () => {
     trips = tab.count(css("tbody tr"))
     tab.press_in("Remove trip 2", "tab")

@@ -147,8 +147,7 @@ test "a long route is drawn with every stride, and with nothing else" with test_
 test "choosing a halt shows its arrow, and the cave turns and zooms" with test_tabs {
   set_time_limit(120s)
   tab = open_at_halt(bends: 3)
-  set_guess(tab, -20, 0, 10)
-  tab.click("Point")
+  point(tab, -20, 0, 10)
   ride_to_halt(tab)
   finish(tab, 91, 0, 20)
   halts = [halt_at(3, 113, -20.0, 10), halt_at(3, 160, 91.0, 20)]
@@ -231,8 +230,7 @@ test "the map zooms only so far either way, and tilts no further than level" wit
 test "when the rock clears, an exact arrow is pointing straight at the cellar" with test_tabs {
   set_time_limit(120s)
   tab = open_at_halt()
-  set_guess(tab, -98, 19, 18)
-  tab.click("Point")
+  point(tab, -98, 19, 18)
   wait(2s)
 
   // The guess's dot covers the hole, and the shaft hangs straight below it. The slider's whole

@@ -1,7 +1,7 @@
 import test_tabs { css, wait }
 import ./helpers/logbook_text { saved_logbook }
 import ./helpers/playing {
-  finish, first_draw, notices, open_address, open_at_halt, open_game, ride_to_halt, scores,
+  cellar_notices, finish, first_draw, open_address, open_at_halt, open_game, ride_to_halt, scores,
   set_guess, store_logbook, stored_logbook, whereabouts,
 }
 
@@ -94,7 +94,7 @@ test "an address can choose the lowest number or the highest" {
 test "an address with no cave's number gives a drawn cave, whose trip counts" {
   set_time_limit(120s)
   tab = open_address("/?cave={each("4294967296", "-1", "abc")}")
-  expect notices(tab) == ""
+  expect cellar_notices(tab) == ""
   tab.click("Climb down")
   ride_to_halt(tab)
   finish(tab, 180, 0, 10)

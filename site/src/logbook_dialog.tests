@@ -1,8 +1,7 @@
 import test_tabs { BrowserTab, css }
+import ./helpers/logbook_steps { erase, expect_standing, open_logbook }
 import ./helpers/logbook_text { saved_logbook, saved_trip }
-import ./helpers/playing {
-  finish, open_at_halt, open_game, ride_to_halt, store_logbook, whereabouts,
-}
+import ./helpers/playing { climb_into, finish, open_at_halt, whereabouts }
 
 with test_tabs
 
@@ -10,33 +9,23 @@ test "the logbook lists each trip once, with the latest first" {
   set_time_limit(120s)
   tab = open_at_halt()
   finish(tab, 82, -19, 9)
-  tab.visit("/?cave=8")
-  tab.click("Climb down")
-  ride_to_halt(tab)
+  climb_into(tab, 8)
   finish(tab, 88, 24, 24)
   tab.click("Logbook")
   expect tab.texts(css("tbody tr")) == ["2 2 100 75 100 Passed Remove", "1 2 0 50 Missed Remove"]
-  expect tab.texts(css(".standing")) == ["Your next route has 3 bends."]
+  expect_standing(tab, 3, none)
 }
 
 fn old_miss(percent: Int, is_unclear: Bool? = none) -> Text {
   saved_trip(none, 45, 9, 9, percent, is_unclear: is_unclear)
 }
 
-fn open_logbook(trips: [Text]) -> BrowserTab {
-  tab = open_game()
-  store_logbook(tab, saved_logbook(2, trips: trips))
-  tab.click("Logbook")
-  tab
-}
-
 test "an unclear habit isn't listed or averaged, and one that was saved without that field is" {
-  tab = open_logbook([old_miss(130), old_miss(58, is_unclear: true), old_miss(120), old_miss(110)])
-
+  trips = [old_miss(130), old_miss(58, is_unclear: true), old_miss(120), old_miss(110)]
+  tab = open_logbook(saved: saved_logbook(2, trips: trips))
   expect tab.texts(css("tbody tr"))[2..]
     == ["2 2 50 100 Missed Remove", "1 2 50 100 130 Missed Remove"]
-  expect tab.texts(css(".standing"))
-    == ["Your next route has 2 bends. On average, you feel a turn as 120% of its real size."]
+  expect_standing(tab, 2, 120)
 }
 
 test "no average is stated until three trips have a habit" {
@@ -44,7 +33,9 @@ test "no average is stated until three trips have a habit" {
   expect open_with_trips(trips).has_text(css(".standing"), "On average") == (trips == 3)
 }
 
-fn open_with_trips(count: Size) -> BrowserTab { open_logbook(List.filled(count, old_miss(100))) }
+fn open_with_trips(count: Size) -> BrowserTab {
+  open_logbook(saved: saved_logbook(2, trips: List.filled(count, old_miss(100))))
+}
 
 test "every page size shows its rows and keeps the focus, for a logbook of any length" {
   trips: Size = each(26, 50, 51, 101)
@@ -56,8 +47,7 @@ test "every page size shows its rows and keeps the focus, for a logbook of any l
 }
 
 test "a new logbook says that it's empty" {
-  tab = open_game()
-  tab.click("Logbook")
+  tab = open_logbook()
   expect tab.is_visible("No trips yet.") and tab.is_disabled("Start over")
 }
 
@@ -69,8 +59,7 @@ test "starting over asks first, and then goes back to the cellar and the shortes
   tab.click("Start over")
   tab.click("Cancel")
   expect tab.has_text(css(".standing"), "3 bends")
-  tab.click("Start over")
-  tab.click("Erase")
+  erase(tab)
   expect tab.is_visible("No trips yet.")
   tab.click("Close")
   tab.click("Climb down")

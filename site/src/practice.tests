@@ -2,7 +2,7 @@
 import test_tabs { BrowserTab, css, wait }
 import ./helpers/logbook_text { saved_logbook }
 import ./helpers/playing {
-  first_draw, notices, open_game, point, practice_to_halt, ride_to_halt, store_logbook,
+  cellar_notices, first_draw, open_game, point, practice_to_halt, ride_to_halt, store_logbook,
   stored_logbook, whereabouts,
 }
 
@@ -44,7 +44,7 @@ test "practice can be left while riding, paused, aiming or reading an answer" {
   if moment == "reading" { point(tab, 180, 0, 10) }
   expect whereabouts(tab).starts_with("Practice · ")
   tab.click("Leave practice")
-  expect notices(tab) == "" and tab.is_focused("Climb down")
+  expect cellar_notices(tab) == "" and tab.is_focused("Climb down")
   expect (stored_logbook(tab) is not none) == (moment == "reading")
   tab.click("Climb down")
   wait(4s)
@@ -57,5 +57,5 @@ test "leaving goes to a new cave, even if the number that's drawn has been pract
   tab = practice_to_halt(cave: first_draw)
   point(tab, 180, 0, 10)
   tab.click("Leave practice")
-  expect notices(tab) == "" and tab.is_visible("Climb down")
+  expect cellar_notices(tab) == "" and tab.is_visible("Climb down")
 }

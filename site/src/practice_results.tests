@@ -1,5 +1,6 @@
 // What practice says at its end, and what it offers next.
 import test_tabs { BrowserTab, css }
+import ./helpers/logbook_steps { expect_logbook }
 import ./helpers/logbook_text { saved_logbook }
 import ./helpers/playing {
   finish, first_draw, open_at_halt, open_game, play, point, practice_to_end, practice_to_halt,
@@ -11,14 +12,6 @@ with test_tabs
 fn listed(tab: BrowserTab) -> List<Text> { tab.texts(css("[role=tab]")) }
 
 fn chosen(tab: BrowserTab) -> List<Text> { tab.texts(css("[role=tab][aria-selected=true]")) }
-
-fn expect_logbook(tab: BrowserTab, bends: Int, trips: Int) {
-  tab.click("Logbook")
-  expect tab.texts(css(".standing")) == ["Your next route has {bends} bends."]
-  expect tab.is_visible("No trips yet.") == (trips == 0)
-  expect trips == 0 or tab.count(css("tbody tr")) == trips
-  tab.click("Close")
-}
 
 test "exact practice scores 100, and leaves the logbook and the length alone" {
   set_time_limit(120s)
@@ -35,7 +28,7 @@ test "exact practice scores 100, and leaves the logbook and the length alone" {
     "Halt 4 0° off Bend 4 was 120° right.",
   ]
 
-  expect_logbook(tab, 4, 0)
+  expect_logbook(tab, 4, [])
 }
 
 test "the results open at the widest miss, find the habit, and don't speak of passing" {
@@ -71,7 +64,7 @@ test "a trip's results offer practice in its cave, where a tie opens at the earl
   set_time_limit(120s)
   tab = open_at_halt()
   finish(tab, 180, 0, 10)
-  expect_logbook(tab, 2, 1)
+  expect_logbook(tab, 2, ["Missed"])
   saved = stored_logbook(tab)
   tab.click("Practice this cave")
   ride_to_halt(tab)
@@ -79,7 +72,7 @@ test "a trip's results offer practice in its cave, where a tie opens at the earl
   expect tab.texts(css(".miss")) == ["20° off", "20° off"]
   expect scores(tab) == ["Direction 77 / 100", "Distance 100 / 100"]
   expect chosen(tab) == ["Halt 1 20° off Bend 1 was 70° left."]
-  expect_logbook(tab, 2, 1)
+  expect_logbook(tab, 2, ["Missed"])
   expect stored_logbook(tab) == saved
 }
 

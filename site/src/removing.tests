@@ -1,11 +1,12 @@
 // Removing one trip from the logbook.
 import test_tabs { BrowserTab, css }
+import ./helpers/logbook_steps { erase, expect_logbook, expect_standing, open_logbook, remove }
 import ./helpers/logbook_text {
   cut_off_logbook, four_trips, missed_cave_7, saved_logbook, saved_miss, saved_trip,
 }
 import ./helpers/playing {
-  climb_into, expect_standing, finish, notices, open_at_halt, open_game, point, remove,
-  ride_to_halt, scores, store_logbook, stored_logbook,
+  cellar_notices, climb_into, finish, open_at_halt, open_game, point, ride_to_halt, scores,
+  store_logbook, stored_logbook,
 }
 
 with test_tabs
@@ -19,13 +20,6 @@ const as_played: List<Text> = [
 
 fn first_version_trip(guessed: Int) -> Text {
   saved_trip(none, 45, guessed, 100, 90, is_unclear: none)
-}
-
-fn open_logbook(saved: Str? = none) -> BrowserTab {
-  tab = open_game()
-  if saved is not none { store_logbook(tab, saved) }
-  tab.click("Logbook")
-  tab
 }
 
 fn rows(tab: BrowserTab) -> List<Text> {
@@ -98,7 +92,8 @@ test "the results stay as they were when their own trip is removed" {
   tab.click("Close")
   expect scores(tab) == ["Direction 100 / 100", "Distance 100 / 100"]
   expect tab.texts(css(".results")) == results
-  for button in ["Logbook", "Start over", "Erase"] { tab.click(button) }
+  tab.click("Logbook")
+  erase(tab)
   expect_standing(tab, 2, none)
 }
 
@@ -133,12 +128,10 @@ test "a miss can't be removed so as to pass its cave from memory" {
   tab = open_logbook(saved: missed_cave_7)
   remove(tab, 1)
   tab.reload()
-  expect notices(tab).starts_with("You’ve already seen this cave,")
+  expect cellar_notices(tab).starts_with("You’ve already seen this cave,")
   climb_into(tab, 7)
   finish(tab, -98, 19, 18)
-  tab.click("Logbook")
-  expect tab.is_visible("No trips yet.")
-  expect_standing(tab, 2, none)
+  expect_logbook(tab, 2, [])
 }
 
 test "a yes removes the trip that was chosen, though another tab has renumbered it" {
@@ -174,7 +167,7 @@ test "a yes leaves alone the same trip played again, after another tab has start
   set_time_limit(120s)
   (first, second) = (open_logbook(saved: missed_cave_7), open_logbook())
   first.click("Remove trip 1")
-  for button in ["Start over", "Erase"] { second.click(button) }
+  erase(second)
   climb_into(second, 7)
   finish(second, 180, 0, 10)
   first.click("Remove")

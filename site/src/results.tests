@@ -1,7 +1,6 @@
 import test_tabs { css }
-import ./helpers/playing {
-  expect_standing, finish, open_at_halt, play, ride_to_halt, scores, set_guess, whereabouts,
-}
+import ./helpers/logbook_steps { expect_logbook }
+import ./helpers/playing { finish, open_at_halt, play, point, ride_to_halt, scores, whereabouts }
 
 with test_tabs
 
@@ -33,8 +32,7 @@ test "an exact distance doesn't make up for a bad arrow" {
 
 test "each halt has its own report, and one bad arrow keeps the route as it is" {
   tab = open_at_halt(bends: 3)
-  set_guess(tab, -99, 61, 30)
-  tab.click("Point")
+  point(tab, -99, 61, 30)
   ride_to_halt(tab)
   finish(tab, 91, 12, 21)
   expect scores(tab) == ["Direction 75 / 100", "Distance 75 / 100"]
@@ -140,7 +138,5 @@ test "passing the longest route offers a new cave, and no deeper one" {
   expect scores(tab) == ["Direction 100 / 100", "Distance 100 / 100"]
   expect tab.has_text(css(".next-route"), "No cave is longer than this one.")
   expect tab.texts(css(".results footer button")) == ["Try a new cave", "Ride it again"]
-  tab.click("Logbook")
-  expect tab.texts(css("tbody td:nth-last-child(2)")) == ["Passed"]
-  expect_standing(tab, 12, none)
+  expect_logbook(tab, 12, ["Passed"])
 }

@@ -2,10 +2,11 @@
 import json
 import random
 import test_tabs { BrowserTab, css }
+import ./helpers/logbook_steps { erase, expect_standing, remove }
 import ./helpers/logbook_text { four_trips, saved_logbook, saved_trip }
 import ./helpers/playing {
-  climb_into, expect_standing, finish, open_at_halt, open_game, point, remove, ride_to_halt, scores,
-  store_logbook, stored_logbook,
+  climb_into, finish, open_at_halt, open_game, point, ride_to_halt, scores, store_logbook,
+  stored_logbook,
 }
 import ./rules/logbook { Logbook }
 import ./rules/outcome { Outcome }
@@ -16,6 +17,10 @@ const not_saved = "Your changes couldn't be saved on this device."
 
 const overtaken =
   "Another tab has changed the logbook, so this one can’t save. Reloading drops what wasn’t saved."
+
+fn save_notices(tab: BrowserTab) -> List<Text> {
+  [not_saved, overtaken].filter(notice => tab.is_visible(notice)).map(notice => Text(notice))
+}
 
 fn dismiss(tab: BrowserTab, notice: Str) {
   expect tab.is_visible(notice)
@@ -57,7 +62,7 @@ test "a logbook with trips, practice and a removal is saved in the form that old
   remove(tab, 1)
   expect stored_logbook(tab)
     == `{"bends":3,"log":[{"seed":9,"bends":2,"marks":[{"degrees_off":10,"guessed_meters":25,"true_meters":25}],"tendency":{"percent":82,"explains_arrows":true,"is_unclear":false}}],"practiced":[{"seed":8,"bends":2},{"seed":7,"bends":2}],"gaps":[0]}`
-  for button in ["Start over", "Erase"] { tab.click(button) }
+  erase(tab)
   expect stored_logbook(tab) == `{"bends":2,"log":[],"erased":2}`
 }
 
@@ -76,7 +81,8 @@ test "each removal, trip, practice answer and erasing that can't be saved brings
   ride_to_halt(tab)
   point(tab, 180, 0, 10)
   dismiss(tab, not_saved)
-  for button in ["Leave practice", "Logbook", "Start over", "Erase"] { tab.click(button) }
+  for button in ["Leave practice", "Logbook"] { tab.click(button) }
+  erase(tab)
   expect tab.is_visible(not_saved)
   tab.reload()
   tab.click("Logbook")
@@ -120,7 +126,7 @@ test "a tab that another has overtaken says so, keeps off its work, and offers a
   expect first.has_text(css(".standing"), "Your next route has 4 bends.")
   remove(first, 1)
   for tab in [first, second] {
-    expect notices(tab) == [] and directions(tab) == ["53", "62", "88", "100"]
+    expect save_notices(tab) == [] and directions(tab) == ["53", "62", "88", "100"]
     expect_standing(tab, 4, 74)
   }
 }
@@ -133,13 +139,12 @@ fn make_change(tab: BrowserTab, wanted: Change, check: fn()) {
   tab.click("Logbook")
   has_trips = not tab.is_visible("No trips yet.")
   if has_trips and wanted is :removal | :erasing {
-    buttons: List<Text> = if wanted == :removal {
-      [css("tbody tr:first-child button"), "Remove"]
+    if wanted == :removal {
+      for button in [css("tbody tr:first-child button"), "Remove"] { tab.click(button) }
     } else {
-      ["Start over", "Erase"]
+      erase(tab)
     }
 
-    for button in buttons { tab.click(button) }
     check()
     tab.click("Close")
     return
@@ -152,10 +157,6 @@ fn make_change(tab: BrowserTab, wanted: Change, check: fn()) {
   check()
   if wanted == :trip { tab.click("Practice this cave") }
   tab.click("Leave practice")
-}
-
-fn notices(tab: BrowserTab) -> List<Text> {
-  [not_saved, overtaken].filter(notice => tab.is_visible(notice)).map(notice => Text(notice))
 }
 
 // Another tab logs a trip.
@@ -203,14 +204,14 @@ fn try_session(seed: Int, count: Int, changes: [Change]) {
         tab.set_storage_full(is_full)
         make_change(tab, changes[rng.below(changes.size)], () => {
           expect (stored_logbook(tab) == before) == has_unsaved
-          expect notices(tab) == showing
+          expect save_notices(tab) == showing
         })
 
         tab.set_storage_full(false)
       }
     }
 
-    expect notices(tab) == showing
+    expect save_notices(tab) == showing
     if showing is [notice] and rng.below(3) > 0 {
       dismiss(tab, notice)
       showing = []

@@ -1,9 +1,10 @@
 // Which trips count, and what the player is told about those that don't.
 import test_tabs { BrowserTab, css }
+import ./helpers/logbook_steps { expect_logbook, remove, start_over }
 import ./helpers/logbook_text { missed_cave_7, old_logbook, saved_logbook, saved_miss, saved_trip }
 import ./helpers/playing {
-  finish, first_draw, notices, open_at_halt, open_game, point, practice_to_end, practice_to_halt,
-  remove, ride_on, ride_to_halt, scores, set_guess, store_logbook, stored_logbook, whereabouts,
+  cellar_notices, finish, first_draw, open_at_halt, open_game, point, practice_to_end,
+  practice_to_halt, ride_on, ride_to_halt, scores, store_logbook, stored_logbook, whereabouts,
 }
 
 with test_tabs
@@ -19,7 +20,7 @@ const seen_notice =
 
 // Checks that the first screen gives a notice just if the cave has been seen, and then sets out.
 fn climb_to_halt(tab: BrowserTab, is_seen: Bool = false) {
-  expect notices(tab) == (if is_seen { seen_notice } else { "" })
+  expect cellar_notices(tab) == (if is_seen { seen_notice } else { "" })
   tab.click("Climb down")
   ride_to_halt(tab)
 }
@@ -51,13 +52,6 @@ test "a cave whose answer was shown is scored and revealed again, but doesn't co
   expect stored_logbook(tab) == saved
 }
 
-fn expect_logbook(tab: BrowserTab, bends: Int, latest_first: [Text]) {
-  tab.click("Logbook")
-  expect tab.has_text(css(".standing"), "Your next route has {bends} bends.")
-  expect tab.texts(css("tbody td:nth-last-child(2)")) == latest_first
-  tab.click("Close")
-}
-
 test "after a trip that didn't count, another cave does" {
   set_time_limit(120s)
   tab = open_at_halt()
@@ -78,8 +72,7 @@ test "the same number with more bends doesn't count" {
   answer(tab)
   tab.reload()
   climb_to_halt(tab, is_seen: true)
-  set_guess(tab, -99, 16, 15)
-  tab.click("Point")
+  point(tab, -99, 16, 15)
   ride_to_halt(tab)
   finish(tab, 91, 12, 21)
   expect_uncounted(tab, 3)
@@ -154,13 +147,13 @@ test "a waiting first screen follows what other tabs do" {
   set_time_limit(120s)
   (waiting, other) = (open_game(), open_at_halt())
   miss(other)
-  expect notices(waiting) == seen_notice
+  expect cellar_notices(waiting) == seen_notice
 
   // Climbing down would now dig cave 7 with 3 bends.
   finish(open_at_halt(cave: 8), 88, 24, 18)
-  expect notices(waiting) == seen_notice and waiting.is_visible("This route has 3 bends.")
+  expect cellar_notices(waiting) == seen_notice and waiting.is_visible("This route has 3 bends.")
   start_over(other)
-  expect notices(waiting) == "" and waiting.is_visible("This route has 2 bends.")
+  expect cellar_notices(waiting) == "" and waiting.is_visible("This route has 2 bends.")
 }
 
 test "a first screen that slept while its cave was seen says so when it wakes" {
@@ -168,7 +161,7 @@ test "a first screen that slept while its cave was seen says so when it wakes" {
   tab.hide()
   store_logbook(tab, missed_cave_7, is_heard: false)
   tab.show()
-  expect notices(tab) == seen_notice
+  expect cellar_notices(tab) == seen_notice
 }
 
 test "a new cave is new, even if the number that's drawn has been seen" {
@@ -192,21 +185,14 @@ test "one answer in practice makes its cave seen, even after a reload" {
   answer(tab)
   expect scores(tab) == ["Direction 100 / 100", "Distance 100 / 100"]
   expect_uncounted(tab, 2)
-  expect_no_trips(tab, 2)
-}
-
-fn expect_no_trips(tab: BrowserTab, bends: Int) {
-  tab.click("Logbook")
-  expect tab.texts(css(".standing")) == ["Your next route has {bends} bends."]
-  expect tab.is_visible("No trips yet.")
-  tab.click("Close")
+  expect_logbook(tab, 2, [])
 }
 
 test "practice that's left before its first guess makes nothing seen" {
   set_time_limit(120s)
   tab = practice_to_halt()
   tab.click("Leave practice")
-  expect notices(tab) == "" and tab.is_visible("Climb down")
+  expect cellar_notices(tab) == "" and tab.is_visible("Climb down")
   tab.visit("/?cave=7")
   climb_to_halt(tab)
   answer(tab)
@@ -241,7 +227,7 @@ test "finished practice at one length leaves its number an ordinary trip that do
   ride_to_halt(tab)
   finish(tab, 91, 12, 21)
   expect_uncounted(tab, 3)
-  expect_no_trips(tab, 3)
+  expect_logbook(tab, 3, [])
 }
 
 test "each later answer makes the cave seen again, if the first was forgotten or couldn't be saved" {
@@ -254,7 +240,7 @@ test "each later answer makes the cave seen again, if the first was forgotten or
   ride_on(tab)
   miss(tab)
   tab.reload()
-  expect notices(tab) == seen_notice
+  expect cellar_notices(tab) == seen_notice
 }
 
 test "practice keeps a trip that another tab saved while it slept" {
@@ -262,7 +248,7 @@ test "practice keeps a trip that another tab saved while it slept" {
   store_logbook(tab, missed_cave_7, is_heard: false)
   point(tab, 180, 0, 10)
   tab.reload()
-  expect notices(tab) == seen_notice
+  expect cellar_notices(tab) == seen_notice
   expect_logbook(tab, 2, ["Missed"])
 }
 
@@ -283,10 +269,10 @@ test "a number that was practiced at one length doesn't count at another" {
   finish(tab, -128, 15, 23)
   expect scores(tab) == ["Direction 100 / 100", "Distance 100 / 100"]
   expect_uncounted(tab, 4)
-  expect_no_trips(tab, 4)
+  expect_logbook(tab, 4, [])
   start_over(tab)
   tab.reload()
-  expect notices(tab) == ""
+  expect cellar_notices(tab) == ""
 }
 
 test "a number that was passed is seen at the next length, and the first screen offers a new cave" {
@@ -294,7 +280,7 @@ test "a number that was passed is seen at the next length, and the first screen 
   tab = open_at_halt()
   answer(tab)
   tab.reload()
-  expect notices(tab) == seen_notice and tab.is_visible("This route has 3 bends.")
+  expect cellar_notices(tab) == seen_notice and tab.is_visible("This route has 3 bends.")
   tab.press_in("Try a new cave", "enter")
   expect tab.is_focused("Climb down")
   climb_to_halt(tab)
@@ -309,7 +295,7 @@ test "a logbook that has two trips with one number keeps both, and its length" {
   trips = [2, 3].map(bends => saved_trip(7, 0, 18, 18, 100, bends: bends))
   store_logbook(tab, saved_logbook(4, trips: trips))
   tab.reload()
-  expect notices(tab) == seen_notice
+  expect cellar_notices(tab) == seen_notice
   expect_logbook(tab, 4, ["Passed", "Passed"])
 
   // The number stays seen when one of them goes, and when both have.
@@ -317,7 +303,7 @@ test "a logbook that has two trips with one number keeps both, and its length" {
     tab.click("Logbook")
     remove(tab, 1)
     tab.reload()
-    expect notices(tab) == seen_notice
+    expect cellar_notices(tab) == seen_notice
   }
 }
 
@@ -334,7 +320,7 @@ test "a tab that can't save doesn't count a cave that another tab has shown" {
   store_logbook(tab, missed_first_draw, is_heard: false)
   miss(tab)
   expect_uncounted(tab, 2)
-  expect_no_trips(tab, 2)
+  expect_logbook(tab, 2, [])
 }
 
 test "a tab that can't save passes over a number that another tab has shown" {
@@ -352,8 +338,4 @@ test "a tab that can't save passes over a number that another tab has shown" {
   expect scores(tab) == ["Direction 100 / 100", "Distance 100 / 100"]
   expect tab.is_visible("Go deeper") and tab.is_visible("Reload")
   expect stored_logbook(tab) == missed_first_draw
-}
-
-fn start_over(tab: BrowserTab) {
-  for button in ["Logbook", "Start over", "Erase", "Close"] { tab.click(button) }
 }

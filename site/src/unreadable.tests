@@ -2,7 +2,8 @@
 import test_tabs
 import ./helpers/logbook_text { cut_off_logbook, missed_cave_7 }
 import ./helpers/playing {
-  finish, notices, open_at_halt, open_game, point, ride_to_halt, store_logbook, stored_logbook,
+  cellar_notices, finish, open_at_halt, open_game, point, ride_to_halt, store_logbook,
+  stored_logbook,
 }
 
 with test_tabs
@@ -15,7 +16,7 @@ test "the first screen says that the logbook couldn't be read, until a new one i
   store_logbook(tab, cut_off_logbook)
   for _ in 0..2 {
     tab.reload()
-    expect notices(tab) == notice and tab.is_visible("This route has 2 bends.")
+    expect cellar_notices(tab) == notice and tab.is_visible("This route has 2 bends.")
   }
 
   tab.click("Climb down")
@@ -23,7 +24,7 @@ test "the first screen says that the logbook couldn't be read, until a new one i
   expect stored_logbook(tab) == cut_off_logbook
   finish(tab, -98, 19, 18)
   tab.visit("/?cave=8")
-  expect notices(tab) == "" and tab.is_visible("This route has 3 bends.")
+  expect cellar_notices(tab) == "" and tab.is_visible("This route has 3 bends.")
   expect tab.stored(:local, "progress.unread") == cut_off_logbook
 }
 
@@ -34,7 +35,7 @@ test "the notice stays while no new logbook can be saved" {
   tab.set_storage_full(true)
   finish(tab, -98, 19, 18)
   tab.reload()
-  expect notices(tab) == notice and stored_logbook(tab) == cut_off_logbook
+  expect cellar_notices(tab) == notice and stored_logbook(tab) == cut_off_logbook
 }
 
 test "an answer in practice starts a new logbook too, and keeps the text that couldn't be read" {
@@ -44,7 +45,7 @@ test "an answer in practice starts a new logbook too, and keeps the text that co
   ride_to_halt(tab)
   point(tab, 180, 0, 10)
   tab.reload()
-  expect notices(tab).starts_with("You’ve already seen this cave,")
+  expect cellar_notices(tab).starts_with("You’ve already seen this cave,")
   expect tab.stored(:local, "progress.unread") == cut_off_logbook
 }
 
@@ -66,15 +67,15 @@ test "however a logbook is damaged, the player is told that they've lost their l
   }
 
   tab = open_with(damaged[each(0..damaged.size)])
-  expect notices(tab) == notice and tab.is_visible("This route has 2 bends.")
+  expect cellar_notices(tab) == notice and tab.is_visible("This route has 2 bends.")
 }
 
 test "a newcomer gets no notice" {
   tab = open_with(none)
-  expect notices(tab) == "" and tab.is_visible("This route has 2 bends.")
+  expect cellar_notices(tab) == "" and tab.is_visible("This route has 2 bends.")
 }
 
 test "a logbook that reads gets no notice, whichever version of the page saved it" {
   tab = open_with(at_nine_bends.replace(`"seed":7,`, each("", `"seed":7,`, `"seed":7,"newer":1,`)))
-  expect notices(tab) == "" and tab.is_visible("This route has 9 bends.")
+  expect cellar_notices(tab) == "" and tab.is_visible("This route has 9 bends.")
 }

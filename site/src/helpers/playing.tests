@@ -47,16 +47,26 @@ pub fn open_at_halt(bends: Int = 2, cave: Int = 7) -> BrowserTab {
   tab
 }
 
+pub fn climb_into(tab: BrowserTab, cave: Int) {
+  tab.visit("/?cave={cave}")
+  tab.click("Climb down")
+  ride_to_halt(tab)
+}
+
 pub fn set_guess(tab: BrowserTab, turn: Int, tilt: Int, meters: Int) {
   tab.type("Turn", "{turn}")
   tab.type("Tilt", "{tilt}")
   tab.type("Distance", "{meters}")
 }
 
-// Makes the last guess, and waits for the results.
-pub fn finish(tab: BrowserTab, turn: Int, tilt: Int, meters: Int) {
+pub fn point(tab: BrowserTab, turn: Int, tilt: Int, meters: Int) {
   set_guess(tab, turn, tilt, meters)
   tab.click("Point")
+}
+
+// Makes the last guess, and waits for the results.
+pub fn finish(tab: BrowserTab, turn: Int, tilt: Int, meters: Int) {
+  point(tab, turn, tilt, meters)
   expect becomes_true(5s, () => tab.is_visible(css(".results")))
 }
 
@@ -69,8 +79,7 @@ pub fn play(bends: Int, guesses: [(Int, Int, Int)]) -> BrowserTab {
     ride_to_halt(tab)
     expect whereabouts(tab).starts_with("{bends} bends · halt {i + 1} of {guesses.size}")
     expect not tab.is_visible(css(".results")) and stored_logbook(tab) == saved
-    set_guess(tab, turn, tilt, meters)
-    tab.click("Point")
+    point(tab, turn, tilt, meters)
   }
 
   expect becomes_true(5s, () => tab.is_visible(css(".results")))
@@ -82,11 +91,6 @@ pub fn practice_to_halt(bends: Int = 2, cave: Int = 7) -> BrowserTab {
   tab.click("Practice")
   ride_to_halt(tab)
   tab
-}
-
-pub fn point(tab: BrowserTab, turn: Int, tilt: Int, meters: Int) {
-  set_guess(tab, turn, tilt, meters)
-  tab.click("Point")
 }
 
 pub fn ride_on(tab: BrowserTab) {
@@ -111,29 +115,9 @@ pub fn practice_to_end(tab: BrowserTab, guesses: [(Int, Int, Int)]) -> List<Int>
 
 pub fn scores(tab: BrowserTab) -> List<Text> { tab.texts(css(".scores > div")) }
 
-pub fn notices(tab: BrowserTab) -> Text {
+// What the first screen says about a seen cave or an unreadable logbook.
+pub fn cellar_notices(tab: BrowserTab) -> Text {
   tab.texts(css(".welcome p.alert, .welcome .alert p")).join(" ")
 }
 
 pub fn whereabouts(tab: BrowserTab) -> Text { tab.texts(css(".whereabouts")).join("") }
-
-pub fn remove(tab: BrowserTab, trip: Int) {
-  tab.click("Remove trip {trip}")
-  tab.click("Remove")
-}
-
-pub fn expect_standing(tab: BrowserTab, bends: Int, average: Int?) {
-  habit = if average is some(percent) {
-    " On average, you feel a turn as {percent}% of its real size."
-  } else {
-    ""
-  }
-
-  expect tab.texts(css(".standing")) == ["Your next route has {bends} bends.{habit}"]
-}
-
-pub fn climb_into(tab: BrowserTab, cave: Int) {
-  tab.visit("/?cave={cave}")
-  tab.click("Climb down")
-  ride_to_halt(tab)
-}
