@@ -9,9 +9,11 @@ import ./paint/sketch { Sketch }
 import ./rules/aim { Vector }
 import ./rules/outing { Phase }
 import ./rules/survey
+import ./scene/area { Area }
 import ./scene/arrow
-import ./scene/camera { Area, Camera, Pixel, Pose, ease, mix }
+import ./scene/camera { Camera, Pixel, Pose }
 import ./scene/chart { Chart }
+import ./scene/easing { ease, mix }
 import ./scene/faces { Face }
 import ./scene/leader
 import ./scene/ride

@@ -9,8 +9,8 @@ import ./rules/outing { Outing, Report }
 import ./rules/score { Fix }
 import ./rules/survey
 import ./saving { newest_logbook }
-import ./scene/camera { ease }
 import ./scene/chart { Bounds, Orbit }
+import ./scene/easing { ease }
 import ./scene/ride
 import ./scene/scenery { Scenery }
 

@@ -4,7 +4,8 @@ import vectors { vec2 }
 import extra/gestures
 import ./director { Shot }
 import ./game
-import ./scene/camera { Pixel, mix }
+import ./scene/camera { Pixel }
+import ./scene/easing { mix }
 
 // A hidden tab gets no frames, so a longer gap than this many milliseconds counts as this one.
 const longest_frame = 250.0

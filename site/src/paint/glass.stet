@@ -3,7 +3,8 @@
 import browser
 import vectors { vec3 }
 import ../rules/aim { Vector }
-import ../scene/camera { Area, Camera }
+import ../scene/area { Area }
+import ../scene/camera { Camera }
 import ../scene/chart { Bounds, Chart, house_height }
 import ../scene/walls { Ring }
 import ./sketch { Ink, Label, Sketch, night }

@@ -1,7 +1,8 @@
 // Paints solid things by the light of the caver's lamp, from the furthest to the nearest.
 import browser
 import vectors { vec3 }
-import ../scene/camera { Camera, Pixel, ease }
+import ../scene/camera { Camera, Pixel }
+import ../scene/easing { ease }
 import ../scene/faces { Color, Face }
 
 // The lamp shows nothing beyond this many meters.

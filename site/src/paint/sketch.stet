@@ -2,7 +2,8 @@
 import browser
 import math { tau }
 import ../rules/aim { Vector }
-import ../scene/camera { Area, Camera, Pixel }
+import ../scene/area { Area }
+import ../scene/camera { Camera, Pixel }
 import ../scene/lettering { Name, Sheet }
 import ../scene/tracing { cutoff }
 

@@ -1,34 +1,12 @@
 // Perspective: where a place in the cave lands on the canvas.
 import vectors { Vec2, vec2, vec3 }
 import ../rules/aim { Aim, Vector }
+import ./easing { mix }
 
 // Nothing closer than this many meters in front of the eye can be drawn.
 pub const nearest = 0.05
 
 pub type Pixel = Vec2<F64>
-
-// An upright box on the canvas, from its top left corner to its bottom right.
-pub data Area { low: Pixel, high: Pixel }
-
-pub fn Area.grown(self, by: F64) -> Area {
-  Area { low: @low - vec2(by, by), high: @high + vec2(by, by) }
-}
-
-pub fn Area.overlaps(self, other: Area) -> Bool {
-  @low.x < other.high.x
-    and other.low.x < @high.x
-    and @low.y < other.high.y
-    and other.low.y < @high.y
-}
-
-pub fn Area.holds(self, other: Area) -> Bool {
-  @low.x <= other.low.x
-    and other.high.x <= @high.x
-    and @low.y <= other.low.y
-    and other.high.y <= @high.y
-}
-
-pub fn Area.gap_to(self, pixel: Pixel) -> F64 { (pixel.max(@low).min(@high) - pixel).length() }
 
 // `lens` is the focal length as a share of the canvas's size, so a small one gives a wide view.
 pub data Pose { eye: Vector, aim: Aim, lens: F64 = 0.58 }
@@ -46,14 +24,6 @@ pub fn Pose.pulled_back(self, other: Pose, subject: Vector, share: F64) -> Pose 
   swung = @mix(other, share)
   distance = (other.eye - subject).length() * share
   Pose { ..swung, eye: @eye.mix(subject, share) - swung.aim.vector() * distance }
-}
-
-pub fn mix(from: F64, to: F64, share: F64) -> F64 { from + (to - from) * share }
-
-// Goes smoothly from 0 to 1 as `x` goes from `from` to `to`.
-pub fn ease(from: F64, to: F64, x: F64) -> F64 {
-  share = ((x - from) / (to - from)).clamp(0.0, 1.0)
-  share * share * (3.0 - 2.0 * share)
 }
 
 // The axes of someone who looks along an aim, without leaning to either side.

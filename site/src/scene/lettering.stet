@@ -1,6 +1,7 @@
 // Where a name is written on the canvas. Its spot is the middle of its baseline.
 import vectors { vec2 }
-import ./camera { Area, Pixel }
+import ./area { Area }
+import ./camera { Pixel }
 
 // How far the letters reach above and below their baseline, in pixels.
 const ascent = 11.0

@@ -5,7 +5,8 @@ import ../rules/cave
 import ../rules/outing { Outing, Spot }
 import ../rules/passage { Station }
 import ../rules/trip { Trip }
-import ./camera { Pose, ease }
+import ./camera { Pose }
+import ./easing { ease }
 
 const start = outing.in_cellar.along()
 

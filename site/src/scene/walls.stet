@@ -6,7 +6,8 @@ import extra/perlin { Noise }
 import ../rules/aim { Aim, Vector }
 import ../rules/cave { Cave }
 import ../rules/passage { Station }
-import ./camera { Axes, ease, mix }
+import ./camera { Axes }
+import ./easing { ease, mix }
 import ./faces { Color, Face }
 
 // A ring's corners start on the right, and go over the roof and then across the floor.
