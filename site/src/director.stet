@@ -25,10 +25,8 @@ import ./words
 pub data Shot {
   phase: Phase,
   size: Pixel,
+  lift: Lift,
   pose: Pose,
-  // How many pixels the view has risen, and how far it's rising. The arrow is there already.
-  lift: F64 = 0.0,
-  arrow_lift: F64 = 0.0,
   halt: Int = 0,
   // The parts of the canvas where a name on the map couldn't be read.
   hidden: List<Area> = [],
@@ -37,28 +35,42 @@ pub data Shot {
   peeled: F64 = 0.0,
 }
 
-// In a small window, the view rises until the arrow is clear of the aiming panel.
-pub fn lift_wanted(size: Pixel) -> F64 {
+// In a small window, the view rises until the arrow is clear of the aiming panel. These are how
+// many pixels each has risen. The arrow goes all the way at once, and the view follows it.
+pub data Lift { view: F64 = 0.0, arrow: F64 = 0.0 }
+
+// The view rises and falls gradually, since a jump would lose the player's bearings.
+const seconds_to_lift = 0.12
+
+pub fn Lift.after(self, elapsed: F64, size: Pixel) -> Lift {
+  wanted = lift_wanted(size)
+  Lift { view: mix(wanted, @view, (-elapsed / seconds_to_lift).exp()), arrow: wanted }
+}
+
+fn lift_wanted(size: Pixel) -> F64 {
   if game.phase != :aiming { return 0.0 }
   (some(bar), some(panel)) = (area_of(".top-bar"), area_of(".aiming")) else return 0.0
   arrow.lift_between(bar.high.y, panel.low.y, size).round()
 }
 
-pub fn next_shot(size: Pixel) -> Shot {
+pub fn next_shot(size: Pixel, exact_lift: Lift) -> Shot {
+  // In whole pixels, the view comes to rest, and its frames needn't be painted.
+  lift = Lift { ..exact_lift, view: exact_lift.view.round() }
   phase = game.phase
   match phase {
-    :cellar | :riding => Shot { phase, size, pose: riding_pose() }
-    :aiming | :answer => Shot { phase, size, pose: aiming_pose() }
+    :cellar | :riding => Shot { phase, size, lift, pose: riding_pose() }
+    :aiming | :answer => Shot { phase, size, lift, pose: aiming_pose() }
     :clearing => Shot {
       phase,
       size,
+      lift,
       pose: aiming_pose(),
       halt: game.halts.size - 1,
       hidden: over_map(),
       cleared: ease(0.0, 1.6, game.seconds),
     }
-    :overview => overview_shot(size)
-    :replay => Shot { phase, size, pose: pose_ahead() }
+    :overview => overview_shot(size, lift)
+    :replay => Shot { phase, size, lift, pose: pose_ahead() }
   }
 }
 
@@ -87,12 +99,13 @@ fn aiming_pose() -> Pose {
   Pose { eye: route[route.size - 1].in_meters(), aim: game.gaze.turned(survey.facing(route)) }
 }
 
-fn overview_shot(size: Pixel) -> Shot {
+fn overview_shot(size: Pixel, lift: Lift) -> Shot {
   is_calm = Window.matches_media("(prefers-reduced-motion: reduce)")
   pulled_back = if is_calm { 1.0 } else { ease(0.0, 2.4, game.seconds) }
   Shot {
     phase: :overview,
     size,
+    lift,
     pose: aiming_pose()
       .pulled_back(game.orbit.pose(game.bounds, size), game.bounds.center, pulled_back),
     halt: game.chosen_halt,
@@ -104,7 +117,7 @@ fn overview_shot(size: Pixel) -> Shot {
 }
 
 pub fn paint(pen: CanvasRenderingContext2D, shot: Shot) {
-  camera = Camera(shot.pose, shot.size, lift: shot.lift)
+  camera = Camera(shot.pose, shot.size, lift: shot.lift.view)
   revealed = game.current.trip.revealed_line()
   lamplight.paint_darkness(pen, shot.size)
   if shot.cleared > 0.0 and revealed is some(route) {
@@ -121,7 +134,7 @@ pub fn paint(pen: CanvasRenderingContext2D, shot: Shot) {
 
   if game.current.answer() is not none { glass.paint_over_rock(Sketch { pen, camera }, none) }
   if shot.phase == :aiming {
-    lamplight.paint(pen, Camera { ..camera, lift: shot.arrow_lift }, arrow.held(shot.pose))
+    lamplight.paint(pen, Camera { ..camera, lift: shot.lift.arrow }, arrow.held(shot.pose))
   }
 }
 

@@ -2,19 +2,15 @@
 import browser
 import vectors { vec2 }
 import extra/gestures
-import ./director { Shot }
+import ./director { Lift, Shot }
 import ./game
 import ./scene/camera { Pixel }
-import ./scene/easing { mix }
 
 // A hidden tab gets no frames, so a longer gap than this many milliseconds counts as this one.
 const longest_frame = 250.0
 
 // Large, sharp screens get a softer picture, so that the ride stays smooth.
 const most_pixels = 2_500_000.0
-
-// The view rises and falls gradually, since a jump would lose the player's bearings.
-const seconds_to_lift = 0.12
 
 // An arrow key drags by a tenth of this many pixels.
 const key_frame = 300.0
@@ -49,7 +45,7 @@ pub view Stage() {
 fn animate(canvas: HTMLCanvasElement) {
   pen = canvas.get_context("2d") else return
   var last_frame = await Window.next_frame()
-  var painted: Shot? = none, lift = 0.0
+  var painted: Shot? = none, lift = Lift {}
   loop {
     now = await Window.next_frame()
     (elapsed, phase) = (min(now - last_frame, longest_frame) / 1000.0, game.phase)
@@ -62,9 +58,8 @@ fn animate(canvas: HTMLCanvasElement) {
     if now - last_frame > 4.0 * longest_frame { painted = none }
     last_frame = now
     size = vec2(F64(max(canvas.client_width, 1)), F64(max(canvas.client_height, 1)))
-    arrow_lift = director.lift_wanted(size)
-    lift = mix(arrow_lift, lift, (-elapsed / seconds_to_lift).exp())
-    shot = Shot { ..director.next_shot(size), lift: lift.round(), arrow_lift }
+    lift = lift.after(elapsed, size)
+    shot = director.next_shot(size, lift)
     if painted != shot {
       fit(canvas, pen, size)
       director.paint(pen, shot)
