@@ -3,7 +3,7 @@ import browser
 import page
 import vectors { vec2 }
 import ./game
-import ./paint/glass
+import ./paint/glass { HaltsOnMap }
 import ./paint/lamplight
 import ./paint/sketch { Sketch }
 import ./rules/aim { Vector }
@@ -150,9 +150,13 @@ fn solids(camera: Camera) -> List<Face> {
 }
 
 fn paint_glass(sketch: Sketch, shot: Shot, route: [Vector]) {
-  halts = game.current.trip.cave.halts.map(halt => route[halt])
-  chosen = game.halts[shot.halt]
-  chart = Chart(chosen, mix(100.0, game.felt_percent, shot.peeled))
+  chart = Chart(game.halts[shot.halt], mix(100.0, game.felt_percent, shot.peeled))
+  stretch = stretch_of(route, shot)
+  halts = HaltsOnMap {
+    places: game.current.trip.cave.halts.map(station => route[station]),
+    chosen: shot.halt,
+    names_all: not game.is_practice,
+  }
 
   sketch.pen.save()
   glass.paint_ground(sketch, game.bounds, route, shot.pulled_back)
@@ -162,21 +166,23 @@ fn paint_glass(sketch: Sketch, shot: Shot, route: [Vector]) {
 
   glass.paint_walls(sketch, route, game.scenery.rings, shot.pulled_back)
   glass.paint_route(sketch, route, max(shot.pulled_back, 0.5))
-  has_stretch = game.is_practice and shot.pulled_back > 0.0
-  stretch = if has_stretch { route[chosen.known_at..chosen.route.size] } else { route[..0] }
   glass.paint_stretch(sketch, stretch, shot.pulled_back)
   glass.paint_cellar(sketch)
   glass.paint_arrows(sketch, chart, shot.pulled_back)
-  imagined_name = game.outcome.map(outcome => words.imagined_cellar(outcome.tendency))
-  glass.paint_names(
-    sketch,
-    chart,
-    halts,
-    shot.halt,
-    not game.is_practice,
-    stretch,
-    shot.hidden,
-    if shot.peeled > 0.5 { imagined_name } else { none },
-  )
+  glass.paint_dots(sketch, halts)
+  sheet = sketch.sheet(halts: halts.places, kept_clear: stretch, hidden: shot.hidden)
+  glass.paint_names(sketch, sheet, halts, chart, imagined_name(shot))
   sketch.pen.restore()
+}
+
+// In practice, the stretch that led to the chosen halt stands out as the view pulls back.
+fn stretch_of(route: [Vector], shot: Shot) -> [Vector] {
+  if not (game.is_practice and shot.pulled_back > 0.0) { return [] }
+  chosen = game.halts[shot.halt]
+  route[chosen.known_at..chosen.route.size]
+}
+
+// The blue cellar has no name until it's halfway to its place.
+fn imagined_name(shot: Shot) -> Text? {
+  if shot.peeled > 0.5 { words.imagined_cellar(try game.outcome?.tendency) } else { none }
 }

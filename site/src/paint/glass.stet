@@ -3,11 +3,11 @@
 import browser
 import vectors { vec3 }
 import ../rules/aim { Vector }
-import ../scene/area { Area }
 import ../scene/camera { Camera }
 import ../scene/chart { Bounds, Chart, house_height }
+import ../scene/lettering { Sheet }
 import ../scene/walls { Ring }
-import ./sketch { Ink, Label, Sketch, night }
+import ./sketch { Ink, Sketch, night }
 
 const amber: Literal = "#ffc266"
 const blue: Literal = "#5cd3ff"
@@ -19,7 +19,6 @@ const tube_radius = 1.3
 const rope_drop = 0.8
 const cellar = vec3(0.0, 0.0, 0.0)
 const rooftop = vec3(0.0, 0.0, house_height)
-const cellar_label = Label { text: "Cellar", place: rooftop, color: amber }
 
 // A round grid under the cave, with plumb lines that show how the route rises and falls.
 pub fn paint_ground(sketch: Sketch, bounds: Bounds, route: [Vector], opacity: F64) {
@@ -78,7 +77,8 @@ pub fn paint_over_rock(sketch: Sketch, route: [Vector]?) {
   raised = Camera { ..sketch.camera, eye: sketch.camera.eye + vec3(0.0, 0.0, rope_drop) }
   if route is some(line) { paint_route(Sketch { ..sketch, camera: raised }, line, 1.0) }
   paint_cellar(sketch)
-  sketch.labels([cellar_label])
+  var sheet = sketch.sheet()
+  name_cellar(sketch, edit sheet)
   sketch.pen.restore()
 }
 
@@ -101,45 +101,55 @@ pub fn paint_arrows(sketch: Sketch, chart: Chart, opacity: F64) {
   sketch.dot(chart.arrow_tip, 7.0)
 }
 
-// A dozen names would hide the route, so practice names just the `chosen` halt, and marks the rest
-// faintly. The names keep clear of the `stretch` that stands out.
-pub fn paint_names(
-  sketch: Sketch,
-  chart: Chart,
-  halts: [Vector],
-  chosen: Int,
-  names_all: Bool,
-  stretch: [Vector],
-  hidden: [Area],
-  imagined_name: Str?,
-) {
-  sketch.dip(Ink { color: white })
-  for i, place in halts {
-    sketch.dot(place, if names_all or i == chosen { 5.5 } else { 2.5 })
-  }
+// A dozen names would hide the route, so practice names just the chosen halt, and marks the rest
+// faintly.
+pub data HaltsOnMap { places: List<Vector>, chosen: Int, names_all: Bool }
 
-  var labels = halt_labels(halts, chosen, names_all) + [cellar_label]
-
-  // This label keeps clear of its arrow's shaft.
-  is_below = (chart.arrow_tip - chart.caver).dot(sketch.camera.axes.up) < -0.5
-  labels.push(Label { text: "Your guess", place: chart.arrow_tip, color: blue, is_below })
-  if imagined_name is some(text) {
-    labels.push(Label { text, place: chart.imagined[0] + rooftop, color: blue })
-  }
-
-  sketch.labels(labels, halts: halts, kept_clear: stretch, hidden: hidden)
-}
+fn HaltsOnMap.is_named(self, halt: Int) -> Bool { @names_all or halt == @chosen }
 
 // The chosen halt's comes first, so that it has the first claim to room.
-fn halt_labels(halts: [Vector], chosen: Int, names_all: Bool) -> List<Label> {
-  var labels = List<Label>()
-  for i, place in halts {
-    text: Text = if halts.size == 1 { "You" } else { "Halt {i + 1}" }
-    label = Label { text, place, color: white, halt: i }
-    if i == chosen { labels.insert(0, label) } else if names_all { labels.push(label) }
+fn HaltsOnMap.names(self) -> List<(Int, Text)> {
+  var names = List<(Int, Text)>()
+  for halt in 0..@places.size {
+    if not @is_named(halt) { continue }
+    text: Text = if @places.size == 1 { "You" } else { "Halt {halt + 1}" }
+    names.insert(if halt == @chosen { 0 } else { names.size }, (halt, text))
   }
 
-  labels
+  names
+}
+
+pub fn paint_dots(sketch: Sketch, halts: HaltsOnMap) {
+  sketch.dip(Ink { color: white })
+  for halt, place in halts.places {
+    sketch.dot(place, if halts.is_named(halt) { 5.5 } else { 2.5 })
+  }
+}
+
+// The earlier names have the first claim to the sheet's room.
+pub fn paint_names(
+  sketch: Sketch,
+  take sheet: Sheet,
+  halts: HaltsOnMap,
+  chart: Chart,
+  imagined_name: Str?,
+) {
+  for (halt, text) in halts.names() {
+    sketch.write(edit sheet, text, halts.places[halt], white, halt: halt)
+  }
+
+  name_cellar(sketch, edit sheet)
+
+  // This name keeps clear of its arrow's shaft.
+  is_below = (chart.arrow_tip - chart.caver).dot(sketch.camera.axes.up) < -0.5
+  sketch.write(edit sheet, "Your guess", chart.arrow_tip, blue, is_below: is_below)
+  if imagined_name is some(text) {
+    sketch.write(edit sheet, text, chart.imagined[0] + rooftop, blue)
+  }
+}
+
+fn name_cellar(sketch: Sketch, edit sheet: Sheet) {
+  sketch.write(edit sheet, "Cellar", rooftop, amber)
 }
 
 fn paint_house(sketch: Sketch, hole: Vector, ink: Ink) {

@@ -1,4 +1,4 @@
-// Lines, dots and labels in perspective.
+// Lines, dots and names in perspective.
 import browser
 import math { tau }
 import ../rules/aim { Vector }
@@ -89,47 +89,40 @@ pub fn Sketch.arrow(self, from: Vector, to: Vector) {
   @pen.stroke()
 }
 
-// A halt's label says which one it names.
-pub data Label {
-  text: Text,
-  place: Vector,
-  color: Literal,
-  halt: Int? = none,
-  is_below: Bool = false,
-}
-
-// Writes each label beside its place, if there's room, and the earlier ones have the first claim.
-// They keep off the halts' dots, the line `kept_clear` and the parts of the canvas that are
-// `hidden`.
-pub fn Sketch.labels(
+// Sets the pen for writing, and gives the room that there is for it. Names keep off the halts'
+// dots, the line `kept_clear` and the parts of the canvas that are `hidden`.
+pub fn Sketch.sheet(
   self,
-  labels: [Label],
   halts: [Vector] = [],
   kept_clear: [Vector] = [],
   hidden: [Area] = [],
-) {
+) -> Sheet {
   pen = @pen
   pen.font = "600 13px system-ui, sans-serif"
   pen.text_align = :center
-  var sheet = Sheet {
+  Sheet {
     size: @camera.size,
     dots: halts.map(place => @camera.project(place)),
     kept_clear: tracing.pen_moves(@camera, kept_clear).map(move => move.to),
     hidden,
   }
+}
 
-  for label in labels {
-    if @depth(label.place) < cutoff { continue }
-    at = sheet.add(Name {
-      place: @camera.project(label.place),
-      half_width: pen.measure_text(label.text).width / 2.0,
-      halt: label.halt,
-      is_below: label.is_below,
-    }) else continue
-
-    @dip(Ink { color: night, width: 5.0 })
-    pen.stroke_text(label.text, at.x, at.y)
-    @dip(Ink { color: label.color })
-    pen.fill_text(label.text, at.x, at.y)
-  }
+// Writes a name beside its place, if the sheet still has room. A halt's name says which one it is.
+pub fn Sketch.write(
+  self,
+  edit sheet: Sheet,
+  text: Str,
+  place: Vector,
+  color: Literal,
+  halt: Int? = none,
+  is_below: Bool = false,
+) {
+  if @depth(place) < cutoff { return }
+  half_width = @pen.measure_text(text).width / 2.0
+  at = sheet.add(Name { place: @camera.project(place), half_width, halt, is_below }) else return
+  @dip(Ink { color: night, width: 5.0 })
+  @pen.stroke_text(text, at.x, at.y)
+  @dip(Ink { color })
+  @pen.fill_text(text, at.x, at.y)
 }
