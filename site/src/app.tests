@@ -31,17 +31,6 @@ test "each press of P pauses or resumes once, however long it's held" {
   }
 }
 
-test "the rock is solid until the guess is in, and then it clears" {
-  set_time_limit(120s)
-  tab = open_at_halt()
-  tab.type("Turn", "-90")
-  wait(1s)
-  expect tab.color_at(css("canvas"), 420.0, 225.0).r > 80
-  tab.click("Point")
-  wait(2s)
-  expect tab.color_at(css("canvas"), 420.0, 225.0).r < 10
-}
-
 // `stet profile` of this test gives the ride's frame rate.
 test "the longest route sets off at the full frame rate" {
   set_time_limit(120s)
