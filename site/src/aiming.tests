@@ -1,6 +1,9 @@
+// The controls at a halt, and the arrow that they move.
 import test_tabs { BoundingBox, BrowserTab, css, wait }
 import ./helpers/logbook_text { saved_logbook }
-import ./helpers/playing { open_at_halt, ride_to_halt, scores, set_guess, store_logbook }
+import ./helpers/playing {
+  open_at_halt, ride_to_halt, scores, set_guess, store_logbook, whereabouts,
+}
 
 with test_tabs
 
@@ -38,6 +41,16 @@ test "the dial follows a finger, and lets go when the touch is interrupted" {
   tab.cancel_touch()
   tab.point_at(css(".dial"), 0.0, -30.0)
   expect readings(tab)[0] == "135° left"
+}
+
+test "pressing Enter twice answers one halt, and the next starts blank" {
+  tab = open_at_halt(bends: 3)
+  set_guess(tab, -99, 16, 15)
+  tab.press_in("Point", "enter")
+  tab.press("enter")
+  ride_to_halt(tab)
+  expect whereabouts(tab) == "3 bends · halt 2 of 2 · 48 m crawled"
+  expect readings(tab) == ["straight ahead", "level", "10 m"]
 }
 
 fn is_arrow(tab: BrowserTab, x: F64, y: F64) -> Bool {

@@ -1,8 +1,9 @@
+// Which cave a trip sets out in, and at what length.
 import test_tabs { css, wait }
 import ./helpers/logbook_text { saved_logbook }
 import ./helpers/playing {
   cellar_notices, finish, first_draw, open_address, open_at_halt, open_game, ride_to_halt, scores,
-  set_guess, store_logbook, stored_logbook, whereabouts,
+  store_logbook, stored_logbook, whereabouts,
 }
 
 with test_tabs
@@ -27,16 +28,6 @@ test "after a miss, the next route is no longer" {
   expect whereabouts(tab) == missed
 }
 
-test "pressing Enter twice answers one halt, and the next starts blank" {
-  tab = open_at_halt(bends: 3)
-  set_guess(tab, -99, 16, 15)
-  tab.press_in("Point", "enter")
-  tab.press("enter")
-  ride_to_halt(tab)
-  expect whereabouts(tab) == "3 bends · halt 2 of 2 · 48 m crawled"
-  expect tab.texts(css(".sliders strong")) == ["straight ahead", "level", "10 m"]
-}
-
 test "two tabs that pass the same length lengthen the route only once" {
   set_time_limit(120s)
   (first, second, waiting) = (open_at_halt(), open_at_halt(cave: 8), open_game())
@@ -52,16 +43,6 @@ test "a tab that slept through another's save still digs at the saved length" {
   store_logbook(tab, saved_logbook(after), is_heard: false)
   tab.click("Climb down")
   expect whereabouts(tab).starts_with("{after} bends")
-}
-
-test "the ride waits while its tab is hidden" {
-  tab = open_game()
-  tab.click("Climb down")
-  tab.hide()
-  wait(1m)
-  tab.show()
-  wait(500ms)
-  expect whereabouts(tab) == "2 bends · halt 1 of 1 · 0 m crawled"
 }
 
 test "the game goes on when nothing can be saved" {

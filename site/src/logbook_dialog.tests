@@ -1,3 +1,4 @@
+// What the logbook lists, and starting over.
 import test_tabs { BrowserTab, css }
 import ./helpers/logbook_steps { erase, expect_standing, open_logbook }
 import ./helpers/logbook_text { saved_logbook, saved_trip }

@@ -1,5 +1,4 @@
-// The names on the map, as they're read back from the canvas. scene/lettering.tests has their
-// rules.
+// The names on the map, read back from the canvas. Their rules are tested in scene/lettering.tests.
 import test_tabs { BrowserTab, css, wait }
 import vectors { vec2, vec3 }
 import ./helpers/canvas { color_of, halts_of, is_blue, overview }

@@ -109,7 +109,7 @@ test "the results offer the replay, and then an ordinary trip at the logbook's l
   expect whereabouts(tab) == "5 bends · halt 1 of 2 · 0 m crawled"
 }
 
-test "more practice has the same length, in a cave that's new at that length" {
+test "more practice has the same length, in a cave that hasn't been seen" {
   set_time_limit(120s)
   tab = practice_two_of_five_bends()
   store_logbook(tab, saved_logbook(5, practiced: [first_draw]))

@@ -1,3 +1,4 @@
+// What "Ride it again" says, and what it leaves alone.
 import test_tabs { becomes_true, css, wait }
 import ./helpers/playing { finish, open_at_halt, ride_to_halt, stored_logbook }
 

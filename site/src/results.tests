@@ -1,3 +1,4 @@
+// What an ordinary trip's results say, and what they offer next.
 import test_tabs { css }
 import ./helpers/logbook_steps { expect_logbook }
 import ./helpers/playing { finish, open_at_halt, play, point, ride_to_halt, scores, whereabouts }

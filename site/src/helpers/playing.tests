@@ -1,12 +1,11 @@
-// Steps that the page's tests share. They play cave 7, whose answers were worked out by hand from
-// its stations:
+// Steps that play the game. They're in cave 7 unless a test names another, since its answers were
+// worked out by hand from its stations:
 // - With 2 bends, the cellar is 98.2° left, 18.6° up and 17.9 m away.
 // - With 3 bends, it's first 98.6° left, 16.1° up and 15.3 m away, and then 91.49° right, 12.1° up
 //   and 20.8 m away.
 // - With 7 bends, it's 61.8° left, 12.4° up and 28.7 m away, then 132.51° left, 8.3° up and 43.4 m
 //   away, and last 61.6° right, 14.55° up and 33.2 m away.
-// Where a second cave is needed, cave 8 with 2 bends has its cellar 88° right, 24° up and 18 m
-// away.
+// Several tests also pass cave 8, whose cellar at 2 bends is 88° right, 24° up and 18 m away.
 import test_tabs { BrowserTab, becomes_true, css, open_blank_tab }
 import ./logbook_text { saved_logbook }
 

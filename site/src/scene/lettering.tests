@@ -19,7 +19,7 @@ test "a name goes under its place if the line comes from above, however long its
   expect sheet.add(halt) == vec2(100.0, 121.0)
 }
 
-test "a name that would be pushed off the top goes elsewhere" {
+test "with no room over its place, a name goes under it, and the next one beside it" {
   var sheet = sheet_with([])
   high = Name { ..halt, place: vec2(100.0, 20.0) }
   expect [sheet.add(high), sheet.add(high)] == [some(vec2(100.0, 41.0)), some(vec2(130.0, 16.75))]
