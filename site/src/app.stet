@@ -14,7 +14,6 @@ import ./practice { PracticeOffer }
 import ./replay { ReplayPanel }
 import ./results { ResultsPanel }
 import ./rules/aim { Vector }
-import ./rules/cave { fewest_bends }
 import ./rules/logbook { Logbook }
 import ./rules/outing { Outing, Report }
 import ./rules/seen
@@ -22,6 +21,7 @@ import ./rules/survey
 import ./rules/trip { Trip }
 import ./saving
 import ./stage { Stage }
+import ./words
 
 // A trip sets out in a cave that has just been dug, at the length that's saved. Practice may be
 // shorter, but never longer.
@@ -164,16 +164,10 @@ view Welcome() {
       "When the cavers halt, point through solid rock to where you came in."
     </p>
     <div id="cellar-notices" role="status">
-      if saving.is_unreadable {
-        <p class="alert warning">
-          "Your saved logbook couldn’t be read, so the game is starting again at {fewest_bends} bends."
-        </p>
-      }
+      if saving.is_unreadable { <p class="alert warning">{words.unreadable}</p> }
       if game.is_cave_below_seen {
         <div class="alert warning seen">
-          <p>
-            "You’ve already seen this cave, perhaps at another length, so the trip won’t count."
-          </p>
+          <p>{words.wont_count}</p>
           <button class="small" on.click={take_new_cave()}>"Try a new cave"</button>
         </div>
       }

@@ -118,10 +118,9 @@ pub fn agrees_to_remove(number: Int, chosen: Choice) -> Bool {
 action ask_to_erase() {
   skip if running
 
-  detail = "Your trips and the caves you’ve seen will be forgotten, and you’ll go back to the shortest route."
   if await dialog.confirm(
     "Erase the logbook?",
-    detail: detail,
+    detail: words.erasing,
     accept: "Erase",
     is_destructive: true,
   ) {

@@ -1,4 +1,5 @@
-// How the page puts its numbers into words.
+// The page's wording: first its figures and verdicts, and then its notices and questions. A view
+// keeps just its own labels and fixed text.
 import ./rules/aim { Aim }
 import ./rules/cave { Bend, Bends }
 import ./rules/outcome { Outcome }
@@ -63,21 +64,6 @@ pub fn next_route(outcome: Outcome, bends: Bends) -> Text {
   }
 }
 
-pub fn not_counted(bends: Bends) -> Text {
-  "This trip didn’t count, because you’d already seen this cave, perhaps at another length. The next route has {bends} bends."
-}
-
-pub const not_saved = "Your changes couldn't be saved on this device."
-
-pub const overtaken =
-  "Another tab has changed the logbook, so this one can’t save. Reloading drops what wasn’t saved."
-
-pub fn removal(outcome: Outcome) -> Text {
-  scores = "Direction {outcome.direction_points()} and Distance {outcome.distance_points()}"
-  cave_note = if outcome.seed is none { "" } else { ", and this cave won’t count again" }
-  "It had {outcome.bends} bends, with {scores}. Your next route keeps its length{cave_note}."
-}
-
 pub fn widest_miss(outcome: Outcome) -> Text {
   halt = outcome.widest_miss()
   match outcome.marks[halt].degrees_off {
@@ -116,3 +102,28 @@ pub fn imagined_cellar(felt: Tendency) -> Text {
 pub fn bend_caption(felt: Tendency) -> Text {
   if felt.is_known() { "A 90° bend, and how it felt" } else { "A 90° bend, and the nearest fit" }
 }
+
+// The first screen and the results give the same reason why a trip doesn't count.
+const already_seen = "already seen this cave, perhaps at another length"
+
+pub const wont_count = "You’ve {already_seen}, so the trip won’t count."
+
+pub fn not_counted(bends: Bends) -> Text {
+  "This trip didn’t count, because you’d {already_seen}. The next route has {bends} bends."
+}
+
+pub const unreadable =
+  "Your saved logbook couldn’t be read, so the game is starting again at {cave.fewest_bends} bends."
+
+pub const not_saved = "Your changes couldn't be saved on this device."
+
+pub const overtaken =
+  "Another tab has changed the logbook, so this one can’t save. Reloading drops what wasn’t saved."
+
+pub fn removal(outcome: Outcome) -> Text {
+  scores = "Direction {outcome.direction_points()} and Distance {outcome.distance_points()}"
+  cave_note = if outcome.seed is none { "" } else { ", and this cave won’t count again" }
+  "It had {outcome.bends} bends, with {scores}. Your next route keeps its length{cave_note}."
+}
+
+pub const erasing = "Your trips and the caves you’ve seen will be forgotten, and you’ll go back to the shortest route."
