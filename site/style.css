@@ -77,8 +77,22 @@ dialog.logbook td button { outline-offset: -2px }
 /* A notice goes under the top bar, away from the controls at the foot of the window. */
 .toasts { --toasts-inset: 4.5rem 0 auto; width: min(30rem, 100vw - 1rem); margin-inline: auto }
 
-/* This kind has a Dismiss button of its own. */
+/* `warn` in src/saving.stet gives this kind a Dismiss button, so the toast's own × is hidden. */
 .toast[data-kind=error] [aria-label=Dismiss] { display: none }
+
+/* The panels for aiming, an answer and the replay float over the foot of the view. */
+.floating {
+  position: absolute;
+  display: grid;
+  align-items: center;
+  margin: 0 auto;
+  border: var(--edge);
+  border-radius: 1.2rem;
+  background: var(--panel);
+}
+
+/* An answer takes the aiming panel's place, so those two have one shape. */
+.at-halt { inset: auto 1rem 1rem; max-width: 58rem; padding: 0.8rem 1.5rem 0.8rem 0.9rem; animation: appear 0.4s }
 
 .hint {
   position: absolute;

@@ -1,18 +1,4 @@
-.aiming {
-  position: absolute;
-  inset: auto 1rem 1rem;
-  display: grid;
-  grid-template: "dial title title" "dial sliders button" / auto 1fr auto;
-  gap: 0.25rem 1.5rem;
-  align-items: center;
-  max-width: 58rem;
-  margin: 0 auto;
-  padding: 0.8rem 1.5rem 0.8rem 0.9rem;
-  border: var(--edge);
-  border-radius: 1.2rem;
-  background: var(--panel);
-  animation: appear 0.4s;
-}
+.aiming { grid-template: "dial title title" "dial sliders button" / auto 1fr auto; gap: 0.25rem 1.5rem }
 
 h2 { grid-area: title; font-size: 1.5rem }
 small { display: inline-block; color: var(--muted-foreground); font: 0.875rem var(--font-sans); letter-spacing: 0 }

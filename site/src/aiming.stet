@@ -8,7 +8,7 @@ import ./dial { Dial }
 pub view AimingPanel() {
   live pointed = game.draft.aim
 
-  <form class="aiming" aria-label="Where is the cellar?" on.submit={game.point()}>
+  <form class="aiming floating at-halt" aria-label="Where is the cellar?" on.submit={game.point()}>
     <div class="dial-place">
       <Dial
         turn={@pointed.turn}

@@ -7,7 +7,7 @@ import ./words
 
 // Point gives way to this panel, so a second press or click mustn't ride on past the answer.
 pub view AnswerPanel(answer: Answer) {
-  <section class="answer">
+  <section class="answer floating at-halt">
     <div
       class="reading"
       role="group"

@@ -7,7 +7,7 @@ import ./words
 pub view ReplayPanel() {
   live truth = survey.true_fix(game.current.trip.cave.passage.stations[..=game.station_in_view])
 
-  <section class="replay" aria-label="Replay">
+  <section class="replay floating" aria-label="Replay">
     <div class="dial-place"><Dial turn={@truth.aim.turn} label="The way to the cellar"/></div>
     <p>
       "The cellar is " <strong>"{words.direction(@truth.aim)}, "</strong> "{@truth.meters} m away."

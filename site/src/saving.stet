@@ -83,6 +83,7 @@ pub fn change<R: Owned>(make_change: pure fn(edit Logbook) -> R) -> R {
 }
 
 // Stopping this takes its toast away, which only works for a toast that has a button of its own.
+// So the plain notice gets a Dismiss button, and style.css hides the × of a toast of that kind.
 action warn() {
   restart if running
 
