@@ -1,5 +1,5 @@
 // Which cave a trip sets out in, and at what length.
-import test_tabs { css, wait }
+import test_tabs
 import ./helpers/logbook_text { saved_logbook }
 import ./helpers/playing {
   cellar_notices, finish, first_draw, open_address, open_at_halt, open_game, ride_to_halt, scores,

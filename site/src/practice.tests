@@ -1,5 +1,5 @@
 // Starting practice, and leaving it.
-import test_tabs { BrowserTab, css, wait }
+import test_tabs { css, wait }
 import ./helpers/logbook_text { saved_logbook }
 import ./helpers/playing {
   cellar_notices, first_draw, open_game, point, practice_to_halt, ride_to_halt, store_logbook,

@@ -67,7 +67,7 @@ pub spec fn is_new_to(logbook: Logbook, outcome: Outcome) -> Bool {
     and every name in logbook.unlogged { not goes_through(outcome, name) }
 }
 
-// Whether this logbook alone makes the cave seen. The page has to ask seen.stet instead.
+// Whether this logbook alone makes the cave seen. A tab may have two, so the page asks seen.stet.
 pub fn Logbook.has_cave(self, seed: u32) -> Bool {
   @log.any(logged => logged.seed == some(seed)) or @unlogged.any(name => name.seed == seed)
 }

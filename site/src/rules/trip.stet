@@ -106,8 +106,6 @@ fn Trip.known_before(self, halt: Int) -> Int {
 // halt.
 pub data Answer { guess: Fix, truth: Fix, bends: List<Bend> }
 
-pub fn Answer.mark(self) -> Mark { score.mark(@guess, @truth) }
-
 // Only practice has answers, and only for the halts that have their guesses.
 pub fn Trip.answers(self) -> List<Answer> {
   claim result.size == (if @is_practice { @guesses.size } else { 0 })

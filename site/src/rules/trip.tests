@@ -39,7 +39,8 @@ test "practice has an answer for each guess so far, and no route until the last"
     expect answer.truth.meters == meters and answer.bends.map(bend => bend.number) == [halt + 1]
   }
 
-  expect trip.answers().map(answer => answer.mark()) == trip.revealed().map(halt => halt.mark())
+  marks = trip.answers().map(answer => score.mark(answer.guess, answer.truth))
+  expect marks == trip.revealed().map(halt => halt.mark())
 }
 
 test "an ordinary trip gives no answer along the way" {
